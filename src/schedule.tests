@@ -1,5 +1,4 @@
 import time
-import ./sheet { BadInput }
 
 const airports = """
   airport,time_zone,handling_minutes

@@ -1,0 +1,33 @@
+import ./sheet { BadInput }
+import ./world
+
+fn from_rows(rows: Str) -> List<Passenger> {
+  read("tag,booking,passenger,destination\n{rows}", world.network(), world.airport("FRA"))
+}
+
+test "each passenger has her bags" {
+  expect world.stranded().map(passenger => passenger.tags.size) == [2, 2, 1, 3]
+}
+
+test "a passenger's bags are gathered however her name is typed, and wherever they're listed" {
+  found = from_rows("1,AAA,Zoë Li,JFK\n2,BBB,Bo,JFK\n3,aaa, ZOE\u{308} LI ,jfk")
+  expect found.map(passenger => passenger.tags) == [["1", "3"], ["2"]]
+}
+
+test "namesakes, and people who share a booking, are different passengers" {
+  expect from_rows("1,AAA,Bo,JFK\n2,BBB,Bo,SYD\n3,AAA,Cy,JFK").size == 3
+}
+
+test "a wrong bag is refused, with its line" {
+  expect from_rows("1,AAA,Bo,JFK\n1,BBB,Cy,JFK") fails BadInput {
+    message: "bags.csv, line 3: the tag 1 is listed twice",
+  }
+
+  expect from_rows("1,AAA,Bo,FRA") fails BadInput {
+    message: "bags.csv, line 2: 1 is already at its destination",
+  }
+
+  expect from_rows("1,AAA,Bo,JFK\n2,AAA,Bo,SYD") fails BadInput {
+    message: "bags.csv, line 3: Bo has bags for two destinations, so they can't stay together",
+  }
+}
