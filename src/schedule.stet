@@ -106,3 +106,40 @@ pub fn Schedule.closes(self, id: FlightId) -> Moment {
   flight = @flights[id]
   flight.departs - @airports[flight.from].handling
 }
+
+// Returns whether a bag that's at a flight's airport at this time can still be handled onto it.
+pub fn Schedule.is_open(self, id: FlightId, at: Moment) -> Bool {
+  flight = @flights[id]
+  flight.departs - at >= @airports[flight.from].handling
+}
+
+// Returns whether a bag that starts at this airport can take these flights, one after another.
+pub fn Schedule.can_follow(self, start: AirportId, legs: [FlightId]) -> Bool {
+  claim result == is_workable(self, start, legs)
+
+  if legs.first() is some(first) and @flights[first].from != start { return false }
+  for at in 1..legs.size {
+    invariant every done in 1..at { connects(self, legs[done - 1], legs[done]) }
+
+    inbound = @flights[legs[at - 1]]
+    if @flights[legs[at]].from != inbound.to { return false }
+    if not @is_open(legs[at], inbound.arrives) { return false }
+  }
+
+  true
+}
+
+pub spec fn is_workable(schedule: Schedule, start: AirportId, legs: [FlightId]) -> Bool {
+  (legs.size == 0 or schedule.flights.get(Int(legs[0]))?.from == start)
+    and every at in 1..legs.size { connects(schedule, legs[at - 1], legs[at]) }
+}
+
+// The later flight leaves from where the earlier one lands, at least that airport's handling time
+// afterward.
+spec fn connects(schedule: Schedule, earlier: FlightId, later: FlightId) -> Bool {
+  inbound = schedule.flights.get(Int(earlier)) else return false
+  outbound = schedule.flights.get(Int(later)) else return false
+  airport = schedule.airports.get(Int(inbound.to)) else return false
+  outbound.from == inbound.to
+    and outbound.departs.micros() - inbound.arrives.micros() >= airport.handling.micros()
+}

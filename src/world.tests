@@ -1,5 +1,6 @@
 // A small network that the tests share. The hub is FRA.
 import ./passengers { Passenger }
+import ./plan { Plan }
 import ./schedule { AirportId, FlightId, Schedule }
 
 pub const airports_csv = """
@@ -45,4 +46,29 @@ pub fn airport(code: Str) -> AirportId { network().find_airport(code) else panic
 
 pub fn stranded() -> List<Passenger> {
   passengers.read(bags_csv, network(), airport("FRA")) catch e { panic("{e.message}") }
+}
+
+// These are the passengers' positions, and at first their groups' too.
+pub const ada = 0
+pub const bo = 1
+pub const cy = 2
+pub const di = 3
+
+pub fn new_plan() -> Plan { Plan.new(network(), airport("FRA"), stranded()) }
+
+pub fn flight(number: Str) -> FlightId {
+  schedule = network()
+  for id: FlightId, listed in schedule.flights {
+    if listed.number == number { return id }
+  }
+
+  panic("no {number}")
+}
+
+// Takes flight numbers with spaces between them.
+pub fn route(numbers: Str) -> List<FlightId> { numbers.words().map(number => flight(number)) }
+
+// Takes a time of day at the hub on January 7.
+pub fn at(time: Str) -> Moment {
+  network().airports[0].parse_time("2027-01-07 {time}") catch e { panic("{e.message}") }
 }
