@@ -14,6 +14,7 @@ pub type Plan {
   pub readonly schedule: Frozen<Schedule>,
   pub readonly hub: AirportId,
   pub readonly groups: List<Group>,
+  pub readonly canceled: Set<FlightId> = Set(),
 }
   // Every route starts at the hub, and every connection allows that airport's handling time.
   claim every group in @groups { is_workable(@schedule, @hub, group.legs) }
@@ -21,6 +22,11 @@ pub type Plan {
   // No flight receives more bags than its spare space.
   claim every id: FlightId {
     if Int(id) < @schedule.flights.size { bags_on(@groups, id) <= @schedule.flights[id].spare }
+  }
+
+  // A canceled flight carries nothing.
+  claim every group in @groups {
+    every leg in group.legs { not @canceled.has(leg) }
   }
 
 spec fn bags_on(groups: [Group], id: FlightId) -> Int {
@@ -31,6 +37,8 @@ pub table Refusal | message: Str {
   already_booked  | "These bags already have a route."
   wrong_end       | "That route doesn't end at their destination."
   too_late        | "That route has closed."
+  canceled        | "That flight is canceled."
+  loaded          | "Their flights have closed, so it's too late to take these bags back."
   no_connection   | "Those flights don't connect."
   no_room         | "There isn't room for these bags."
 }
@@ -85,8 +93,46 @@ fn Plan.extend(edit self, at: Size, route: [FlightId]) {
   if not @schedule.can_follow(@hub, legs) { fail Refusal.no_connection }
   count = @groups[at].tags.size
   for leg in route {
+    if @canceled.has(leg) { fail Refusal.canceled }
     if @load(leg) + count > @schedule.flights[leg].spare { fail Refusal.no_room }
   }
 
   @groups[at].legs = legs
+}
+
+// Takes a group off the flights that haven't closed yet.
+pub fn Plan.take_back(edit self, at: Size, now: Moment) {
+  require at < @groups.size
+  claim if fails { identical(self, old self) }
+
+  kept = @groups[at].legs.find_where(leg => @schedule.is_open(leg, now)) else fail Refusal.loaded
+  @cut_route(at, kept)
+}
+
+// Bags stay on any earlier flight that has closed, since they're being loaded or have left. A
+// flight can be canceled at any time, because the news often comes after it was due to leave.
+pub fn Plan.cancel(edit self, id: FlightId, now: Moment) {
+  claim @canceled.has(id)
+
+  // Other bags keep their routes.
+  claim every at, group in old @groups {
+    if not group.legs.has(id) { @groups[at].legs == group.legs }
+  }
+
+  for at in 0..@groups.size {
+    position = @groups[at].legs.find(id) else continue
+    first_open = @groups[at].legs[..position].find_where(leg => @schedule.is_open(leg, now))
+    @cut_route(at, first_open else position)
+  }
+
+  @canceled.add(id)
+}
+
+// Lets a flight that was canceled by mistake be picked again.
+pub fn Plan.reinstate(edit self, id: FlightId) { _ = @canceled.swap_remove(id) }
+
+fn Plan.cut_route(edit self, at: Size, kept: Size) {
+  require at < @groups.size
+
+  @groups[at].legs.truncate(kept)
 }

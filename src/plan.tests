@@ -33,3 +33,48 @@ test "bags are booked once, and only where all of them fit" {
   expect plan.book(bo, route("LH1 BA2"), at("12:00")) fails :no_room
   expect plan.load(flight("LH1")) == 2 and plan.load(flight("BA2")) == 0
 }
+
+// Ada goes by London, and Bo goes direct.
+fn with_two_booked() -> Plan {
+  var plan = new_plan()
+  plan.book(ada, route("LH1 BA1"), at("12:00"))
+  plan.book(bo, route("LH4"), at("12:00"))
+  plan
+}
+
+test "a canceled flight returns its bags, and frees their space on other flights" {
+  var plan = with_two_booked()
+  plan.cancel(flight(each("LH1", "BA1")), at("13:00"))
+  expect plan.groups[ada].legs == [] and plan.is_waiting(plan.groups[ada])
+  expect plan.groups[bo].legs == route("LH4")
+  expect plan.book(ada, route("LH1 BA1"), at("13:00")) fails :canceled
+}
+
+test "bags that are on their way wait where they land, and go on from there" {
+  var plan = with_two_booked()
+  plan.cancel(flight("BA1"), at(each("17:16", "18:30")))
+  expect plan.groups[ada].legs == route("LH1") and plan.is_waiting(plan.groups[ada])
+  expect plan.book(ada, route(each("LH4", "BA0")), at("18:30")) fails :no_connection
+  plan.book(ada, route("BA2"), at("18:30"))
+}
+
+test "bags never left the hub if their first flight is canceled late" {
+  var plan = with_two_booked()
+  plan.cancel(flight("LH1"), at("23:00"))
+  expect plan.groups[ada].legs == []
+}
+
+test "a flight that's reinstated can be picked again" {
+  var plan = with_two_booked()
+  plan.cancel(flight("LH1"), at("13:00"))
+  plan.reinstate(flight("LH1"))
+  plan.book(ada, route("LH1 BA1"), at("13:00"))
+}
+
+test "bags can be taken back from a flight until it closes" {
+  var plan = with_two_booked()
+  expect plan.take_back(ada, at("19:41")) fails :loaded
+  plan.take_back(ada, at("19:40"))
+  plan.take_back(bo, at("19:40"))
+  expect plan.groups[ada].legs == route("LH1") and plan.groups[bo].legs == []
+}
