@@ -8,6 +8,7 @@ pub data Group {
   destination: AirportId,
   tags: List<Text>,
   legs: List<FlightId> = [],
+  is_deferred: Bool = false,
 } where tags.size > 0
 
 pub type Plan {
@@ -29,6 +30,27 @@ pub type Plan {
     every leg in group.legs { not @canceled.has(leg) }
   }
 
+  // Only a split or a join changes which bags travel together.
+  claim every method except [split, join] {
+    @groups.size == (old @groups).size
+      and every at, group in @groups { group.tags == (old @groups)[at].tags }
+  }
+
+  // No bag is lost, doubled, or given another owner or destination.
+  claim every method {
+    every tag: Text, passenger: Size, destination: AirportId {
+      copies(@groups, tag, passenger, destination)
+        == copies(old @groups, tag, passenger, destination)
+    }
+  }
+
+spec fn copies(groups: [Group], tag: Text, passenger: Size, destination: AirportId) -> Int {
+  groups.sum(group => {
+    is_hers = group.passenger == passenger and group.destination == destination
+    if is_hers { group.tags.count(each => each == tag) } else { 0 }
+  })
+}
+
 spec fn bags_on(groups: [Group], id: FlightId) -> Int {
   groups.sum(group => if group.legs.has(id) { group.tags.size } else { 0 })
 }
@@ -39,11 +61,17 @@ pub table Refusal | message: Str {
   too_late        | "That route has closed."
   canceled        | "That flight is canceled."
   loaded          | "Their flights have closed, so it's too late to take these bags back."
+  one_part        | "Choose some of the bags, but not all of them."
+  nothing_to_join | "This passenger has no other bags waiting in the same place."
   no_connection   | "Those flights don't connect."
   no_room         | "There isn't room for these bags."
 }
 
 pub fn Plan.new(take schedule: Schedule, hub: AirportId, passengers: [Passenger]) -> Plan {
+  // Each passenger starts with all of her bags in one group.
+  claim result.groups.size == passengers.size
+  claim every at, group in result.groups { group.tags == passengers[at].tags }
+
   groups = List.filled_by(passengers.size, at => Group {
     passenger: at,
     destination: passengers[at].destination,
@@ -84,6 +112,9 @@ pub fn Plan.book(edit self, at: Size, route: [FlightId], now: Moment) {
   if @schedule.flights[last].to != @groups[at].destination { fail Refusal.wrong_end }
   if not @schedule.is_open(route[0], now) { fail Refusal.too_late }
   @extend(at, route)
+
+  // If these bags ever return to the queue, they should come back at their proper place.
+  @groups[at].is_deferred = false
 }
 
 fn Plan.extend(edit self, at: Size, route: [FlightId]) {
@@ -135,4 +166,48 @@ fn Plan.cut_route(edit self, at: Size, kept: Size) {
   require at < @groups.size
 
   @groups[at].legs.truncate(kept)
+}
+
+pub fn Plan.set_deferred(edit self, at: Size, is_deferred: Bool) {
+  require at < @groups.size
+
+  @groups[at].is_deferred = is_deferred
+}
+
+// Moves the chosen bags of a waiting group into a new one, which comes last.
+pub fn Plan.split(edit self, at: Size, chosen: [Text]) {
+  require at < @groups.size
+
+  group = copy @groups[at]
+  if not @is_waiting(group) { fail Refusal.already_booked }
+  moved = group.tags.filter(tag => chosen.has(tag))
+  rest = group.tags.filter(tag => not chosen.has(tag))
+  if moved.is_empty() or rest.is_empty() { fail Refusal.one_part }
+
+  prove moved.size + rest.size == group.tags.size
+  @groups[at].tags = rest
+  @groups.push(Group { ..group, tags: moved })
+}
+
+// Undoes a split, by merging a waiting group with another of that passenger's. Returns the merged
+// group's position.
+pub fn Plan.join(edit self, at: Size) -> Size {
+  require at < @groups.size
+
+  if not @is_waiting(@groups[at]) { fail Refusal.already_booked }
+  for other in 0..@groups.size {
+    if other != at and can_join(@groups[at], @groups[other]) {
+      (kept, merged) = (min(at, other), max(at, other))
+      removed = @groups.remove(merged)
+      @groups[kept].tags.append(removed.tags)
+      @groups[kept].is_deferred = false
+      return kept
+    }
+  }
+
+  fail Refusal.nothing_to_join
+}
+
+fn can_join(a: Group, b: Group) -> Bool {
+  a.passenger == b.passenger and a.destination == b.destination and a.legs == b.legs
 }

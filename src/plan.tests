@@ -78,3 +78,36 @@ test "bags can be taken back from a flight until it closes" {
   plan.take_back(bo, at("19:40"))
   expect plan.groups[ada].legs == route("LH1") and plan.groups[bo].legs == []
 }
+
+test "bags that don't fit together can go once they're split" {
+  var plan = new_plan()
+  plan.split(di, ["D1", "D3"])
+  expect plan.groups[di].tags == ["D2"] and plan.groups[4].tags == ["D1", "D3"]
+  plan.book(4, route("QR1 QR2"), at("12:00"))
+  expect plan.is_waiting(plan.groups[di]) and plan.load(flight("QR1")) == 2
+}
+
+test "a split needs waiting bags on both sides" {
+  var plan = with_two_booked()
+  expect plan.split(di, []) fails :one_part
+  expect plan.split(di, ["D1", "D2", "D3"]) fails :one_part
+  expect plan.split(di, ["A1"]) fails :one_part
+  expect plan.split(ada, ["A1"]) fails :already_booked
+}
+
+test "split bags can be joined while they wait in the same place" {
+  var plan = new_plan()
+  plan.split(ada, ["A2"])
+  plan.book(4, route("LH4"), at("12:00"))
+  expect plan.join(ada) fails :nothing_to_join
+  plan.take_back(4, at("12:00"))
+  expect plan.join(each(ada, 4)) == ada
+  expect plan.groups == new_plan().groups
+}
+
+test "booking ends a deferral" {
+  var plan = new_plan()
+  plan.set_deferred(ada, true)
+  plan.book(ada, route("LH4"), at("12:00"))
+  expect not plan.groups[ada].is_deferred
+}
