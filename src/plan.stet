@@ -211,3 +211,19 @@ pub fn Plan.join(edit self, at: Size) -> Size {
 fn can_join(a: Group, b: Group) -> Bool {
   a.passenger == b.passenger and a.destination == b.destination and a.legs == b.legs
 }
+
+// Returns how many more bags each flight can take.
+pub fn Plan.room(self) -> List<Int> {
+  var room = @schedule.flights.map(flight => Int(flight.spare))
+  for group in @groups {
+    for leg in group.legs { room[Int(leg)] -= group.tags.size }
+  }
+
+  for id in @canceled { room[Int(id)] = 0 }
+  room
+}
+
+// Returns when a waiting group is first on the ground at the airport that it `reaches`.
+pub fn Plan.ready(self, group: Group, now: Moment) -> Moment {
+  if group.legs.last() is some(leg) { max(now, @schedule.flights[leg].arrives) } else { now }
+}
