@@ -1,0 +1,58 @@
+// The lines of the panel below each list, which describe the selected row.
+import extra/tui { Run, Style }
+import ./app { App }
+import ./plan { Group, Plan }
+import ./queue { Entry }
+import ./routes { Route }
+import ./schedule { FlightId }
+import ./wording
+
+pub const heading = Style { bold: true }
+pub const caution = Style { color: :yellow }
+pub const alarm = Style { color: :red, bold: true }
+
+pub fn title(app: App, group: Group) -> Text {
+  owner = app.owner(group)
+  split = if group.tags.size < owner.tags.size { "{group.tags.size} of " } else { "" }
+  destination = app.plan.schedule.airports[group.destination].code
+  "{owner.name} · {owner.booking} · {split}{wording.bags(owner.tags.size)} to {destination}"
+}
+
+pub fn of_entry(plan: Plan, entry: Entry, now: Moment) -> List<Run> {
+  group = plan.groups[entry.group]
+  var lines: List<Run> = [Run { text: "Tags {group.tags.join(" ")}" }]
+  if entry.earliest is some(route) {
+    lines.append(offer(plan, group, "1 Earliest", route, now))
+  } else {
+    lines.push(Run { text: "No route has room for these bags in time.", style: alarm })
+  }
+
+  if entry.fewer_transfers is some(route) {
+    lines.append(offer(plan, group, "2 Fewer transfers", route, now))
+  } else if entry.earliest is some(route) and route.legs.size > 1 {
+    lines.push(Run { text: "No route has fewer transfers.", style: Style { dim: true } })
+  }
+
+  lines
+}
+
+fn offer(plan: Plan, group: Group, name: Str, route: Route, now: Moment) -> List<Run> {
+  arrives = wording.full_time(plan.schedule, group.destination, route.arrives)
+  left = wording.span(route.closes - now)
+  text = "{name}: arrives {arrives}, {wording.transfers(route.legs)}, {left} left to act"
+  [Run { text, style: heading }] + leg_lines(plan, route.legs)
+}
+
+// Each line ends with the flight's free space, and the time on the ground before the next one.
+fn leg_lines(plan: Plan, legs: [FlightId]) -> List<Run> {
+  List.filled_by(legs.size, at => {
+    flight = plan.schedule.flights[legs[at]]
+    free = flight.spare - plan.load(legs[at])
+    var text = "  {wording.flight(plan.schedule, legs[at])}  {"{free}".pad_start(2)} free"
+    if legs.get(at + 1) is some(next) {
+      text.add(", wait {wording.span(plan.schedule.flights[next].departs - flight.arrives)}")
+    }
+
+    Run { text }
+  })
+}

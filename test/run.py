@@ -1,0 +1,17 @@
+#!/usr/bin/env python3
+"""Books one bag with the built program."""
+from pathlib import Path
+
+from desk import Desk
+
+Path("airports.csv").write_text(
+    "airport,time_zone,handling_minutes\nFRA,Europe/Berlin,45\nOSL,Europe/Oslo,30\n"
+)
+Path("flights.csv").write_text(
+    "flight,from,to,departs,arrives,spare\nSK1,FRA,OSL,2027-01-07 18:00,2027-01-07 20:00,1\n"
+)
+Path("bags.csv").write_text("tag,booking,passenger,destination\nA1,AAA,Ada,OSL\n")
+
+desk = Desk(".", "--hub", "FRA", "--at", "2027-01-07 12:00")
+desk.press("1", "Booked 1 bag for Ada on SK1.")
+desk.quit()
