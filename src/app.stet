@@ -9,12 +9,20 @@ pub type Choice = earliest | fewer_transfers
 
 pub data Notice { text: Text = "", is_warning: Bool = false }
 
+// A split that the agent is still choosing. `marked` has the tags that will make the new group.
+pub data Split { group: Size, marked: List<Text>, selected: Size = 0 }
+
+pub fn Split.toggle(edit self, tag: Str) {
+  if @marked.has(tag) { @marked.retain(other => other != tag) } else { @marked.push(tag) }
+}
+
 pub type App {
   pub readonly plan: Plan,
   pub readonly passengers: Frozen<List<Passenger>>,
   pub readonly queue: List<Entry> = [],
   pub selected: Size = 0,
   pub notice: Notice = Notice {},
+  pub split: Split? = none,
   queued_at: Moment,
 }
 
@@ -77,4 +85,30 @@ pub fn App.defer(edit self, now: Moment) {
   @plan.set_deferred(entry.group, not entry.is_deferred)
   @report(if entry.is_deferred { "Recalled {name}." } else { "Deferred {name}." }, now)
   if entry.is_deferred { @select_group(entry.group) }
+}
+
+// Starts with as many bags marked as would fit on the route that a split opens up.
+pub fn App.begin_split(edit self) {
+  entry = @selected_entry() else return
+  tags = @plan.groups[entry.group].tags
+  if tags.size == 1 { return @warn("There's only one bag here.") }
+  @split = Split { group: entry.group, marked: tags.first_items(entry.if_split?.bags else 1) }
+  @notice = Notice {}
+}
+
+pub fn App.confirm_split(edit self, now: Moment) {
+  split = copy (@split else return)
+  @plan.split(split.group, split.marked) catch refusal { return @warn(refusal.message) }
+  @split = none
+  name = @owner(@plan.groups[split.group]).name
+  @report("Split off {wording.bags(split.marked.size)} for {name}.", now)
+  @select_group(@plan.groups.size - 1)
+}
+
+pub fn App.join(edit self, now: Moment) {
+  entry = @selected_entry() else return
+  joined = @plan.join(entry.group) catch refusal { return @warn(refusal.message) }
+  group = @plan.groups[joined]
+  @report("Joined {wording.bags(group.tags.size)} for {@owner(group).name}.", now)
+  @select_group(joined)
 }

@@ -33,6 +33,13 @@ pub fn of_entry(plan: Plan, entry: Entry, now: Moment) -> List<Run> {
     lines.push(Run { text: "No route has fewer transfers.", style: Style { dim: true } })
   }
 
+  if entry.if_split is some(part) {
+    arrives = wording.full_time(plan.schedule, group.destination, part.route.arrives)
+    left = wording.span(part.route.closes - now)
+    text = "s Split: {wording.bags(part.bags)} could arrive {arrives}, {left} left to act"
+    lines.push(Run { text, style: caution })
+  }
+
   lines
 }
 

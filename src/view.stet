@@ -33,6 +33,7 @@ pub fn show(edit app: App, now: Moment) {
   )
   if ui.is_pressed(:char('q'), help: "quit") { ui.quit() }
   ui.key_help()
+  split_dialog(edit app, now)
 }
 
 fn queue_page(edit app: App, now: Moment) {
@@ -53,6 +54,30 @@ fn queue_page(edit app: App, now: Moment) {
   if ui.is_pressed(:char('1'), help: "earliest") { app.pick(:earliest, now) }
   if ui.is_pressed(:char('2'), help: "fewer") { app.pick(:fewer_transfers, now) }
   if ui.is_pressed(:char('d'), help: defer_help) { app.defer(now) }
+  if ui.is_pressed(:char('s'), help: "split") { app.begin_split() }
+  if ui.is_pressed(:char('j'), help: "join") { app.join(now) }
+}
+
+fn split_dialog(edit app: App, now: Moment) {
+  var split = copy (app.split else return)
+  group = copy app.plan.groups[split.group]
+  ui.dialog(
+    "split",
+    "Which of {app.owner(group).name}'s bags go separately?",
+    width: :fixed(60),
+    () => {
+      height = ui.Length.fixed(min(group.tags.size, 10))
+      split.selected = ui.list("tags", group.tags.size, split.selected, height: height, at => {
+        ui.label("[{if split.marked.has(group.tags[at]) { "x" } else { " " }}] {group.tags[at]}")
+      })
+
+      if ui.is_pressed(:char(' '), help: "mark") { split.toggle(group.tags[split.selected]) }
+      app.split = split
+      if ui.is_pressed(:enter, help: "split") { app.confirm_split(now) }
+      if ui.is_pressed(:escape, help: "keep together") { app.split = none }
+      ui.key_help()
+    },
+  )
 }
 
 fn queue_cell(app: App, entry: Entry, column: Size, now: Moment) {
@@ -68,6 +93,8 @@ fn queue_cell(app: App, entry: Entry, column: Size, now: Moment) {
     3 => ui.label(app.plan.schedule.airports[group.destination].code, style)
     4 => if entry.earliest is some(route) {
       ui.label(summary(app, entry, route), style)
+    } else if entry.if_split is not none {
+      ui.label("only if split", caution)
     } else {
       ui.label("no route", alarm)
     }

@@ -1,8 +1,9 @@
 // A Session runs the view with no terminal.
 import extra/tui { Frame }
-import ./world { ada, at, route }
+import ./world { ada, at, di, route }
 
 const down = "\x1b[B"
+const escape = "\x1b"
 
 type Desk { app: App, session: ui.Session, now: Moment }
 
@@ -53,6 +54,28 @@ test "deferred bags are marked, and their time keeps running" {
   expect desk.press("").contains("5m (deferred) Cy")
   desk.wait_until("15:16")
   expect desk.press("").contains("- (deferred) Cy 1 SYD no route")
+}
+
+test "bags that only fit apart are split when the agent says so" {
+  var desk = Desk.new()
+  screen = desk.press(down)
+  expect screen.contains("3h15 Di 3 SYD only if split")
+  expect screen.contains("s Split: 2 bags could arrive Fri 08 Jan 22:30, 3h15 left to act")
+  expect desk.press("1").contains("No route has room for these bags in time.")
+
+  // D1 and D2 are marked to begin with, and she swaps D2 for D3.
+  expect desk.press("s{down} {down} \r").contains("Di · DDD · 2 of 3 bags to SYD")
+  expect desk.press("1").contains("Booked 2 bags for Di on QR1 QR2.")
+  expect desk.app.plan.groups[di].tags == ["D2"] and desk.app.plan.groups[di].legs == []
+}
+
+test "a split can be abandoned or undone" {
+  var desk = Desk.new()
+  expect desk.press("s").contains("There's only one bag here.")
+  expect desk.press("{down}s{down}{down} \r").contains("Choose some of the bags, but not all")
+  _ = desk.press(escape)
+  expect desk.app.plan.groups == world.new_plan().groups
+  expect desk.press("s\rj").contains("Joined 3 bags for Di.")
 }
 
 test "no keys, clicks or waits break a screen of any size" (
