@@ -1,11 +1,20 @@
 // The state of the interface, and what the agent can do to it. There are no ports here, so the
 // caller says what time it is.
+import unicode
 import ./passengers { Passenger }
 import ./plan { Group, Plan, Refusal }
 import ./queue { Entry }
 import ./wording
 
 pub type Choice = earliest | fewer_transfers
+
+pub table Page | title: Str {
+  queue        | "Queue"
+  booked       | "Booked"
+}
+
+// A row of a page's list.
+pub type Row = waiting(entry: Size) | booked(group: Size)
 
 pub data Notice { text: Text = "", is_warning: Bool = false }
 
@@ -20,10 +29,14 @@ pub type App {
   pub readonly plan: Plan,
   pub readonly passengers: Frozen<List<Passenger>>,
   pub readonly queue: List<Entry> = [],
+  pub readonly page: Page = :queue,
+  pub readonly rows: List<Row> = [],
   pub selected: Size = 0,
   pub notice: Notice = Notice {},
   pub split: Split? = none,
   queued_at: Moment,
+  // A tag from the last pick. A group's position wouldn't do, since a join can change it.
+  last_picked: Text? = none,
 }
 
 pub fn App.new(take plan: Plan, take passengers: List<Passenger>, now: Moment) -> App {
@@ -34,17 +47,48 @@ pub fn App.new(take plan: Plan, take passengers: List<Passenger>, now: Moment) -
 
 pub fn App.owner(self, group: Group) -> read Passenger { @passengers[group.passenger] }
 
-pub fn App.selected_entry(self) -> Entry? { @queue.get(@selected) }
+pub fn App.selected_entry(self) -> Entry? {
+  if @rows.get(@selected) is some(:waiting(entry)) { @queue[entry] } else { none }
+}
 
-// The selection keeps its row, so it falls on the next bags once these have left the queue.
+pub fn App.selected_booking(self) -> Size? {
+  if @rows.get(@selected) is some(:booked(group)) { group } else { none }
+}
+
+pub fn App.turn_to(edit self, page: Page) {
+  @page = page
+  @selected = 0
+  @list_rows()
+}
+
 fn App.refresh(edit self, now: Moment) {
   @queue = queue.entries(@plan, now)
   @queued_at = now
-  @selected = max(min(@selected, @queue.size - 1), 0)
+  @list_rows()
+}
+
+// The selection keeps its row, so it falls on the next bags once these have left the list.
+fn App.list_rows(edit self) {
+  @rows = match @page {
+    :queue => List.filled_by(@queue.size, entry => Row.waiting(entry))
+    :booked => @bookings_by_name().map(group => Row.booked(group))
+  }
+
+  @selected = max(min(@selected, @rows.size - 1), 0)
+}
+
+fn App.bookings_by_name(self) -> List<Size> {
+  var booked = List<(Text, Size)>()
+  for at, group in @plan.groups {
+    if not @plan.is_waiting(group) { booked.push((unicode.name_key(@owner(group).name), at)) }
+  }
+
+  booked.sorted().map(((_, at)) => at)
 }
 
 fn App.select_group(edit self, group: Size) {
-  if @queue.find_where(entry => entry.group == group) is some(row) { @selected = row }
+  found = @rows.find_where(row => row is :waiting(entry) and @queue[entry].group == group)
+  if found is some(row) { @selected = row }
 }
 
 // Replaces the routes that have closed. The selection stays with its bags, wherever they move.
@@ -74,8 +118,31 @@ pub fn App.pick(edit self, choice: Choice, now: Moment) {
 
   @plan.book(entry.group, route.legs, now) catch refusal { return @warn(refusal.message) }
   group = @plan.groups[entry.group]
+  @last_picked = group.tags[0]
   flights = wording.numbers(@plan.schedule, route.legs)
   @report("Booked {wording.bags(group.tags.size)} for {@owner(group).name} on {flights}.", now)
+}
+
+pub fn App.undo_pick(edit self, now: Moment) {
+  picked = @plan.groups.find_where(group => {
+    @last_picked is some(tag) and group.tags.has(tag) and not @plan.is_waiting(group)
+  })
+
+  @take_back(
+    picked else return @warn("There's no pick to undo. Earlier ones are under Booked."),
+    now,
+  )
+}
+
+pub fn App.take_back(edit self, at: Size, now: Moment) {
+  @plan.take_back(at, now) catch refusal { return @warn(refusal.message) }
+  group = @plan.groups[at]
+  place = @plan.schedule.airports[@plan.reaches(group)].code
+  @report(
+    "Returned {wording.bags(group.tags.size)} for {@owner(group).name} to the queue at {place}.",
+    now,
+  )
+  @select_group(at)
 }
 
 // Sends the selected bags to the back of the queue, or brings them back if they're deferred.

@@ -20,7 +20,13 @@ pub fn title(app: App, group: Group) -> Text {
 
 pub fn of_entry(plan: Plan, entry: Entry, now: Moment) -> List<Run> {
   group = plan.groups[entry.group]
-  var lines: List<Run> = [Run { text: "Tags {group.tags.join(" ")}" }]
+  var lines: List<Run> = [tag_line(group)]
+  if not group.legs.is_empty() {
+    place = plan.schedule.airports[plan.reaches(group)].code
+    text = "Already sent to {place} on {wording.numbers(plan.schedule, group.legs)}."
+    lines.push(Run { text, style: caution })
+  }
+
   if entry.earliest is some(route) {
     lines.append(offer(plan, group, "1 Earliest", route, now))
   } else {
@@ -42,6 +48,12 @@ pub fn of_entry(plan: Plan, entry: Entry, now: Moment) -> List<Run> {
 
   lines
 }
+
+pub fn of_booking(plan: Plan, group: Group) -> List<Run> {
+  [tag_line(group)] + leg_lines(plan, group.legs)
+}
+
+fn tag_line(group: Group) -> Run { Run { text: "Tags {group.tags.join(" ")}" } }
 
 fn offer(plan: Plan, group: Group, name: Str, route: Route, now: Moment) -> List<Run> {
   arrives = wording.full_time(plan.schedule, group.destination, route.arrives)

@@ -1,8 +1,9 @@
 // What the screen shows, and what each key does.
 import extra/term_ui as ui
 import extra/tui { Run, Style }
-import ./app { App }
+import ./app { App, Page }
 import ./details { alarm, caution, heading }
+import ./plan { Group }
 import ./queue { Entry }
 import ./routes { Route }
 import ./wording
@@ -19,14 +20,24 @@ const queue_columns = [
   ui.TableColumn { title: "Fewer transfers", width: :fixed(17) },
 ]
 
+const booked_columns = [
+  ui.TableColumn { title: "Left", width: :fixed(6), align: :right },
+  ui.TableColumn { title: "Passenger" },
+  ui.TableColumn { title: "Bags", width: :fixed(4), align: :right },
+  ui.TableColumn { title: "To", width: :fit },
+  ui.TableColumn { title: "Arrives", width: :fixed(9) },
+  ui.TableColumn { title: "Flights" },
+]
+
 // This runs again after every key or timer, so change the state only inside a handler.
 pub fn show(edit app: App, now: Moment) {
   if ui.every("clock", 1s) { app.tick(now) }
-  hub = app.plan.hub
-  time = wording.full_time(app.plan.schedule, hub, now)
-  ui.label("{app.plan.schedule.airports[hub].code} {time}", style: heading, align: :right)
+  header(edit app, now)
+  match app.page {
+    :queue => queue_page(edit app, now)
+    :booked => booked_page(edit app, now)
+  }
 
-  queue_page(edit app, now)
   ui.text(
     app.notice.text,
     style: if app.notice.is_warning { alarm } else { Style { color: :green } },
@@ -36,15 +47,39 @@ pub fn show(edit app: App, now: Moment) {
   split_dialog(edit app, now)
 }
 
-fn queue_page(edit app: App, now: Moment) {
-  app.selected = ui.table_list(
-    "queue",
-    queue_columns,
-    app.queue.size,
-    app.selected,
-    (row, column) => { queue_cell(app, app.queue[row], column, now) },
-  )
+fn header(edit app: App, now: Moment) {
+  ui.row(gap: 2, () => {
+    var tab = Size(Int(app.page))
+    ui.tabs("pages", Page.all.map(page => page.title), edit tab, takes_focus: false)
+    if ui.is_pressed(:tab, help: "page") { tab = (tab + 1) % Page.all.size }
+    if tab != Int(app.page) { app.turn_to(Page.all[tab]) }
 
+    ui.spacer()
+    waiting = app.queue.sum(entry => app.plan.groups[entry.group].tags.size)
+    ui.label("{wording.bags(waiting)} waiting")
+    time = wording.full_time(app.plan.schedule, app.plan.hub, now)
+    ui.label("{app.plan.schedule.airports[app.plan.hub].code} {time}", heading)
+  })
+}
+
+fn row_list(edit app: App, columns: [ui.TableColumn], now: Moment) {
+  app.selected = ui.table_list(
+    app.page.name,
+    columns,
+    app.rows.size,
+    app.selected,
+    (row, column) => {
+      match app.rows[row] {
+        :waiting(entry) => queue_cell(app, app.queue[entry], column, now)
+        :booked(group) => booked_cell(app, app.plan.groups[group], column, now)
+      }
+    },
+  )
+}
+
+fn queue_page(edit app: App, now: Moment) {
+  row_list(edit app, queue_columns, now)
+  if ui.is_pressed(:char('u'), help: "undo") { app.undo_pick(now) }
   entry = app.selected_entry() else return detail_panel("", [Run { text: "No bags are waiting." }])
   detail_panel(
     details.title(app, app.plan.groups[entry.group]),
@@ -113,9 +148,39 @@ fn summary(app: App, entry: Entry, route: Route) -> Text {
   "{wording.short_time(app.plan.schedule, destination, route.arrives)} {stops}"
 }
 
+fn booked_page(edit app: App, now: Moment) {
+  row_list(edit app, booked_columns, now)
+  at = app.selected_booking() else return detail_panel("", [Run { text: "No bags are booked." }])
+  group = app.plan.groups[at]
+  detail_panel(details.title(app, group), details.of_booking(app.plan, group))
+  if ui.is_pressed(:char('u'), help: "take back") { app.take_back(at, now) }
+}
+
+fn booked_cell(app: App, group: Group, column: Size, now: Moment) {
+  schedule = app.plan.schedule
+  arrives = schedule.flights[group.legs[group.legs.size - 1]].arrives
+  match column {
+    0 => time_left(schedule.closes(group.legs[0]), now)
+    1 => ui.label(app.owner(group).name)
+    2 => ui.label("{group.tags.size}", align: :right)
+    3 => ui.label(schedule.airports[group.destination].code)
+    4 => ui.label(wording.short_time(schedule, group.destination, arrives))
+    else => ui.label(wording.numbers(schedule, group.legs))
+  }
+}
+
 fn time_left(closes: Moment?, now: Moment) {
   left = (closes else return ui.label("-", align: :right)) - now
-  style = if left < 15m { alarm } else if left < 1h { caution } else { Style {} }
+  style = if left < 0s {
+    Style { dim: true }
+  } else if left < 15m {
+    alarm
+  } else if left < 1h {
+    caution
+  } else {
+    Style {}
+  }
+
   ui.label(wording.span(left), style, :right)
 }
 

@@ -78,6 +78,26 @@ test "a split can be abandoned or undone" {
   expect desk.press("s\rj").contains("Joined 3 bags for Di.")
 }
 
+test "u undoes the last pick, and only that" {
+  var desk = Desk.new()
+  expect desk.press("{down}{down}11").contains("4 bags waiting")
+  expect desk.press("u").contains("Returned 2 bags for Bo to the queue at FRA.")
+  expect desk.press("u").contains("There's no pick to undo.")
+  expect desk.app.plan.groups[ada].legs == route("LH1 BA1")
+}
+
+test "booked bags are listed by name, and can be taken back from open flights" {
+  var desk = Desk.new()
+  screen = desk.press("1{down}1\t")
+  expect screen.contains("5h15 Ada 2 JFK Thu 22:40 LH1 BA1\n3h15 Cy 1 SYD Fri 22:30 QR1 QR2")
+  desk.wait_until("19:00")
+  expect desk.press("u").contains("Returned 2 bags for Ada to the queue at LHR.")
+  desk.wait_until("23:00")
+  expect desk.press("u").contains("it's too late to take these bags back")
+  desk.app.turn_to(:queue)
+  expect desk.press(down).contains("Already sent to LHR on LH1.")
+}
+
 test "no keys, clicks or waits break a screen of any size" (
   columns: u8,
   rows: u8,
