@@ -4,6 +4,7 @@ import unicode
 import ./passengers { Passenger }
 import ./plan { Group, Plan, Refusal }
 import ./queue { Entry }
+import ./schedule { FlightId }
 import ./wording
 
 pub type Choice = earliest | fewer_transfers
@@ -11,10 +12,11 @@ pub type Choice = earliest | fewer_transfers
 pub table Page | title: Str {
   queue        | "Queue"
   booked       | "Booked"
+  flights      | "Flights"
 }
 
 // A row of a page's list.
-pub type Row = waiting(entry: Size) | booked(group: Size)
+pub type Row = waiting(entry: Size) | booked(group: Size) | flight(FlightId)
 
 pub data Notice { text: Text = "", is_warning: Bool = false }
 
@@ -34,6 +36,7 @@ pub type App {
   pub selected: Size = 0,
   pub notice: Notice = Notice {},
   pub split: Split? = none,
+  pub canceling: FlightId? = none,
   queued_at: Moment,
   // A tag from the last pick. A group's position wouldn't do, since a join can change it.
   last_picked: Text? = none,
@@ -55,6 +58,10 @@ pub fn App.selected_booking(self) -> Size? {
   if @rows.get(@selected) is some(:booked(group)) { group } else { none }
 }
 
+pub fn App.selected_flight(self) -> FlightId? {
+  if @rows.get(@selected) is some(:flight(id)) { id } else { none }
+}
+
 pub fn App.turn_to(edit self, page: Page) {
   @page = page
   @selected = 0
@@ -72,9 +79,16 @@ fn App.list_rows(edit self) {
   @rows = match @page {
     :queue => List.filled_by(@queue.size, entry => Row.waiting(entry))
     :booked => @bookings_by_name().map(group => Row.booked(group))
+    :flights => @flight_rows()
   }
 
   @selected = max(min(@selected, @rows.size - 1), 0)
+}
+
+fn App.flight_rows(self) -> List<Row> {
+  var rows = List<Row>()
+  for id: FlightId, _ in @plan.schedule.flights { rows.push(:flight(id)) }
+  rows
 }
 
 fn App.bookings_by_name(self) -> List<Size> {
@@ -178,4 +192,31 @@ pub fn App.join(edit self, now: Moment) {
   group = @plan.groups[joined]
   @report("Joined {wording.bags(group.tags.size)} for {@owner(group).name}.", now)
   @select_group(joined)
+}
+
+// Says which other flights lose bags too, since their lists may already have gone out.
+pub fn App.cancel(edit self, id: FlightId, now: Moment) {
+  returned = @plan.load(id)
+  room_before = @plan.room()
+  @plan.cancel(id, now)
+  @canceling = none
+
+  room = @plan.room()
+  var lightened = List<FlightId>()
+  for other: FlightId, _ in @plan.schedule.flights {
+    if room[Int(other)] > room_before[Int(other)] { lightened.push(other) }
+  }
+
+  var text =
+    "Canceled {@plan.schedule.flights[id].number}. {wording.bags(returned)} returned to the queue."
+  if not lightened.is_empty() {
+    text.add(" That also changes the load on {wording.numbers(@plan.schedule, lightened)}.")
+  }
+
+  @report(text, now)
+}
+
+pub fn App.reinstate(edit self, id: FlightId, now: Moment) {
+  @plan.reinstate(id)
+  @report("Reinstated {@plan.schedule.flights[id].number}, with no bags on it.", now)
 }

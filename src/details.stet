@@ -53,6 +53,26 @@ pub fn of_booking(plan: Plan, group: Group) -> List<Run> {
   [tag_line(group)] + leg_lines(plan, group.legs)
 }
 
+pub fn of_flight(app: App, id: FlightId) -> List<Run> {
+  schedule = app.plan.schedule
+  flight = schedule.flights[id]
+  airport = schedule.airports[flight.from]
+  closes = wording.full_time(schedule, flight.from, schedule.closes(id))
+  status = if app.plan.canceled.has(id) {
+    Run { text: "Canceled.", style: alarm }
+  } else {
+    Run { text: "{wording.bags(app.plan.load(id))} booked, of space for {flight.spare}." }
+  }
+
+  [
+    Run { text: wording.flight(schedule, id), style: heading },
+    Run {
+      text: "Closes {closes}, since handling at {airport.code} takes {wording.span(airport.handling)}.",
+    },
+    status,
+  ]
+}
+
 fn tag_line(group: Group) -> Run { Run { text: "Tags {group.tags.join(" ")}" } }
 
 fn offer(plan: Plan, group: Group, name: Str, route: Route, now: Moment) -> List<Run> {

@@ -6,6 +6,7 @@ import ./details { alarm, caution, heading }
 import ./plan { Group }
 import ./queue { Entry }
 import ./routes { Route }
+import ./schedule { FlightId }
 import ./wording
 
 // The details take at least this many lines, so that the list above them seldom changes size.
@@ -29,6 +30,16 @@ const booked_columns = [
   ui.TableColumn { title: "Flights" },
 ]
 
+const flight_columns = [
+  ui.TableColumn { title: "Left", width: :fixed(6), align: :right },
+  ui.TableColumn { title: "Flight", width: :fit },
+  ui.TableColumn { title: "Route", width: :fit },
+  ui.TableColumn { title: "Departs", width: :fixed(16) },
+  ui.TableColumn { title: "Bags", width: :fixed(5), align: :right },
+  ui.TableColumn { title: "Space", width: :fixed(5), align: :right },
+  ui.TableColumn { title: "" },
+]
+
 // This runs again after every key or timer, so change the state only inside a handler.
 pub fn show(edit app: App, now: Moment) {
   if ui.every("clock", 1s) { app.tick(now) }
@@ -36,6 +47,7 @@ pub fn show(edit app: App, now: Moment) {
   match app.page {
     :queue => queue_page(edit app, now)
     :booked => booked_page(edit app, now)
+    :flights => flights_page(edit app, now)
   }
 
   ui.text(
@@ -45,6 +57,7 @@ pub fn show(edit app: App, now: Moment) {
   if ui.is_pressed(:char('q'), help: "quit") { ui.quit() }
   ui.key_help()
   split_dialog(edit app, now)
+  cancel_dialog(edit app, now)
 }
 
 fn header(edit app: App, now: Moment) {
@@ -72,6 +85,7 @@ fn row_list(edit app: App, columns: [ui.TableColumn], now: Moment) {
       match app.rows[row] {
         :waiting(entry) => queue_cell(app, app.queue[entry], column, now)
         :booked(group) => booked_cell(app, app.plan.groups[group], column, now)
+        :flight(id) => flight_cell(app, id, column, now)
       }
     },
   )
@@ -167,6 +181,46 @@ fn booked_cell(app: App, group: Group, column: Size, now: Moment) {
     4 => ui.label(wording.short_time(schedule, group.destination, arrives))
     else => ui.label(wording.numbers(schedule, group.legs))
   }
+}
+
+fn flights_page(edit app: App, now: Moment) {
+  row_list(edit app, flight_columns, now)
+  id = app.selected_flight() else return detail_panel("", [Run { text: "There are no flights." }])
+  detail_panel("", details.of_flight(app, id))
+  if app.plan.canceled.has(id) {
+    if ui.is_pressed(:char('r'), help: "reinstate") { app.reinstate(id, now) }
+  } else if ui.is_pressed(:char('c'), help: "cancel flight") {
+    app.canceling = id
+  }
+}
+
+fn flight_cell(app: App, id: FlightId, column: Size, now: Moment) {
+  schedule = app.plan.schedule
+  flight = schedule.flights[id]
+  match column {
+    0 => time_left(if app.plan.canceled.has(id) { none } else { schedule.closes(id) }, now)
+    1 => ui.label(flight.number)
+    2 => ui.label("{schedule.airports[flight.from].code} → {schedule.airports[flight.to].code}")
+    3 => ui.label(wording.full_time(schedule, flight.from, flight.departs))
+    4 => ui.label("{app.plan.load(id)}", align: :right)
+    5 => ui.label("{flight.spare}", align: :right)
+    else => ui.label(if app.plan.canceled.has(id) { "canceled" } else { "" }, alarm)
+  }
+}
+
+fn cancel_dialog(edit app: App, now: Moment) {
+  id = app.canceling else return
+  ui.dialog("cancel", "Is this flight canceled?", width: :fixed(60), () => {
+    ui.text(wording.flight(app.plan.schedule, id))
+    ui.text("{wording.bags(app.plan.load(id))} will return to the queue.")
+    if now > app.plan.schedule.flights[id].departs {
+      ui.text("It was due to have left already.", caution)
+    }
+
+    if ui.is_pressed(:char('y'), help: "yes, it's canceled") { app.cancel(id, now) }
+    if ui.is_pressed(:char('n'), help: "no") or ui.is_pressed(:escape) { app.canceling = none }
+    ui.key_help()
+  })
 }
 
 fn time_left(closes: Moment?, now: Moment) {

@@ -98,6 +98,19 @@ test "booked bags are listed by name, and can be taken back from open flights" {
   expect desk.press(down).contains("Already sent to LHR on LH1.")
 }
 
+test "a canceled flight returns its bags to the queue, once the agent confirms it" {
+  var desk = Desk.new()
+  expect desk.press("{down}{down}1\t\t{down}").contains("5h15 LH1 FRA → LHR Thu 07 Jan 18:00 2 3")
+  expect desk.press("c").contains("2 bags will return to the queue.")
+  expect desk.press("n").contains("6 bags waiting")
+
+  screen = desk.press("cy")
+  expect screen.contains("- LH1 FRA → LHR Thu 07 Jan 18:00 0 3 canceled")
+  expect screen.contains("2 bags returned to the queue. That also changes the load on BA1.")
+  expect desk.press("\t").contains("21h15 Ada 2 JFK Fri 12:40 direct")
+  expect desk.press("\t\t{down}r\t").contains("5h15 Ada 2 JFK Thu 22:40 1 stop")
+}
+
 test "no keys, clicks or waits break a screen of any size" (
   columns: u8,
   rows: u8,
