@@ -1,6 +1,7 @@
 // The state of the interface, and what the agent can do to it. There are no ports here, so the
 // caller says what time it is.
 import unicode
+import ./loading
 import ./passengers { Passenger }
 import ./plan { Group, Plan, Refusal }
 import ./queue { Entry }
@@ -37,6 +38,7 @@ pub type App {
   pub notice: Notice = Notice {},
   pub split: Split? = none,
   pub canceling: FlightId? = none,
+  pub open_list: List<Text>? = none,  // the lines of the loading list that she's reading
   queued_at: Moment,
   // A tag from the last pick. A group's position wouldn't do, since a join can change it.
   last_picked: Text? = none,
@@ -219,4 +221,8 @@ pub fn App.cancel(edit self, id: FlightId, now: Moment) {
 pub fn App.reinstate(edit self, id: FlightId, now: Moment) {
   @plan.reinstate(id)
   @report("Reinstated {@plan.schedule.flights[id].number}, with no bags on it.", now)
+}
+
+pub fn App.show_list(edit self, id: FlightId) {
+  @open_list = loading.list(@plan, @passengers, id).lines().map(line => copy line)
 }

@@ -51,7 +51,7 @@ spec fn copies(groups: [Group], tag: Text, passenger: Size, destination: Airport
   })
 }
 
-spec fn bags_on(groups: [Group], id: FlightId) -> Int {
+pub spec fn bags_on(groups: [Group], id: FlightId) -> Int {
   groups.sum(group => if group.legs.has(id) { group.tags.size } else { 0 })
 }
 

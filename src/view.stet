@@ -58,6 +58,7 @@ pub fn show(edit app: App, now: Moment) {
   ui.key_help()
   split_dialog(edit app, now)
   cancel_dialog(edit app, now)
+  list_dialog(edit app)
 }
 
 fn header(edit app: App, now: Moment) {
@@ -187,6 +188,7 @@ fn flights_page(edit app: App, now: Moment) {
   row_list(edit app, flight_columns, now)
   id = app.selected_flight() else return detail_panel("", [Run { text: "There are no flights." }])
   detail_panel("", details.of_flight(app, id))
+  if ui.is_pressed(:enter, help: "loading list") { app.show_list(id) }
   if app.plan.canceled.has(id) {
     if ui.is_pressed(:char('r'), help: "reinstate") { app.reinstate(id, now) }
   } else if ui.is_pressed(:char('c'), help: "cancel flight") {
@@ -219,6 +221,15 @@ fn cancel_dialog(edit app: App, now: Moment) {
 
     if ui.is_pressed(:char('y'), help: "yes, it's canceled") { app.cancel(id, now) }
     if ui.is_pressed(:char('n'), help: "no") or ui.is_pressed(:escape) { app.canceling = none }
+    ui.key_help()
+  })
+}
+
+fn list_dialog(edit app: App) {
+  lines = copy (app.open_list else return)
+  ui.dialog("list", "", width: :percent(95), height: :percent(90), () => {
+    ui.scroll_list("lines", lines.size, at => ui.label(lines[at]))
+    if ui.is_pressed(:escape, help: "close") or ui.is_pressed(:enter) { app.open_list = none }
     ui.key_help()
   })
 }

@@ -111,6 +111,12 @@ test "a canceled flight returns its bags to the queue, once the agent confirms i
   expect desk.press("\t\t{down}r\t").contains("5h15 Ada 2 JFK Thu 22:40 1 stop")
 }
 
+test "Enter shows a flight's loading list" {
+  var desk = Desk.new()
+  expect desk.press("1\t\t\r").contains("C1 Cy CCC SYD - QR2")
+  expect not desk.press(escape).contains("LOADING LIST")
+}
+
 test "no keys, clicks or waits break a screen of any size" (
   columns: u8,
   rows: u8,
