@@ -117,7 +117,8 @@ pub fn Plan.book(edit self, at: Size, route: [FlightId], now: Moment) {
   @groups[at].is_deferred = false
 }
 
-fn Plan.extend(edit self, at: Size, route: [FlightId]) {
+// Adds flights to a group's route, whatever the time. A new pick has to go through `book`.
+pub fn Plan.extend(edit self, at: Size, route: [FlightId]) {
   require at < @groups.size
 
   legs = @groups[at].legs + route

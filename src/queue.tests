@@ -1,3 +1,4 @@
+import ./saved
 import ./schedule { FlightId }
 import ./world { ada, at, bo, cy, di, flight, new_plan, route }
 
@@ -93,4 +94,18 @@ test "every offer can be booked, and the room that's offered is what's left" (st
       expect room[Int(id)] == if plan.canceled.has(id) { 0 } else { listed.spare - plan.load(id) }
     }
   }
+}
+
+test "whatever the agent has done is restored as it was" (steps: List<Step>) {
+  var plan = new_plan(), now = at("12:00")
+  for step in steps { take_step(edit plan, edit now, step) }
+  restored = saved.restore(saved.encode(plan), plan.schedule, plan.hub, world.stranded(), now)
+  expect restored.changes == [] and restored.plan.canceled == plan.canceled
+  expect in_order(restored.plan) == in_order(plan)
+}
+
+fn in_order(plan: Plan) -> List<Group> {
+  plan.groups
+    .map(group => Group { ..group, tags: group.tags.sorted() })
+    .sorted_by(group => copy group.tags)
 }

@@ -1,0 +1,147 @@
+// The plan as it's kept between runs. The agent may have edited her files since it was saved, so
+// it's restored by taking her steps again, under Plan's own rules.
+import json
+import ./passengers { Passenger }
+import ./plan { Plan }
+import ./schedule { AirportId, FlightId, Schedule }
+import ./sheet { BadInput }
+import ./wording
+
+// Flights are named by their keys. `passenger` only tells which groups came from one split.
+data SavedGroup { passenger: Size, tags: List<Text>, flights: List<Text>, is_deferred: Bool }
+data SavedPlan { hub: Text, canceled: List<Text>, groups: List<SavedGroup> }
+
+SavedPlan is json.Json { is_saved = true }
+
+pub fn encode(plan: Plan) -> Text {
+  json.encode(SavedPlan {
+    hub: plan.schedule.airports[plan.hub].code,
+    canceled: plan.canceled.map(id => copy plan.schedule.flights[id].key),
+    groups: plan.groups.map(group => SavedGroup {
+      passenger: group.passenger,
+      tags: group.tags,
+      flights: group.legs.map(leg => copy plan.schedule.flights[leg].key),
+      is_deferred: group.is_deferred,
+    }),
+  })
+}
+
+// `changes` tells the agent what couldn't be put back as she left it.
+pub data Restored { plan: Plan, changes: List<Text> = [] }
+
+pub fn restore(
+  source: [u8],
+  schedule: Schedule,
+  hub: AirportId,
+  passengers: [Passenger],
+  now: Moment,
+) -> Restored {
+  saved = json.decode_saved<SavedPlan>(source) catch e { fail problem("can't be read: {e}") }
+  if saved.hub != schedule.airports[hub].code { fail problem("is for the hub {saved.hub}") }
+
+  var ids = Map<Text, FlightId>()
+  for id: FlightId, flight in schedule.flights { ids[flight.key] = id }
+
+  var restored = Restored { plan: Plan.new(schedule, hub, passengers) }
+  for key in saved.canceled {
+    if ids.get(key) is some(id) { restored.plan.cancel(id, now) }
+  }
+
+  var work = Map<Text, Work>()
+  for at, group in saved.groups {
+    route = group.flights.map(key => ids.get(key) else fail missing_flight(key))
+    for tag in group.tags {
+      if work.has(tag) { fail problem("lists {tag} twice") }
+      work[tag] = Work { group: at, owner: group.passenger, route, is_deferred: group.is_deferred }
+    }
+  }
+
+  restored.note_removed(work, passengers)
+  var routes = List<(Size, List<FlightId>)>()
+  for at, passenger in passengers { routes.append(restored.regroup(at, passenger, work, now)) }
+  restored.rebook(routes, passengers, now)
+  restored
+}
+
+fn problem(message: Str) -> BadInput { BadInput { message: "plan.json {message}" } }
+
+// There's no telling whether the flight was canceled, or has left and been tidied away.
+fn missing_flight(key: Str) -> BadInput {
+  problem("has bags on {key}, which isn't in flights.csv. Put it back, and cancel it if need be")
+}
+
+// What had been done with a bag. `group` and `owner` are positions in the saved plan.
+data Work { group: Size, owner: Size, route: List<FlightId>, is_deferred: Bool }
+
+fn Restored.note_removed(edit self, work: Map<Text, Work>, passengers: [Passenger]) {
+  listed = Set.of(passengers.flat_map(passenger => copy passenger.tags))
+  for tag, _ in work {
+    if not listed.has(tag) {
+      @changes.push("{tag} has left bags.csv, so it's on no loading list.")
+    }
+  }
+}
+
+// Splits a passenger's one group as it was split before. Returns each part's position and route.
+fn Restored.regroup(
+  edit self,
+  at: Size,
+  passenger: Passenger,
+  work: Map<Text, Work>,
+  now: Moment,
+) -> List<(Size, List<FlightId>)> {
+  parts = passenger.tags.group_by(tag => work.get(tag)?.group).values()
+  done = parts.filter_map(tags => work.get(tags[0]).map(found => copy found))
+
+  // Bags that are new to her join the others, unless they're apart by choice or it's too late.
+  owners = Set.of(done.map(part => part.owner))
+  if owners.size + (parts.size - done.size) > 1 {
+    was_split = owners.size < done.size
+    has_left = done.any(part => part.route.any(leg => not @plan.schedule.is_open(leg, now)))
+    if not was_split and not has_left {
+      @changes.push("{passenger.name} has more bags now, and they all wait in the queue together.")
+      return []
+    }
+
+    @changes.push("{passenger.name} has more bags now, and they're apart from the others.")
+  }
+
+  var routes = List<(Size, List<FlightId>)>()
+  for number, tags in parts {
+    if number > 0 {
+      @plan.split(at, tags) catch e { panic("{e.message}") }
+    }
+
+    group = if number == 0 { at } else { @plan.groups.size - 1 }
+    @plan.set_deferred(group, work.get(tags[0])?.is_deferred else false)
+    if work.get(tags[0]) is some(part) { routes.push((group, part.route)) }
+  }
+
+  routes
+}
+
+// Flights that have closed are kept as far as they still hold. The rest of a route is kept only if
+// all of it does.
+fn Restored.rebook(
+  edit self,
+  routes: [(Size, List<FlightId>)],
+  passengers: [Passenger],
+  now: Moment,
+) {
+  for (at, route) in routes {
+    for leg in route {
+      if @plan.schedule.is_open(leg, now) { break }
+      @plan.extend(at, [leg]) catch _ { break }
+    }
+
+    group = copy @plan.groups[at]
+    rest = route[group.legs.size..]
+    last = rest.last() else continue
+    off = "{passengers[group.passenger].name} is off {wording.numbers(@plan.schedule, rest)}."
+    if @plan.schedule.flights[last].to == group.destination {
+      @plan.extend(at, rest) catch refusal { @changes.push("{off} {refusal.message}") }
+    } else {
+      @changes.push("{off} It no longer ends at their destination.")
+    }
+  }
+}

@@ -1,0 +1,103 @@
+import ./passengers
+import ./world { ada, at, bo, cy, di, flight, new_plan, route }
+
+// Ada goes by London, Bo goes direct, Cy is deferred, and one of Di's bags goes ahead.
+fn worked_on() -> Plan {
+  var plan = new_plan()
+  plan.book(ada, route("LH1 BA1"), at("12:00"))
+  plan.book(bo, route("LH4"), at("12:00"))
+  plan.set_deferred(cy, true)
+  plan.split(di, ["D3"])
+  plan.book(4, route("QR1 QR2"), at("12:00"))
+  plan.cancel(flight("QR0"), at("12:00"))
+  plan
+}
+
+// Restores that plan, after one text has replaced another in flights.csv and bags.csv.
+fn after_edit(before: Str, after: Str, time: Str = "13:00") -> Restored {
+  schedule = Schedule.read(world.airports_csv, world.flights_csv.replace(before, after))
+  hub = world.airport("FRA")
+  stranded = passengers.read(world.bags_csv.replace(before, after), schedule, hub)
+  restore(encode(worked_on()), schedule, hub, stranded, at(time))
+}
+
+fn flights_of(restored: Restored, tag: Str) -> Text {
+  group = restored.plan.groups.first_where(each => each.tags.has(tag)) else panic("no {tag}")
+  wording.numbers(restored.plan.schedule, group.legs)
+}
+
+test "picks, splits, deferrals and cancellations come back, even once the flights have left" {
+  restored = after_edit("nothing", "", each("12:00", "17:30", "23:59"))
+  expect restored.plan.groups == worked_on().groups and restored.changes == []
+  expect restored.plan.canceled == worked_on().canceled
+}
+
+test "a delay keeps its bags, unless it breaks their connection" {
+  expect after_edit("10:00,2027-01-08 12:40", "11:00,2027-01-08 13:40").changes == []
+
+  restored = after_edit("18:40", "18:41")
+  expect restored.changes == ["Ada is off LH1 BA1. Those flights don't connect."]
+  expect flights_of(restored, "A1") == ""
+  expect flights_of(after_edit("18:40", "18:41", each("17:30", "23:00")), "A1") == "LH1"
+}
+
+test "bags that no longer fit return to the queue together" {
+  restored = after_edit("12:40,5", "12:40,1")
+  expect restored.changes == ["Bo is off LH4. There isn't room for these bags."]
+  expect restored.plan.groups[bo] == new_plan().groups[bo]
+}
+
+test "bags aren't sent on to a destination that's no longer theirs" {
+  restored = after_edit("Ada,JFK", "Ada,SYD")
+  expect restored.changes == ["Ada is off LH1 BA1. It no longer ends at their destination."]
+  expect flights_of(after_edit("Ada,JFK", "Ada,SYD", "17:30"), "A1") == "LH1"
+}
+
+test "a bag that turns up joins its passenger's others, unless they've left or were split" {
+  together = after_edit("A2,A", "A3,AAA,Ada,JFK\nA2,A")
+  expect together.plan.groups[ada].tags == ["A1", "A3", "A2"] and flights_of(together, "A1") == ""
+  expect together.changes == ["Ada has more bags now, and they all wait in the queue together."]
+
+  late = after_edit("A1,A", "A3,AAA,Ada,JFK\nA1,A", "17:30")
+  expect flights_of(late, "A1") == "LH1 BA1" and flights_of(late, "A3") == ""
+  expect late.changes == ["Ada has more bags now, and they're apart from the others."]
+
+  split = after_edit("D2,", "D4,DDD,Di,SYD\nD2,")
+  expect flights_of(split, "D3") == "QR1 QR2" and split.plan.groups.size == 6
+}
+
+test "two passengers who turn out to be one are brought together" {
+  restored = after_edit("BBB,Bo", "AAA,Ada")
+  expect restored.plan.groups[ada].tags.size == 4 and flights_of(restored, "B1") == ""
+}
+
+test "a new passenger or a new spelling disturbs nothing, and a removed bag is reported" {
+  expect after_edit("C1,", "E1,EEE,Ed,JFK\nC1,").changes == []
+  expect flights_of(after_edit("Ada", "Ada King"), "A1") == "LH1 BA1"
+
+  restored = after_edit("A2,AAA,Ada,JFK\n", "")
+  expect restored.changes == ["A2 has left bags.csv, so it's on no loading list."]
+  expect restored.plan.load(flight("LH1")) == 1
+}
+
+fn refusal(source: Str) -> Text {
+  _ = restore(
+    source,
+    world.network(),
+    world.airport("FRA"),
+    world.stranded(),
+    at("13:00"),
+  ) catch e {
+    return e.message
+  }
+
+  "it was accepted"
+}
+
+test "a plan that can't be trusted is refused" {
+  text = encode(worked_on())
+  expect refusal(text[..text.size - 1]).starts_with("plan.json can't be read: ")
+  expect refusal(text.replace("\"FRA\"", "\"LHR\"")) == "plan.json is for the hub LHR"
+  expect refusal(text.replace("B1", "A1")) == "plan.json lists A1 twice"
+  expect refusal(text.replace("LH4", "LH5")).contains("bags on 2027-01-08-FRA-LH5, which isn't in")
+}
