@@ -38,7 +38,9 @@ pub type App {
   pub notice: Notice = Notice {},
   pub split: Split? = none,
   pub canceling: FlightId? = none,
-  pub open_list: List<Text>? = none,  // the lines of the loading list that she's reading
+  pub reading: List<Text>? = none,  // the lines of a loading list or a report that she has open
+  pub is_saved: Bool = false,
+  pub save_problem: Text? = none,
   queued_at: Moment,
   // A tag from the last pick. A group's position wouldn't do, since a join can change it.
   last_picked: Text? = none,
@@ -117,7 +119,9 @@ pub fn App.tick(edit self, now: Moment) {
   if group is some(at) { @select_group(at) }
 }
 
+// Every change to the plan ends here.
 fn App.report(edit self, text: Str, now: Moment) {
+  @is_saved = false
   @notice = Notice { text }
   @refresh(now)
 }
@@ -224,5 +228,5 @@ pub fn App.reinstate(edit self, id: FlightId, now: Moment) {
 }
 
 pub fn App.show_list(edit self, id: FlightId) {
-  @open_list = loading.list(@plan, @passengers, id).lines().map(line => copy line)
+  @reading = loading.list(@plan, @passengers, id).lines().map(line => copy line)
 }

@@ -8,8 +8,10 @@ import system
 import terminal
 import extra/term_ui as ui
 import ./app { App }
+import ./output { Output }
 import ./passengers
 import ./plan { Plan }
+import ./saved { Restored }
 import ./schedule { Schedule }
 import ./sheet { BadInput }
 import ./view
@@ -43,15 +45,51 @@ fn run(options: Options) -> ui.Ending {
     clock_shift = start - Clock.now()
   }
 
-  var app = App.new(Plan.new(schedule, hub, stranded), stranded, Clock.now() + clock_shift)
-  run_on_screen(edit app, clock_shift)
+  output = Output.new(folder)
+  _lock = output.lock()
+  now = Clock.now() + clock_shift
+  restored = match output.read_plan() {
+    some(source) => saved.restore(source, schedule, hub, stranded, now)
+    none => Restored { plan: Plan.new(schedule, hub, stranded) }
+  }
+
+  var desk = Desk { app: App.new(restored.plan, stranded, now), output }
+  if not restored.changes.is_empty() {
+    desk.app.reading = ["THE FILES HAVE CHANGED SINCE THE LAST RUN"] + restored.changes
+  }
+
+  ending = run_on_screen(edit desk, clock_shift)
+  if not desk.app.is_saved { desk.save() }
+  if desk.app.save_problem is some(problem) {
+    fail BadInput { message: "the last changes aren't saved: {problem}" }
+  }
+
+  ending
+}
+
+type Desk { app: App, output: Output }
+
+fn Desk.save(edit self) {
+  @output.write(@app.plan) catch e {
+    @app.save_problem = "{e}"
+    return
+  }
+
+  (@app.is_saved, @app.save_problem) = (true, none)
+}
+
+// A change is saved before the screen that confirms it is painted.
+fn Desk.show(edit self, now: Moment) {
+  view.show(edit @app, now)
+  may_try = ui.every("retry", 2s) or @app.save_problem is none
+  if not @app.is_saved and may_try { @save() }
 }
 
 // Takes over the terminal, runs the view until it ends, and then puts the terminal back.
-fn run_on_screen(edit app: App, clock_shift: Duration) -> ui.Ending {
+fn run_on_screen(edit desk: Desk, clock_shift: Duration) -> ui.Ending {
   (ending, received) = terminal.full_screen(time_to_stop, screen => with ScreenIo = screen.io() {
-    ui.run(edit app, (edit draft, edit provider) => with ui.View = edit provider {
-      view.show(edit draft, Clock.now() + clock_shift)
+    ui.run(edit desk, (edit draft, edit provider) => with ui.View = edit provider {
+      draft.show(Clock.now() + clock_shift)
     })
   }) catch e {
     fail BadInput { message: "can't use the terminal: {e}" }

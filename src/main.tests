@@ -1,6 +1,8 @@
 // These tests run the real main on a simulated machine, so waiting takes no time.
 import extra/tui
-import server/scenarios { HostProcess, becomes_true, run_command, start_command, write_file }
+import server/scenarios {
+  HostProcess, becomes_true, read_file, run_command, start_command, write_file,
+}
 import ./world
 
 const at_noon = "day --hub fra --at 2027-01-07T12:00"
@@ -71,5 +73,76 @@ test "it says why it can't start" with scenarios {
     expect refusal("day --hub FRA --at noon").starts_with("bags: --at noon isn't a date and time")
     write_file("day/bags.csv", "{world.bags_csv}\nE1,EEE,Ed,XXX")
     expect refusal() == "bags: bags.csv, line 10: XXX isn't in airports.csv\n"
+  })
+}
+
+const plan_file = "day/rerouted/plan.json"
+
+test "a pick that was confirmed is kept, however the program ends" with scenarios {
+  with_files(() => {
+    program = start()
+    press(program, "1", "Booked 1 bag for Cy")
+    match each(0..3) {
+      0 => quit(program)
+      1 => program.signal(:kill)
+      else => scenarios.power_loss()
+    }
+
+    press(start(), "\t", "QR1 QR2")
+  })
+}
+
+test "a full disk is shown, and the work is saved once there's room" with scenarios {
+  with_files(() => {
+    program = start()
+    scenarios.set_disk_fault(:full)
+    press(program, "1", "NOT SAVED")
+    scenarios.set_disk_fault(:ok)
+    expect becomes_true(5s, () => not screen(program).contains("NOT SAVED"))
+    program.signal(:kill)
+    press(start(), "\t", "QR1 QR2")
+  })
+}
+
+test "quitting with unsaved work is a failure, and leaves the last plan whole" with scenarios {
+  with_files(() => {
+    program = start()
+    press(program, "1", "7 bags waiting")
+    scenarios.set_disk_fault(:full)
+    program.type_text("\x1b[B1q")
+    expect program.wait_for_exit(5s) == 1
+    scenarios.set_disk_fault(:ok)
+    press(start(), "", "7 bags waiting")
+  })
+}
+
+test "of two agents who start at once, only one gets the bags" with scenarios {
+  with_files(() => {
+    programs = List.filled_by(2, _ => start_command(at_noon, has_terminal: true))
+    scenarios.wait(1s)
+    expect programs.count(program => program.exit_code() == 1) == 1
+    expect refusal() == "bags: these bags are already open on another screen\n"
+    quit(programs.first_where(program => program.exit_code() is none) else panic("both ended"))
+    quit(start())
+  })
+}
+
+test "a plan that can't be read is left as it is" with scenarios {
+  with_files(() => {
+    write_file(plan_file, "[")
+    expect run_command(at_noon, has_terminal: true).exit_code == 1
+    expect refusal().contains("plan.json can't be read") and read_file(plan_file) == "["
+  })
+}
+
+test "the agent is told what her edits have undone" with scenarios {
+  with_files(() => {
+    program = start()
+    press(program, "1", "Booked 1 bag for Cy")
+    quit(program)
+    write_file("day/flights.csv", world.flights_csv.replace("23:45", "23:50"))
+    again = start_command(at_noon, has_terminal: true)
+    press(again, "", "Cy is off QR1 QR2. Those flights don't connect.")
+    press(again, "\r", "8 bags waiting")
   })
 }

@@ -54,11 +54,12 @@ pub fn show(edit app: App, now: Moment) {
     app.notice.text,
     style: if app.notice.is_warning { alarm } else { Style { color: :green } },
   )
+  if app.save_problem is some(problem) { ui.text("NOT SAVED: {problem}", style: alarm) }
   if ui.is_pressed(:char('q'), help: "quit") { ui.quit() }
   ui.key_help()
   split_dialog(edit app, now)
   cancel_dialog(edit app, now)
-  list_dialog(edit app)
+  reading_dialog(edit app)
 }
 
 fn header(edit app: App, now: Moment) {
@@ -225,11 +226,11 @@ fn cancel_dialog(edit app: App, now: Moment) {
   })
 }
 
-fn list_dialog(edit app: App) {
-  lines = copy (app.open_list else return)
-  ui.dialog("list", "", width: :percent(95), height: :percent(90), () => {
+fn reading_dialog(edit app: App) {
+  lines = copy (app.reading else return)
+  ui.dialog("reading", "", width: :percent(95), height: :percent(90), () => {
     ui.scroll_list("lines", lines.size, at => ui.label(lines[at]))
-    if ui.is_pressed(:escape, help: "close") or ui.is_pressed(:enter) { app.open_list = none }
+    if ui.is_pressed(:escape, help: "close") or ui.is_pressed(:enter) { app.reading = none }
     ui.key_help()
   })
 }
