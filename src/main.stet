@@ -45,8 +45,9 @@ fn run(options: Options) -> ui.Ending {
     clock_shift = start - Clock.now()
   }
 
-  output = Output.new(folder)
+  var output = Output.new(folder)
   _lock = output.lock()
+  output.read_lists()
   now = Clock.now() + clock_shift
   restored = match output.read_plan() {
     some(source) => saved.restore(source, schedule, hub, stranded, now)
@@ -70,7 +71,7 @@ fn run(options: Options) -> ui.Ending {
 type Desk { app: App, output: Output }
 
 fn Desk.save(edit self) {
-  @output.write(@app.plan) catch e {
+  @output.write(@app.plan, @app.passengers) catch e {
     @app.save_problem = "{e}"
     return
   }

@@ -146,3 +146,35 @@ test "the agent is told what her edits have undone" with scenarios {
     press(again, "\r", "8 bags waiting")
   })
 }
+
+fn list_of(key: Str) -> Text { read_file("day/rerouted/lists/{key}.txt") else "" }
+
+test "each flight with bags has a list on disk, which follows a cancellation" with scenarios {
+  with_files(() => {
+    program = start()
+    press(program, "1", "Booked 1 bag for Cy")
+    expect list_of("2027-01-07-FRA-QR1").ends_with("C1   Cy         CCC      SYD  -          QR2\n")
+    expect list_of("2027-01-08-DOH-QR2").ends_with("QR1        deliver\n")
+    expect list_of("2027-01-07-FRA-LH1") == ""
+
+    press(program, "\t\tcy", "Canceled QR1.")
+    expect list_of("2027-01-07-FRA-QR1").ends_with("CANCELED. Load nothing.\n")
+    expect list_of("2027-01-08-DOH-QR2").ends_with("No bags to load.\n")
+  })
+}
+
+test "wherever a change is cut off, the next start makes the lists match the plan" with scenarios {
+  with_files(() => {
+    program = start()
+    press(program, "1", "Booked 1 bag for Cy")
+    scenarios.set_disk_fault(:slow(100ms))
+    program.type_text("u")
+    scenarios.wait(50ms + 100ms * each(0..7))
+    scenarios.power_loss()
+    scenarios.set_disk_fault(:ok)
+
+    is_booked = screen(start()).contains("7 bags waiting")
+    expect list_of("2027-01-07-FRA-QR1").contains("C1") == is_booked
+    expect list_of("2027-01-08-DOH-QR2").contains("C1") == is_booked
+  })
+}

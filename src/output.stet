@@ -1,11 +1,17 @@
 // What the program writes, which is all under FOLDER/rerouted.
 import io
 import system { Path }
+import ./loading
+import ./passengers { Passenger }
 import ./plan { Plan }
 import ./saved
+import ./schedule { FlightId }
 import ./sheet { BadInput }
 
-pub type Output { folder: Path }
+pub type Output {
+  folder: Path,
+  lists: Map<Text, Text> = Map(),  // what each loading list's file holds, by its flight's key
+}
 
 pub fn Output.new(input_folder: Path) -> Output { Output { folder: "{input_folder}/rerouted" } }
 
@@ -22,4 +28,30 @@ pub fn Output.read_plan(self) -> List<u8>? {
   io.read("{@folder}/plan.json") catch io.Error { reason: :missing, .. } { none }
 }
 
-pub fn Output.write(edit self, plan: Plan) { io.save("{@folder}/plan.json", saved.encode(plan)) }
+// Finds the lists from earlier runs, so that `write` mends any that are out of date. The lock has
+// to be held.
+pub fn Output.read_lists(edit self) {
+  io.make_folders("{@folder}/lists")
+  for name in io.list_names("{@folder}/lists") {
+    key = name.strip_suffix(".txt") else continue
+    @lists[key] = io.read("{@folder}/lists/{name}").utf8_lossy()
+  }
+}
+
+// The plan goes first, since the lists can be made again from it. A flight gets a list with its
+// first bag. If it loses them all, the list stays and says so, as a copy may have gone to the ramp.
+pub fn Output.write(edit self, plan: Plan, passengers: [Passenger]) {
+  io.save("{@folder}/plan.json", saved.encode(plan))
+
+  in_use = Set.of(plan.groups.flat_map(group => copy group.legs))
+  for id: FlightId, flight in plan.schedule.flights {
+    if not in_use.has(id) and not @lists.has(flight.key) { continue }
+    list = loading.list(plan, passengers, id)
+    if @lists.get(flight.key) == list { continue }
+
+    // A save that fails may still have replaced the file.
+    @lists[flight.key] = ""
+    io.save("{@folder}/lists/{flight.key}.txt", list)
+    @lists[flight.key] = list
+  }
+}
