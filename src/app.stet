@@ -34,6 +34,8 @@ pub type App {
   pub readonly queue: List<Entry> = [],
   pub readonly page: Page = :queue,
   pub readonly rows: List<Row> = [],
+  pub readonly filter: Text = "",
+  pub is_typing_filter: Bool = false,
   pub selected: Size = 0,
   pub notice: Notice = Notice {},
   pub split: Split? = none,
@@ -72,6 +74,12 @@ pub fn App.turn_to(edit self, page: Page) {
   @list_rows()
 }
 
+pub fn App.set_filter(edit self, filter: Str) {
+  @filter = filter
+  @selected = 0
+  @list_rows()
+}
+
 fn App.refresh(edit self, now: Moment) {
   @queue = queue.entries(@plan, now)
   @queued_at = now
@@ -86,7 +94,33 @@ fn App.list_rows(edit self) {
     :flights => @flight_rows()
   }
 
+  if not @filter.is_blank() {
+    wanted = unicode.name_key(@filter)
+    @rows = @rows.filter(row => @names(row).any(name => unicode.name_key(name).contains(wanted)))
+  }
+
   @selected = max(min(@selected, @rows.size - 1), 0)
+}
+
+// Returns all that a row can be found by.
+fn App.names(self, row: Row) -> List<Text> {
+  match row {
+    :waiting(entry) => @group_names(@plan.groups[@queue[entry].group])
+    :booked(group) => @group_names(@plan.groups[group])
+    :flight(id) => {
+      flight = @plan.schedule.flights[id]
+      airports = [flight.from, flight.to].map(airport => copy @plan.schedule.airports[airport].code)
+      airports + [flight.number]
+    }
+  }
+}
+
+fn App.group_names(self, group: Group) -> List<Text> {
+  owner = @owner(group)
+  flights = group.legs.map(leg => copy @plan.schedule.flights[leg].number)
+  group.tags
+    + flights
+    + [owner.name, owner.booking, @plan.schedule.airports[group.destination].code]
 }
 
 fn App.flight_rows(self) -> List<Row> {

@@ -44,6 +44,7 @@ const flight_columns = [
 pub fn show(edit app: App, now: Moment) {
   if ui.every("clock", 1s) { app.tick(now) }
   header(edit app, now)
+  filter_line(edit app)
   match app.page {
     :queue => queue_page(edit app, now)
     :booked => booked_page(edit app, now)
@@ -77,6 +78,41 @@ fn header(edit app: App, now: Moment) {
   })
 }
 
+fn filter_line(edit app: App) {
+  if app.is_typing_filter {
+    ui.row(gap: 1, () => {
+      ui.label("Find", caution)
+      var text = copy app.filter
+      if ui.text_input("filter", edit text, "a name, booking, tag, airport or flight") {
+        app.is_typing_filter = false
+      }
+
+      if text != app.filter { app.set_filter(text) }
+    })
+  } else if not app.filter.is_empty() {
+    ui.label("Showing only \"{app.filter}\". Esc shows everything.", caution)
+  }
+
+  if ui.is_pressed(:char('/'), help: "find") {
+    app.is_typing_filter = true
+    app.set_filter("")
+    ui.focus("filter")
+  }
+
+  // Once she has typed it, the line above names this key, and the help has no room for it.
+  help = if app.is_typing_filter { "show everything" } else { "" }
+  if (app.is_typing_filter or not app.filter.is_empty()) and ui.is_pressed(:escape, help: help) {
+    app.is_typing_filter = false
+    app.set_filter("")
+  }
+}
+
+fn empty_panel(app: App, text: Str) {
+  detail_panel("", [
+    Run { text: if app.filter.is_blank() { text } else { "Nothing here matches." } },
+  ])
+}
+
 fn row_list(edit app: App, columns: [ui.TableColumn], now: Moment) {
   app.selected = ui.table_list(
     app.page.name,
@@ -96,7 +132,7 @@ fn row_list(edit app: App, columns: [ui.TableColumn], now: Moment) {
 fn queue_page(edit app: App, now: Moment) {
   row_list(edit app, queue_columns, now)
   if ui.is_pressed(:char('u'), help: "undo") { app.undo_pick(now) }
-  entry = app.selected_entry() else return detail_panel("", [Run { text: "No bags are waiting." }])
+  entry = app.selected_entry() else return empty_panel(app, "No bags are waiting.")
   detail_panel(
     details.title(app, app.plan.groups[entry.group]),
     details.of_entry(app.plan, entry, now),
@@ -166,7 +202,7 @@ fn summary(app: App, entry: Entry, route: Route) -> Text {
 
 fn booked_page(edit app: App, now: Moment) {
   row_list(edit app, booked_columns, now)
-  at = app.selected_booking() else return detail_panel("", [Run { text: "No bags are booked." }])
+  at = app.selected_booking() else return empty_panel(app, "No bags are booked.")
   group = app.plan.groups[at]
   detail_panel(details.title(app, group), details.of_booking(app.plan, group))
   if ui.is_pressed(:char('u'), help: "take back") { app.take_back(at, now) }
@@ -187,7 +223,7 @@ fn booked_cell(app: App, group: Group, column: Size, now: Moment) {
 
 fn flights_page(edit app: App, now: Moment) {
   row_list(edit app, flight_columns, now)
-  id = app.selected_flight() else return detail_panel("", [Run { text: "There are no flights." }])
+  id = app.selected_flight() else return empty_panel(app, "There are no flights.")
   detail_panel("", details.of_flight(app, id))
   if ui.is_pressed(:enter, help: "loading list") { app.show_list(id) }
   if app.plan.canceled.has(id) {

@@ -117,6 +117,16 @@ test "Enter shows a flight's loading list" {
   expect not desk.press(escape).contains("LOADING LIST")
 }
 
+test "/ finds bags by name, booking or tag, and what's typed there picks nothing" {
+  var desk = Desk.new()
+  screen = desk.press("/{each("ada", "aaa", "a1")}\r")
+  expect screen.contains("5h15 Ada") and not screen.contains("Cy")
+  expect desk.press("1").contains("Nothing here matches.")
+  expect desk.press("\t").contains("Ada 2 JFK Thu 22:40 LH1 BA1")
+  expect desk.press("\t/doh\r").contains("QR2") and desk.app.rows.size == 3
+  expect desk.press(escape).contains("LH4") and desk.app.rows.size == 8
+}
+
 test "no keys, clicks or waits break a screen of any size" (
   columns: u8,
   rows: u8,
