@@ -15,3 +15,12 @@ Path("bags.csv").write_text("tag,booking,passenger,destination\nA1,AAA,Ada,OSL\n
 desk = Desk(".", "--hub", "FRA", "--at", "2027-01-07 12:00")
 desk.press("1", "Booked 1 bag for Ada on SK1.")
 desk.quit()
+
+assert Path("rerouted/lists/2027-01-07-FRA-SK1.txt").read_text() == """\
+LOADING LIST
+SK1    FRA Thu 07 Jan 18:00 → OSL Thu 07 Jan 20:00
+1 bag, of space for 1. Closes Thu 07 Jan 17:15.
+
+Tag  Passenger  Booking  To   Comes off  Goes on
+A1   Ada        AAA      OSL  -          deliver
+"""
