@@ -152,6 +152,8 @@ pub fn Plan.cancel(edit self, id: FlightId, now: Moment) {
   }
 
   for at in 0..@groups.size {
+    invariant every done in 0..at { not @groups[done].legs.has(id) }
+
     position = @groups[at].legs.find(id) else continue
     first_open = @groups[at].legs[..position].find_where(leg => @schedule.is_open(leg, now))
     @cut_route(at, first_open else position)
