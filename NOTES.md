@@ -5,6 +5,9 @@
   closes one handling time before its first flight leaves.
 - **What if a later flight of a route is canceled once the bags are on their way?** They stay on
   any earlier flight that has closed, and return to the queue at the airport where that lands.
+- **What if a passenger's bag is added to bags.csv after her others were booked?** They all return
+  to the queue together. But if she was split, or one of her flights has closed, the new bag waits
+  apart without the agent having chosen that, and the agent is told.
 
 ## Rules that must always hold
 1. Every connection allows at least that airport's handling time, including across midnight and
@@ -16,3 +19,27 @@
 6. The queue offers the earliest arrival there is, and leads with the bags whose best chance closes
    soonest.
 7. The loading lists say what the agent picked, and her work survives a restart.
+
+## Other rules
+- A passenger is a booking and a name, in any case. Her bags must share a destination.
+- A mistake in a file stops the program, which names the line. So does a local time that's skipped
+  or repeated as the clocks change, unless it has an offset such as `+01:00`.
+- Of routes that arrive together, the earliest offered has the fewest flights, and then closes last.
+- The second offer has the fewest transfers there are, and is shown only if that's fewer.
+- Every passenger is offered all of the space that's free. Only a pick holds space.
+- Bags that only fit apart take their place in the queue from the chance that a split would give.
+  Bags with no route come after the rest, and deferred bags come last, with their time still running.
+- If a route closes as it's picked, the pick is refused, and no other route is booked.
+- Only waiting bags can be split, and split bags can be joined while they wait on the same route.
+- Bags can be taken back from a flight until it closes. A flight can be canceled even after it was
+  due to leave, and a reinstated one comes back empty.
+- A flight that loses all of its bags keeps its list, which says that there's nothing to load.
+- At a start, a saved route is checked against the files again. Its closed flights are kept as far as
+  they hold, and the rest only if all of it holds. A bag that has left bags.csv leaves the lists.
+- A flight is known by its number, airport and local date of departure. The program won't start if
+  one with bags on it has left flights.csv. So for a delay past midnight, add a row for the new date,
+  and cancel the old one.
+- It also won't start on a saved plan that's damaged or is for another hub, or on a folder that's
+  open on another screen.
+- If a save fails, the screen says so and it's tried again every two seconds. If the work is still
+  unsaved when she quits, the exit code is 1.
