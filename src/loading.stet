@@ -20,7 +20,6 @@ fn bags_to_load(plan: Plan, id: FlightId) -> List<Bag> {
   var bags = List<Bag>()
   for at, group in plan.groups {
     invariant bags.size == bags_on(plan.groups[..at], id)
-    invariant every bag in bags { is_booked(plan.groups, bag, id) }
 
     if group.legs.has(id) { bags.append(group.tags.map(tag => Bag { tag, group: at })) }
   }

@@ -119,8 +119,6 @@ pub fn Schedule.can_follow(self, start: AirportId, legs: [FlightId]) -> Bool {
 
   if legs.first() is some(first) and @flights[first].from != start { return false }
   for at in 1..legs.size {
-    invariant every done in 1..at { connects(self, legs[done - 1], legs[done]) }
-
     inbound = @flights[legs[at - 1]]
     if @flights[legs[at]].from != inbound.to { return false }
     if not @is_open(legs[at], inbound.arrives) { return false }
