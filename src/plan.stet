@@ -86,7 +86,16 @@ pub fn Plan.reaches(self, group: Group) -> AirportId {
   if group.legs.last() is some(leg) { @schedule.flights[leg].to } else { @hub }
 }
 
-pub fn Plan.is_waiting(self, group: Group) -> Bool { @reaches(group) != group.destination }
+pub fn Plan.is_waiting(self, group: Group) -> Bool {
+  // Bags stop waiting only when their last flight lands at their destination.
+  claim if group.legs.size == 0 {
+    result == (group.destination != @hub)
+  } else {
+    result == (group.destination != @schedule.flights[group.legs[group.legs.size - 1]].to)
+  }
+
+  @reaches(group) != group.destination
+}
 
 pub fn Plan.load(self, id: FlightId) -> Int {
   claim result == bags_on(@groups, id)
