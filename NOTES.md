@@ -8,6 +8,10 @@
 - **What if a passenger's bag is added to bags.csv after her others were booked?** They all return
   to the queue together. But if she was split, or one of her flights has closed, the new bag waits
   apart without the agent having chosen that, and the agent is told.
+- **What if an edit to the files leaves too little time between a pick and its flight?** The pick is
+  undone at the next start, and the agent is told. That's so even if the flight has left, since the
+  program can't know that the bags were loaded. If the handling time still fits after the pick, it
+  stands, even though the flight may now have closed.
 
 ## Rules that must always hold
 1. Every connection allows at least that airport's handling time, including across midnight and
@@ -36,6 +40,8 @@
 - A flight that loses all of its bags keeps its list, which says that there's nothing to load.
 - At a start, a saved route is checked against the files again. Its closed flights are kept as far as
   they hold, and the rest only if all of it holds. A bag that has left bags.csv leaves the lists.
+- Joined bags count as picked when the later of them were. In a plan from before pick times were
+  saved, a flight counts as picked when the plan is next opened, or when it closed if that's sooner.
 - A flight is known by its number, airport and local date of departure. The program won't start if
   one with bags on it has left flights.csv. So for a delay past midnight, add a row for the new date,
   and cancel the old one.

@@ -149,6 +149,19 @@ test "the agent is told what her edits have undone" with scenarios {
 
 fn list_of(key: Str) -> Text { read_file("day/rerouted/lists/{key}.txt") else "" }
 
+test "a corrected departure that closed before the pick comes off its list" with scenarios {
+  with_files(() => {
+    program = start()
+    press(program, "1", "Booked 1 bag for Cy")
+    quit(program)
+    write_file("day/flights.csv", world.flights_csv.replace("16:00", "12:30"))
+    again = start_command("day --hub FRA --at 2027-01-07T12:05", has_terminal: true)
+    press(again, "", "Cy is off QR1 QR2. That route had closed before it was picked.")
+    press(again, "\r", "8 bags waiting")
+    expect list_of("2027-01-07-FRA-QR1").ends_with("No bags to load.\n")
+  })
+}
+
 test "each flight with bags has a list on disk, which follows a cancellation" with scenarios {
   with_files(() => {
     program = start()

@@ -1,6 +1,6 @@
 // Which bags go on which flights. Every change to that is made here, under the claims on Plan.
 import ./passengers { Passenger }
-import ./schedule { AirportId, FlightId, Schedule, is_workable }
+import ./schedule { AirportId, FlightId, Schedule, is_in_time, is_workable }
 
 // Bags of one passenger that travel together.
 pub data Group {
@@ -8,8 +8,9 @@ pub data Group {
   destination: AirportId,
   tags: List<Text>,
   legs: List<FlightId> = [],
+  picked_at: List<Moment> = [],  // when the agent picked each of those flights
   is_deferred: Bool = false,
-} where tags.size > 0
+} where tags.size > 0 and picked_at.size == legs.size
 
 pub type Plan {
   pub readonly schedule: Frozen<Schedule>,
@@ -19,6 +20,11 @@ pub type Plan {
 }
   // Every route starts at the hub, and every connection allows that airport's handling time.
   claim every group in @groups { is_workable(@schedule, @hub, group.legs) }
+
+  // Every flight leaves at least its airport's handling time after it was picked.
+  claim every group in @groups {
+    every at, leg in group.legs { is_in_time(@schedule, leg, group.picked_at[at]) }
+  }
 
   // No flight receives more bags than its spare space.
   claim every id: FlightId {
@@ -59,6 +65,7 @@ pub table Refusal | message: Str {
   already_booked  | "These bags already have a route."
   wrong_end       | "That route doesn't end at their destination."
   too_late        | "That route has closed."
+  picked_late     | "That route had closed before it was picked."
   canceled        | "That flight is canceled."
   loaded          | "Their flights have closed, so it's too late to take these bags back."
   one_part        | "Choose some of the bags, but not all of them."
@@ -108,6 +115,10 @@ pub fn Plan.book(edit self, at: Size, route: [FlightId], now: Moment) {
   require at < @groups.size
   claim if fails { identical(self, old self) }
   claim if succeeds { @groups[at].legs == (old @groups)[at].legs + route }
+  claim if succeeds {
+    @groups[at].picked_at == (old @groups)[at].picked_at + route.map(_ => now)
+  }
+
   claim if succeeds { not @is_waiting(@groups[at]) }
 
   // The bags can be handled onto the first flight in the time that's left.
@@ -120,25 +131,27 @@ pub fn Plan.book(edit self, at: Size, route: [FlightId], now: Moment) {
   last = route.last() else fail Refusal.wrong_end
   if @schedule.flights[last].to != @groups[at].destination { fail Refusal.wrong_end }
   if not @schedule.is_open(route[0], now) { fail Refusal.too_late }
-  @extend(at, route)
+  @extend(at, route, route.map(_ => now))
 
   // If these bags ever return to the queue, they should come back at their proper place.
   @groups[at].is_deferred = false
 }
 
-// Adds flights to a group's route, whatever the time. A new pick has to go through `book`.
-pub fn Plan.extend(edit self, at: Size, route: [FlightId]) {
-  require at < @groups.size
+// Adds flights that were picked at these times to a group's route, wherever they end. A new pick
+// has to go through `book`.
+pub fn Plan.extend(edit self, at: Size, route: [FlightId], picked_at: [Moment]) {
+  require at < @groups.size, picked_at.size == route.size
 
-  legs = @groups[at].legs + route
+  group = copy @groups[at]
+  legs = group.legs + route
   if not @schedule.can_follow(@hub, legs) { fail Refusal.no_connection }
-  count = @groups[at].tags.size
-  for leg in route {
+  for position, leg in route {
+    if not @schedule.is_open(leg, picked_at[position]) { fail Refusal.picked_late }
     if @canceled.has(leg) { fail Refusal.canceled }
-    if @load(leg) + count > @schedule.flights[leg].spare { fail Refusal.no_room }
+    if @load(leg) + group.tags.size > @schedule.flights[leg].spare { fail Refusal.no_room }
   }
 
-  @groups[at].legs = legs
+  @groups[at] = Group { ..group, legs, picked_at: group.picked_at + picked_at }
 }
 
 // Takes a group off the flights that haven't closed yet.
@@ -175,9 +188,10 @@ pub fn Plan.cancel(edit self, id: FlightId, now: Moment) {
 pub fn Plan.reinstate(edit self, id: FlightId) { _ = @canceled.swap_remove(id) }
 
 fn Plan.cut_route(edit self, at: Size, kept: Size) {
-  require at < @groups.size
+  require at < @groups.size, kept <= @groups[at].legs.size
 
-  @groups[at].legs.truncate(kept)
+  group = copy @groups[at]
+  @groups[at] = Group { ..group, legs: group.legs[..kept], picked_at: group.picked_at[..kept] }
 }
 
 pub fn Plan.set_deferred(edit self, at: Size, is_deferred: Bool) {
@@ -212,6 +226,7 @@ pub fn Plan.join(edit self, at: Size) -> Size {
       (kept, merged) = (min(at, other), max(at, other))
       removed = @groups.remove(merged)
       @groups[kept].tags.append(removed.tags)
+      @groups[kept].picked_at = later_of(@groups[kept].picked_at, removed.picked_at)
       @groups[kept].is_deferred = false
       return kept
     }
@@ -222,6 +237,12 @@ pub fn Plan.join(edit self, at: Size) -> Size {
 
 fn can_join(a: Group, b: Group) -> Bool {
   a.passenger == b.passenger and a.destination == b.destination and a.legs == b.legs
+}
+
+fn later_of(a: [Moment], b: [Moment]) -> List<Moment> {
+  require a.size == b.size
+
+  List.filled_by(a.size, at => max(a[at], b[at]))
 }
 
 // Returns how many more bags each flight can take.

@@ -105,6 +105,16 @@ test "split bags can be joined while they wait in the same place" {
   expect plan.groups == new_plan().groups
 }
 
+test "joined bags count as picked when the later of them were" {
+  var plan = new_plan()
+  plan.split(ada, ["A2"])
+  (early, late) = each((ada, 4), (4, ada))
+  plan.book(early, route("LH1 BA1"), at("12:00"))
+  plan.book(late, route("LH1 BA1"), at("17:00"))
+  plan.cancel(flight("BA1"), at("17:30"))
+  expect plan.join(ada) == ada and plan.groups[ada].picked_at == [at("17:00")]
+}
+
 test "booking ends a deferral" {
   var plan = new_plan()
   plan.set_deferred(ada, true)

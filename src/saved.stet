@@ -8,7 +8,14 @@ import ./sheet { BadInput }
 import ./wording
 
 // Flights are named by their keys. `passenger` only tells which groups came from one split.
-data SavedGroup { passenger: Size, tags: List<Text>, flights: List<Text>, is_deferred: Bool }
+data SavedGroup {
+  passenger: Size,
+  tags: List<Text>,
+  flights: List<Text>,
+  picked_at: List<Moment>? = none,  // none in a plan from before these were saved
+  is_deferred: Bool,
+} where picked_at is none or picked_at?.size == flights.size
+
 data SavedPlan { hub: Text, canceled: List<Text>, groups: List<SavedGroup> }
 
 SavedPlan is json.Json { is_saved = true }
@@ -21,6 +28,7 @@ pub fn encode(plan: Plan) -> Text {
       passenger: group.passenger,
       tags: group.tags,
       flights: group.legs.map(leg => copy plan.schedule.flights[leg].key),
+      picked_at: group.picked_at,
       is_deferred: group.is_deferred,
     }),
   })
@@ -50,14 +58,25 @@ pub fn restore(
   var work = Map<Text, Work>()
   for at, group in saved.groups {
     route = group.flights.map(key => ids.get(key) else fail missing_flight(key))
+
+    // A pick whose time wasn't saved counts as made at the last moment that it could have been.
+    picked_at = group.picked_at else route.map(leg => min(now, schedule.closes(leg)))
+    done = Work {
+      group: at,
+      owner: group.passenger,
+      route,
+      picked_at,
+      is_deferred: group.is_deferred,
+    }
+
     for tag in group.tags {
       if work.has(tag) { fail problem("lists {tag} twice") }
-      work[tag] = Work { group: at, owner: group.passenger, route, is_deferred: group.is_deferred }
+      work[tag] = done
     }
   }
 
   restored.note_removed(work, passengers)
-  var routes = List<(Size, List<FlightId>)>()
+  var routes = List<(Size, Work)>()
   for at, passenger in passengers { routes.append(restored.regroup(at, passenger, work, now)) }
   restored.rebook(routes, passengers, now)
   restored
@@ -71,7 +90,13 @@ fn missing_flight(key: Str) -> BadInput {
 }
 
 // What had been done with a bag. `group` and `owner` are positions in the saved plan.
-data Work { group: Size, owner: Size, route: List<FlightId>, is_deferred: Bool }
+data Work {
+  group: Size,
+  owner: Size,
+  route: List<FlightId>,
+  picked_at: List<Moment>,
+  is_deferred: Bool,
+}
 
 fn Restored.note_removed(edit self, work: Map<Text, Work>, passengers: [Passenger]) {
   listed = Set.of(passengers.flat_map(passenger => copy passenger.tags))
@@ -82,14 +107,14 @@ fn Restored.note_removed(edit self, work: Map<Text, Work>, passengers: [Passenge
   }
 }
 
-// Splits a passenger's one group as it was split before. Returns each part's position and route.
+// Splits a passenger's one group as it was split before. Returns each part's position and work.
 fn Restored.regroup(
   edit self,
   at: Size,
   passenger: Passenger,
   work: Map<Text, Work>,
   now: Moment,
-) -> List<(Size, List<FlightId>)> {
+) -> List<(Size, Work)> {
   parts = passenger.tags.group_by(tag => work.get(tag)?.group).values()
   done = parts.filter_map(tags => work.get(tags[0]).map(found => copy found))
 
@@ -106,7 +131,7 @@ fn Restored.regroup(
     @changes.push("{passenger.name} has more bags now, and they're apart from the others.")
   }
 
-  var routes = List<(Size, List<FlightId>)>()
+  var routes = List<(Size, Work)>()
   for number, tags in parts {
     if number > 0 {
       @plan.split(at, tags) catch e { panic("{e.message}") }
@@ -114,7 +139,7 @@ fn Restored.regroup(
 
     group = if number == 0 { at } else { @plan.groups.size - 1 }
     @plan.set_deferred(group, work.get(tags[0])?.is_deferred else false)
-    if work.get(tags[0]) is some(part) { routes.push((group, part.route)) }
+    if work.get(tags[0]) is some(part) { routes.push((group, part)) }
   }
 
   routes
@@ -122,24 +147,21 @@ fn Restored.regroup(
 
 // Flights that have closed are kept as far as they still hold. The rest of a route is kept only if
 // all of it does.
-fn Restored.rebook(
-  edit self,
-  routes: [(Size, List<FlightId>)],
-  passengers: [Passenger],
-  now: Moment,
-) {
-  for (at, route) in routes {
-    for leg in route {
+fn Restored.rebook(edit self, routes: [(Size, Work)], passengers: [Passenger], now: Moment) {
+  for (at, part) in routes {
+    for position, leg in part.route {
       if @plan.schedule.is_open(leg, now) { break }
-      @plan.extend(at, [leg]) catch _ { break }
+      @plan.extend(at, [leg], [part.picked_at[position]]) catch _ { break }
     }
 
     group = copy @plan.groups[at]
-    rest = route[group.legs.size..]
+    rest = part.route[group.legs.size..]
     last = rest.last() else continue
     off = "{passengers[group.passenger].name} is off {wording.numbers(@plan.schedule, rest)}."
     if @plan.schedule.flights[last].to == group.destination {
-      @plan.extend(at, rest) catch refusal { @changes.push("{off} {refusal.message}") }
+      @plan.extend(at, rest, part.picked_at[group.legs.size..]) catch refusal {
+        @changes.push("{off} {refusal.message}")
+      }
     } else {
       @changes.push("{off} It no longer ends at their destination.")
     }

@@ -13,12 +13,19 @@ fn worked_on() -> Plan {
   plan
 }
 
-// Restores that plan, after one text has replaced another in flights.csv and bags.csv.
+// Restores that plan, after one text has replaced another in the agent's files.
 fn after_edit(before: Str, after: Str, time: Str = "13:00") -> Restored {
-  schedule = Schedule.read(world.airports_csv, world.flights_csv.replace(before, after))
+  restore_edited(encode(worked_on()), before, after, time)
+}
+
+fn restore_edited(source: Str, before: Str, after: Str, time: Str) -> Restored {
+  schedule = Schedule.read(
+    world.airports_csv.replace(before, after),
+    world.flights_csv.replace(before, after),
+  )
   hub = world.airport("FRA")
   stranded = passengers.read(world.bags_csv.replace(before, after), schedule, hub)
-  restore(encode(worked_on()), schedule, hub, stranded, at(time))
+  restore(source, schedule, hub, stranded, at(time))
 }
 
 fn flights_of(restored: Restored, tag: Str) -> Text {
@@ -39,6 +46,48 @@ test "a delay keeps its bags, unless it breaks their connection" {
   expect restored.changes == ["Ada is off LH1 BA1. Those flights don't connect."]
   expect flights_of(restored, "A1") == ""
   expect flights_of(after_edit("18:40", "18:41", each("17:30", "23:00")), "A1") == "LH1"
+}
+
+// The picks were made at 12:00, and handling at the hub takes 45 minutes.
+test "a pick is undone if a corrected departure leaves no handling time after it" {
+  restart = each("11:00", "12:05", "23:00")
+  restored = after_edit("07 18:00", "07 {each("12:30", "12:44")}", restart)
+  expect restored.changes == ["Ada is off LH1 BA1. That route had closed before it was picked."]
+  expect restored.plan.groups[ada] == new_plan().groups[ada]
+
+  in_time = after_edit("07 18:00", "07 12:45", restart)
+  expect in_time.changes == [] and flights_of(in_time, "A1") == "LH1 BA1"
+}
+
+test "so is one that a longer handling time no longer fits after" {
+  restart = each("12:05", "23:00")
+  restored = after_edit("Berlin,45", "Berlin,241", restart)
+  expect restored.changes == ["Di is off QR1 QR2. That route had closed before it was picked."]
+  expect flights_of(restored, "D3") == "" and flights_of(restored, "A1") == "LH1 BA1"
+  expect after_edit("Berlin,45", "Berlin,240", restart).changes == []
+}
+
+test "a second pick, from where the bags landed, is held to its own time" {
+  var plan = worked_on()
+  plan.cancel(flight("BA1"), at("23:00"))
+  plan.book(ada, route("BA2"), at("23:00") + 1us)
+  expect restore_edited(encode(plan), "nothing", "", "23:05").plan.groups == plan.groups
+
+  // 23:00 in London is an hour after the pick, less a microsecond. The flight needs a new key.
+  source = encode(plan).replace("2027-01-08-LHR-BA2", "2027-01-07-LHR-BA2")
+  restored = restore_edited(source, "2027-01-08 11:00", "2027-01-07 23:00", "23:05")
+  expect restored.changes == ["Ada is off BA2. That route had closed before it was picked."]
+  expect flights_of(restored, "A1") == "LH1"
+}
+
+test "a plan without pick times is kept, as if each pick was as late as it could have been" {
+  source = """
+    \{"hub":"FRA","canceled":[],"groups":[\{"passenger":0,"tags":["A1","A2"],
+    "flights":["2027-01-07-FRA-LH1","2027-01-07-LHR-BA1"],"is_deferred":false}]}
+    """
+  restored = restore_edited(source, "nothing", "", "18:00")
+  expect restored.changes == [] and flights_of(restored, "A1") == "LH1 BA1"
+  expect restored.plan.groups[ada].picked_at == [at("17:15"), at("18:00")]
 }
 
 test "bags that no longer fit return to the queue together" {
@@ -98,6 +147,8 @@ test "a plan that can't be trusted is refused" {
   text = encode(worked_on())
   expect refusal(text[..text.size - 1]).starts_with("plan.json can't be read: ")
   expect refusal(text.replace("\"FRA\"", "\"LHR\"")) == "plan.json is for the hub LHR"
+  expect refusal(text.replace(`"picked_at":[]`, `"picked_at":["2027-01-07T11:00:00Z"]`))
+    .starts_with("plan.json can't be read: ")
   expect refusal(text.replace("B1", "A1")) == "plan.json lists A1 twice"
   expect refusal(text.replace("LH4", "LH5")).contains("bags on 2027-01-08-FRA-LH5, which isn't in")
 }

@@ -109,8 +109,17 @@ pub fn Schedule.closes(self, id: FlightId) -> Moment {
 
 // Returns whether a bag that's at a flight's airport at this time can still be handled onto it.
 pub fn Schedule.is_open(self, id: FlightId, at: Moment) -> Bool {
+  claim result == is_in_time(self, id, at)
+
   flight = @flights[id]
   flight.departs - at >= @airports[flight.from].handling
+}
+
+// The flight leaves at least its airport's handling time after this moment.
+pub spec fn is_in_time(schedule: Schedule, id: FlightId, at: Moment) -> Bool {
+  flight = schedule.flights.get(Int(id)) else return false
+  airport = schedule.airports.get(Int(flight.from)) else return false
+  flight.departs.micros() - at.micros() >= airport.handling.micros()
 }
 
 // Returns whether a bag that starts at this airport can take these flights, one after another.
