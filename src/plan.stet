@@ -36,6 +36,12 @@ pub type Plan {
     every leg in group.legs { not @canceled.has(leg) }
   }
 
+  // The other rules can't be met by changing the schedule or the hub.
+  claim every method { identical(@schedule, old @schedule) and @hub == old @hub }
+
+  // Nothing else cancels a flight or brings one back.
+  claim every method except [cancel, reinstate] { identical(@canceled, old @canceled) }
+
   // Only a split or a join changes which bags travel together.
   claim every method except [split, join] {
     @groups.size == (old @groups).size
@@ -59,6 +65,36 @@ spec fn copies(groups: [Group], tag: Text, passenger: Size, destination: Airport
 
 pub spec fn bags_on(groups: [Group], id: FlightId) -> Int {
   groups.sum(group => if group.legs.has(id) { group.tags.size } else { 0 })
+}
+
+// Every group but the one at this position is as it was.
+spec fn changes_only(before: [Group], after: [Group], at: Int) -> Bool {
+  after.size == before.size
+    and every other, group in before { other == at or after[other] == group }
+}
+
+// These are the same bags, on the start of the same route, and each flight that they keep has
+// closed.
+spec fn keeps_closed_start(schedule: Schedule, before: Group, after: Group, now: Moment) -> Bool {
+  is_same_party(before, after)
+    and after.tags == before.tags
+    and after.is_deferred == before.is_deferred
+    and after.legs.size < before.legs.size
+    and after.legs.is_prefix_of(before.legs)
+    and after.picked_at.is_prefix_of(before.picked_at)
+    and every leg in after.legs { not is_in_time(schedule, leg, now) }
+}
+
+spec fn is_same_party(a: Group, b: Group) -> Bool {
+  a.passenger == b.passenger and a.destination == b.destination
+}
+
+// The route was at its destination before its last flight. No such route is offered, but one is
+// left if bags.csv changes a destination to a stopover that the bags have already passed.
+spec fn passes_destination(plan: Plan, group: Group) -> Bool {
+  any leg in group.legs {
+    plan.schedule.flights.get(Int(leg))?.from == group.destination
+  }
 }
 
 pub table Refusal | message: Str {
@@ -158,6 +194,16 @@ pub fn Plan.extend(edit self, at: Size, route: [FlightId], picked_at: [Moment]) 
 pub fn Plan.take_back(edit self, at: Size, now: Moment) {
   require at < @groups.size
   claim if fails { identical(self, old self) }
+  claim changes_only(old @groups, @groups, at)
+
+  // The bags come off the first flight that's open and all that follow, and are back in the queue.
+  spec before = old @groups[at]
+  claim succeeds == any leg in before.legs { is_in_time(@schedule, leg, now) }
+  claim if succeeds {
+    keeps_closed_start(@schedule, before, @groups[at], now)
+      and is_in_time(@schedule, before.legs[@groups[at].legs.size], now)
+      and (@is_waiting(@groups[at]) or passes_destination(self, before))
+  }
 
   kept = @groups[at].legs.find_where(leg => @schedule.is_open(leg, now)) else fail Refusal.loaded
   @cut_route(at, kept)
@@ -166,14 +212,25 @@ pub fn Plan.take_back(edit self, at: Size, now: Moment) {
 // Bags stay on any earlier flight that has closed, since they're being loaded or have left. A
 // flight can be canceled at any time, because the news often comes after it was due to leave.
 pub fn Plan.cancel(edit self, id: FlightId, now: Moment) {
-  claim @canceled.has(id)
+  // This flight is canceled, and no other.
+  claim every other: FlightId {
+    @canceled.has(other) == (other == id or (old @canceled).has(other))
+  }
 
-  // Other bags keep their routes.
+  // Its bags come off it and off every flight that's still open, and other bags are left alone.
+  claim every at, group in old @groups { is_after_cancel(@schedule, group, @groups[at], id, now) }
+
+  // Its bags are back in the queue.
   claim every at, group in old @groups {
-    if not group.legs.has(id) { @groups[at].legs == group.legs }
+    if group.legs.has(id) { @is_waiting(@groups[at]) or passes_destination(self, group) }
   }
 
   for at in 0..@groups.size {
+    invariant every done in 0..at {
+      is_after_cancel(@schedule, (old @groups)[done], @groups[done], id, now)
+    }
+
+    invariant every left in at..@groups.size { @groups[left] == (old @groups)[left] }
     invariant every done in 0..at { not @groups[done].legs.has(id) }
 
     position = @groups[at].legs.find(id) else continue
@@ -184,8 +241,31 @@ pub fn Plan.cancel(edit self, id: FlightId, now: Moment) {
   @canceled.add(id)
 }
 
+spec fn is_after_cancel(
+  schedule: Schedule,
+  before: Group,
+  after: Group,
+  id: FlightId,
+  now: Moment,
+) -> Bool {
+  if not before.legs.has(id) { return after == before }
+  first_off = before.legs.get(after.legs.size) else return false
+  keeps_closed_start(schedule, before, after, now)
+    and not after.legs.has(id)
+    and (first_off == id or is_in_time(schedule, first_off, now))
+}
+
 // Lets a flight that was canceled by mistake be picked again.
-pub fn Plan.reinstate(edit self, id: FlightId) { _ = @canceled.swap_remove(id) }
+pub fn Plan.reinstate(edit self, id: FlightId) {
+  // This flight comes back, and no other. No bags move, so it comes back empty.
+  claim every other: FlightId {
+    @canceled.has(other) == (other != id and (old @canceled).has(other))
+  }
+
+  claim @groups == old @groups
+
+  _ = @canceled.swap_remove(id)
+}
 
 fn Plan.cut_route(edit self, at: Size, kept: Size) {
   require at < @groups.size, kept <= @groups[at].legs.size

@@ -102,6 +102,14 @@ test "bags aren't sent on to a destination that's no longer theirs" {
   expect flights_of(after_edit("Ada,JFK", "Ada,SYD", "17:30"), "A1") == "LH1"
 }
 
+test "bags that flew past their new destination stay there if the later flight is canceled" {
+  var restored = after_edit("Ada,JFK", "Ada,LHR", "23:00")
+  expect flights_of(restored, "A1") == "LH1 BA1"
+  restored.plan.cancel(flight("BA1"), at("23:00"))
+  expect flights_of(restored, "A1") == "LH1"
+  expect not restored.plan.is_waiting(restored.plan.groups[ada])
+}
+
 test "a bag that turns up joins its passenger's others, unless they've left or were split" {
   together = after_edit("A2,A", "A3,AAA,Ada,JFK\nA2,A")
   expect together.plan.groups[ada].tags == ["A1", "A3", "A2"] and flights_of(together, "A1") == ""
