@@ -44,8 +44,9 @@ pub type Plan {
 
   // Only a split or a join changes which bags travel together.
   claim every method except [split, join] {
-    @groups.size == (old @groups).size
-      and every at, group in @groups { group.tags == (old @groups)[at].tags }
+    @groups.size == (old @groups).size and every at, group in @groups {
+      group.tags == (old @groups)[at].tags and is_same_party(group, (old @groups)[at])
+    }
   }
 
   // No bag is lost, doubled, or given another owner or destination.
@@ -111,9 +112,18 @@ pub table Refusal | message: Str {
 }
 
 pub fn Plan.new(take schedule: Schedule, hub: AirportId, passengers: [Passenger]) -> Plan {
-  // Each passenger starts with all of her bags in one group.
+  claim identical(result.schedule, Frozen.of(schedule)) and result.hub == hub
+  claim result.canceled.is_empty()
+
+  // Each passenger starts with all of her bags in one group, which is hers and has her destination.
   claim result.groups.size == passengers.size
   claim every at, group in result.groups { group.tags == passengers[at].tags }
+  claim every at, group in result.groups {
+    group.passenger == at
+      and group.destination == passengers[at].destination
+      and group.legs.is_empty()
+      and not group.is_deferred
+  }
 
   groups = List.filled_by(passengers.size, at => Group {
     passenger: at,
@@ -150,6 +160,10 @@ pub fn Plan.load(self, id: FlightId) -> Int {
 pub fn Plan.book(edit self, at: Size, route: [FlightId], now: Moment) {
   require at < @groups.size
   claim if fails { identical(self, old self) }
+  claim changes_only(old @groups, @groups, at)
+
+  // A pick is refused only if it would break a rule.
+  claim succeeds == can_book(old self, old @groups[at], route, now)
   claim if succeeds { @groups[at].legs == (old @groups)[at].legs + route }
   claim if succeeds {
     @groups[at].picked_at == (old @groups)[at].picked_at + route.map(_ => now)
@@ -173,10 +187,39 @@ pub fn Plan.book(edit self, at: Size, route: [FlightId], now: Moment) {
   @groups[at].is_deferred = false
 }
 
+// The group is waiting, and these flights take it on to its destination within all of the rules.
+pub spec fn can_book(plan: Plan, group: Group, route: [FlightId], now: Moment) -> Bool {
+  last = route.last() else return false
+  plan.is_waiting(group)
+    and plan.schedule.flights.get(Int(last))?.to == group.destination
+    and is_workable(plan.schedule, plan.hub, group.legs + route)
+    and every leg in route {
+      is_in_time(plan.schedule, leg, now) and free_space(plan, leg) >= group.tags.size
+    }
+}
+
+pub spec fn free_space(plan: Plan, id: FlightId) -> Int {
+  flight = plan.schedule.flights.get(Int(id)) else return 0
+  if plan.canceled.has(id) { 0 } else { flight.spare - bags_on(plan.groups, id) }
+}
+
 // Adds flights that were picked at these times to a group's route, wherever they end. A new pick
 // has to go through `book`.
 pub fn Plan.extend(edit self, at: Size, route: [FlightId], picked_at: [Moment]) {
   require at < @groups.size, picked_at.size == route.size
+  claim if fails { identical(self, old self) }
+  claim changes_only(old @groups, @groups, at)
+  spec before = old @groups[at]
+  claim if succeeds {
+    @groups[at].legs == before.legs + route
+      and @groups[at].picked_at == before.picked_at + picked_at
+  }
+
+  claim succeeds
+    == (is_workable(@schedule, @hub, before.legs + route) and every position, leg in route {
+      is_in_time(@schedule, leg, picked_at[position])
+        and free_space(old self, leg) >= before.tags.size
+    })
 
   group = copy @groups[at]
   legs = group.legs + route
@@ -276,6 +319,8 @@ fn Plan.cut_route(edit self, at: Size, kept: Size) {
 
 pub fn Plan.set_deferred(edit self, at: Size, is_deferred: Bool) {
   require at < @groups.size
+  claim changes_only(old @groups, @groups, at)
+  claim @groups[at] == Group { ..old @groups[at], is_deferred }
 
   @groups[at].is_deferred = is_deferred
 }
@@ -283,6 +328,22 @@ pub fn Plan.set_deferred(edit self, at: Size, is_deferred: Bool) {
 // Moves the chosen bags of a waiting group into a new one, which comes last.
 pub fn Plan.split(edit self, at: Size, chosen: [Text]) {
   require at < @groups.size
+  claim if fails { identical(self, old self) }
+  spec before = old @groups[at]
+  claim succeeds
+    == (@is_waiting(before)
+      and before.tags.any(tag => chosen.has(tag))
+      and before.tags.any(tag => not chosen.has(tag)))
+
+  // Exactly the chosen bags move, both parts keep the route, and no other group is touched.
+  claim if succeeds {
+    added = @groups[@groups.size - 1]
+    changes_only(old @groups, @groups[..@groups.size - 1], at)
+      and @groups[at].tags == before.tags.filter(tag => not chosen.has(tag))
+      and added.tags == before.tags.filter(tag => chosen.has(tag))
+      and Group { ..@groups[at], tags: before.tags } == before
+      and Group { ..added, tags: before.tags } == before
+  }
 
   group = copy @groups[at]
   if not @is_waiting(group) { fail Refusal.already_booked }
@@ -299,6 +360,21 @@ pub fn Plan.split(edit self, at: Size, chosen: [Text]) {
 // group's position.
 pub fn Plan.join(edit self, at: Size) -> Size {
   require at < @groups.size
+  claim if fails { identical(self, old self) }
+  spec before = old @groups
+  claim succeeds
+    == (@is_waiting(before[at]) and any other, group in before {
+      other != at and is_same_party(group, before[at]) and group.legs == before[at].legs
+    })
+
+  // These bags and one other group become one, and no other group is touched.
+  claim if succeeds {
+    any gone in result + 1..before.size {
+      (at == result or at == gone)
+        and changes_only(before.without(gone), @groups, result)
+        and is_union(before[result], before[gone], @groups[result])
+    }
+  }
 
   if not @is_waiting(@groups[at]) { fail Refusal.already_booked }
   for other in 0..@groups.size {
@@ -313,6 +389,14 @@ pub fn Plan.join(edit self, at: Size) -> Size {
   }
 
   fail Refusal.nothing_to_join
+}
+
+// Both groups were one passenger's and had one route, and neither's pick time has been forgotten.
+spec fn is_union(a: Group, b: Group, union: Group) -> Bool {
+  union.tags == a.tags + b.tags
+    and not union.is_deferred
+    and every part in [a, b] { is_same_party(part, union) and part.legs == union.legs }
+    and every at, time in union.picked_at { time == max(a.picked_at[at], b.picked_at[at]) }
 }
 
 fn can_join(a: Group, b: Group) -> Bool {
