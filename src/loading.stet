@@ -17,14 +17,30 @@ fn bags_to_load(plan: Plan, id: FlightId) -> List<Bag> {
   claim result.size == bags_on(plan.groups, id)
   claim every bag in result { is_booked(plan.groups, bag, id) }
 
+  // Each bag that's booked on this flight is listed exactly once.
+  claim every tag: Text {
+    times_listed(result, tag) == times_booked(plan.groups, tag, id)
+  }
+
+  claim every tag: Text { times_listed(result, tag) <= 1 }
+
   var bags = List<Bag>()
   for at, group in plan.groups {
     invariant bags.size == bags_on(plan.groups[..at], id)
+    invariant every tag: Text {
+      times_listed(bags, tag) == times_booked(plan.groups[..at], tag, id)
+    }
 
     if group.legs.has(id) { bags.append(group.tags.map(tag => Bag { tag, group: at })) }
   }
 
-  bags
+  bags.sorted_by(bag => bag.tag[..])
+}
+
+spec fn times_listed(bags: [Bag], tag: Text) -> Int { bags.count(bag => bag.tag == tag) }
+
+spec fn times_booked(groups: [Group], tag: Text, id: FlightId) -> Int {
+  groups.sum(group => if group.legs.has(id) { group.tags.count(each => each == tag) } else { 0 })
 }
 
 spec fn is_booked(groups: [Group], bag: Bag, id: FlightId) -> Bool {
@@ -40,7 +56,7 @@ pub fn list(plan: Plan, passengers: [Passenger], id: FlightId) -> Text {
   if bags.is_empty() { return "{title}No bags to load.\n" }
 
   var rows: List<List<Text>> = [["Tag", "Passenger", "Booking", "To", "Comes off", "Goes on"]]
-  for bag in bags.sorted_by(each => each.tag[..]) {
+  for bag in bags {
     group = plan.groups[bag.group]
     owner = passengers[group.passenger]
     destination = schedule.airports[group.destination].code

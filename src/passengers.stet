@@ -9,8 +9,12 @@ pub data Passenger { booking: Text, name: Text, destination: AirportId, tags: Li
 // Reads the text of bags.csv, which has a row for each bag. It takes a booking and a name to
 // identify a passenger, since families share the one and strangers can share the other.
 pub fn read(bags_csv: Str, schedule: Schedule, hub: AirportId) -> List<Passenger> {
+  claim if succeeds { has_no_tag_twice(result) }
+
   var passengers = Map<(Text, Text), Passenger>(), tags = Set<Text>()
   for row in sheet.rows("bags.csv", bags_csv, ["tag", "booking", "passenger", "destination"]) {
+    invariant every tag: Text { times_listed(passengers.values(), tag) == Int(tags.has(tag)) }
+
     tag = row.code("tag")
     if not tags.add(tag) { fail row.problem("the tag {tag} is listed twice") }
     destination = schedule.read_airport(row, "destination")
@@ -31,4 +35,12 @@ pub fn read(bags_csv: Str, schedule: Schedule, hub: AirportId) -> List<Passenger
   }
 
   passengers.values()
+}
+
+pub spec fn has_no_tag_twice(passengers: [Passenger]) -> Bool {
+  every tag: Text { times_listed(passengers, tag) <= 1 }
+}
+
+spec fn times_listed(passengers: [Passenger], tag: Text) -> Int {
+  passengers.sum(passenger => passenger.tags.count(each => each == tag))
 }

@@ -1,5 +1,5 @@
 // Which bags go on which flights. Every change to that is made here, under the claims on Plan.
-import ./passengers { Passenger }
+import ./passengers { Passenger, has_no_tag_twice }
 import ./schedule { AirportId, FlightId, Schedule, is_in_time, is_workable }
 
 // Bags of one passenger that travel together.
@@ -34,6 +34,11 @@ pub type Plan {
   // A canceled flight carries nothing.
   claim every group in @groups {
     every leg in group.legs { not @canceled.has(leg) }
+  }
+
+  // No bag is in two groups, or twice in one.
+  claim every tag: Text {
+    @groups.sum(group => group.tags.count(each => each == tag)) <= 1
   }
 
   // The other rules can't be met by changing the schedule or the hub.
@@ -112,6 +117,7 @@ pub table Refusal | message: Str {
 }
 
 pub fn Plan.new(take schedule: Schedule, hub: AirportId, passengers: [Passenger]) -> Plan {
+  proved require has_no_tag_twice(passengers)
   claim identical(result.schedule, Frozen.of(schedule)) and result.hub == hub
   claim result.canceled.is_empty()
 

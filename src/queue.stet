@@ -17,7 +17,15 @@ pub data Entry {
 }
 
 // Returns when the best chance closes. If the bags can't go together, that's the chance for some.
-pub fn Entry.closes(self) -> Moment? { @earliest?.closes else @if_split?.route.closes }
+pub fn Entry.closes(self) -> Moment? {
+  claim if @earliest is some(route) {
+    result == route.closes
+  } else {
+    result == @if_split?.route.closes
+  }
+
+  @earliest?.closes else @if_split?.route.closes
+}
 
 pub fn entries(plan: Plan, now: Moment) -> List<Entry> {
   // Every group that's waiting is in the queue, and no other is.
@@ -25,11 +33,18 @@ pub fn entries(plan: Plan, now: Moment) -> List<Entry> {
     plan.is_waiting(group) == result.any(entry => entry.group == at)
   }
 
+  // None is there twice, and each is marked as deferred just if it is.
+  claim every at, _ in plan.groups { result.count(entry => entry.group == at) <= 1 }
+  claim every entry in result {
+    plan.groups.get(entry.group)?.is_deferred == entry.is_deferred
+  }
+
   claim every at in 1..result.size { may_precede(result[at - 1], result[at]) }
 
   var finder = Finder { room: plan.room(), now }, found = List<Entry>()
   for at, group in plan.groups {
     invariant every entry in found { entry.group < at }
+    invariant every done in 0..at { found.count(entry => entry.group == done) <= 1 }
     invariant every done in 0..at {
       plan.is_waiting(plan.groups[done]) == found.any(entry => entry.group == done)
     }
@@ -77,7 +92,7 @@ fn Finder.routes(edit self, plan: Plan, group: Group, bags: Size) -> edit Routes
 }
 
 fn Finder.entry(edit self, plan: Plan, at: Size) -> Entry {
-  claim result.group == at
+  claim result.group == at and result.is_deferred == plan.groups[at].is_deferred
 
   group = plan.groups[at]
   together = @routes(plan, group, group.tags.size)

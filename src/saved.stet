@@ -1,7 +1,7 @@
 // The plan as it's kept between runs. The agent may have edited her files since it was saved, so
 // it's restored by taking her steps again, under Plan's own rules.
 import json
-import ./passengers { Passenger }
+import ./passengers { Passenger, has_no_tag_twice }
 import ./plan { Plan }
 import ./schedule { AirportId, FlightId, Schedule }
 import ./sheet { BadInput }
@@ -44,6 +44,8 @@ pub fn restore(
   passengers: [Passenger],
   now: Moment,
 ) -> Restored {
+  proved require has_no_tag_twice(passengers)
+
   saved = json.decode_saved<SavedPlan>(source) catch e { fail problem("can't be read: {e}") }
   if saved.hub != schedule.airports[hub].code { fail problem("is for the hub {saved.hub}") }
 
