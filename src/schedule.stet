@@ -2,7 +2,7 @@
 // has to think about midnight or time zones.
 import tzdata
 import zone
-import ./sheet { Row }
+import ./sheet { Row, has_code }
 
 pub type AirportId = index of Schedule.airports
 pub type FlightId = index of Schedule.flights
@@ -21,27 +21,79 @@ pub data Flight {
   spare: Size,  // in bags
 } where departs < arrives
 
-// The flights are in order of departure.
 pub type Schedule { pub readonly airports: List<Airport>, pub readonly flights: List<Flight> }
+  // The flights are in order of departure.
+  claim every later in 0..@flights.size {
+    every earlier in 0..later { @flights[earlier].departs <= @flights[later].departs }
+  }
+
+const airport_columns: [Str] = ["airport", "time_zone", "handling_minutes"]
+const flight_columns: [Str] = ["flight", "from", "to", "departs", "arrives", "spare"]
 
 // Reads the texts of airports.csv and flights.csv.
 pub fn Schedule.read(airports_csv: Str, flights_csv: Str) -> Schedule {
-  var schedule = Schedule { airports: read_airports(airports_csv), flights: [] }
-  var keys = Set<Text>()
-  columns: [Str] = ["flight", "from", "to", "departs", "arrives", "spare"]
-  for row in sheet.rows("flights.csv", flights_csv, columns) {
-    flight = schedule.read_flight(row)
-    if not keys.add(flight.key) { fail row.problem("{flight.number} is listed twice that day") }
-    schedule.flights.push(flight)
+  // The airports and the flights are the ones in the files' rows, with none added or left out.
+  claim if succeeds and sheet.rows("airports.csv", airports_csv, airport_columns) returns rows {
+    are_airports_of(rows, result.airports)
   }
 
-  schedule.flights.sort_by(flight => flight.departs)
-  schedule
+  claim if succeeds and sheet.rows("flights.csv", flights_csv, flight_columns) returns rows {
+    result.flights.size == rows.size
+      and rows.all(row => result.flights.any(flight => is_flight_of(row, result.airports, flight)))
+      and result.flights.all(flight => rows.any(row => is_flight_of(row, result.airports, flight)))
+  }
+
+  airports = read_airports(sheet.rows("airports.csv", airports_csv, airport_columns))
+  no_flights = Schedule { airports, flights: [] }
+  var flights = List<Flight>(), keys = Set<Text>()
+  flight_rows = sheet.rows("flights.csv", flights_csv, flight_columns)
+  for at, row in flight_rows {
+    invariant flights.size == at
+    invariant every done in 0..at { is_flight_of(flight_rows[done], airports, flights[done]) }
+
+    flight = no_flights.read_flight(row)
+    if not keys.add(flight.key) { fail row.problem("{flight.number} is listed twice that day") }
+    flights.push(flight)
+  }
+
+  flights.sort_by(flight => flight.departs)
+  Schedule { airports, flights }
 }
 
-fn read_airports(text: Str) -> List<Airport> {
+spec fn are_airports_of(rows: [Row], airports: [Airport]) -> Bool {
+  airports.size == rows.size and every at, row in rows { is_airport_of(row, airports[at]) }
+}
+
+spec fn is_airport_of(row: Row, airport: Airport) -> Bool {
+  has_code(row, "airport", airport.code)
+    and row.cell("time_zone") is some(name)
+    and identical(tzdata.load(name), some(airport.zone))
+    and row.cell("handling_minutes")?.to_int() is some(minutes)
+    and airport.handling == 1m * minutes
+}
+
+// The flight leaves at the row's time on its origin's clocks, and lands at the row's time on its
+// destination's.
+spec fn is_flight_of(row: Row, airports: [Airport], flight: Flight) -> Bool {
+  from = airports.get(Int(flight.from)) else return false
+  to = airports.get(Int(flight.to)) else return false
+  departs = row.cell("departs") else return false
+  arrives = row.cell("arrives") else return false
+  has_code(row, "flight", flight.number)
+    and has_code(row, "from", from.code)
+    and has_code(row, "to", to.code)
+    and means(departs, from.zone, flight.departs)
+    and means(arrives, to.zone, flight.arrives)
+    and row.cell("spare")?.to_int() == flight.spare
+}
+
+fn read_airports(rows: [Row]) -> List<Airport> {
+  claim if succeeds { are_airports_of(rows, result) }
+
   var airports = List<Airport>()
-  for row in sheet.rows("airports.csv", text, ["airport", "time_zone", "handling_minutes"]) {
+  for at, row in rows {
+    invariant are_airports_of(rows[..at], airports)
+
     code = row.code("airport")
     if airports.any(other => other.code == code) { fail row.problem("{code} is listed twice") }
     zone_name = row.text("time_zone")
@@ -54,6 +106,8 @@ fn read_airports(text: Str) -> List<Airport> {
 }
 
 fn Schedule.read_flight(self, row: Row) -> Flight {
+  claim if succeeds { is_flight_of(row, @airports, result) }
+
   number = row.code("flight")
   from = @read_airport(row, "from")
   to = @read_airport(row, "to")
@@ -70,6 +124,10 @@ fn Schedule.read_flight(self, row: Row) -> Flight {
 }
 
 pub fn Schedule.read_airport(self, row: Row, column: Str) -> AirportId {
+  claim if succeeds {
+    Int(result) < @airports.size and has_code(row, column, @airports[result].code)
+  }
+
   code = row.code(column)
   @find_airport(code) else fail row.problem("{code} isn't in airports.csv")
 }
@@ -91,6 +149,8 @@ pub table BadTime | message: Str {
 
 // Reads a time as this airport's clocks show it, unless it has an offset of its own.
 pub fn Airport.parse_time(self, text: Str) -> Moment {
+  claim if succeeds { means(text, @zone, result) }
+
   // The parser would take a date alone as midnight.
   if not text.has(':') { fail BadTime.malformed }
   parsed = zone.parse_iso8601(text) else fail BadTime.malformed
@@ -99,6 +159,19 @@ pub fn Airport.parse_time(self, text: Str) -> Moment {
     :ambiguous(_, _) => fail BadTime.repeated
     :skipped(_, _) => fail BadTime.skipped
   }
+}
+
+// The moment is the only one at which this zone's clocks show the time, or else is that time at its
+// own offset. This says nothing of the years 0 and 9999, or of a time finer than a millisecond.
+spec fn means(text: Str, local_zone: zone.Zone, moment: Moment) -> Bool {
+  parsed = zone.parse_iso8601(text) else return false
+  wall = parsed.local_time()
+  if parsed.extra_nanos != 0 or not (0 < wall.date.year < 9999) { return true }
+  if parsed.offset is some(seconds) {
+    return moment.micros() + 1_000_000 * seconds == wall.date.at(wall.time).micros()
+  }
+
+  every other: Moment { local_zone.shows(other, wall) == (other == moment) }
 }
 
 // Returns the last moment at which a bag can be at the airport and still be handled onto a flight.

@@ -57,6 +57,28 @@ test "a time that the clocks repeat or skip is never guessed" {
   ) fails BadTime.malformed
 }
 
+test "a connection is measured in real minutes on the nights that the clocks change" {
+  (day, lands, leaves, is_enough) = each(
+    ("2027-03-28", "01:50", "03:34", false),
+    ("2027-03-28", "01:50", "03:35", true),
+    ("2027-10-31", "02:30+02:00", "02:14+01:00", false),
+    ("2027-10-31", "02:30+02:00", "02:15+01:00", true),
+  )
+  schedule = with_flights("""
+    A1,DEL,FRA,{day} 00:00,{day} {lands},4
+    A2,FRA,DEL,{day} {leaves},{day} 20:00,4
+    """)
+  legs = List.filled_by(2, at => FlightId.at(schedule.flights, at))
+  expect schedule.can_follow(schedule.flights[0].from, legs) == is_enough
+}
+
+test "the times that the claims leave out are local too" {
+  delhi = with_flights("").airports[1]
+  expect delhi.parse_time("9999-06-01 05:30") == utc("9999-06-01T00:00")
+  expect delhi.parse_time("0000-06-01 05:30+05:30") == utc("0000-06-01T00:00")
+  expect delhi.parse_time("2027-06-01 05:30:00.000001") == utc("2027-06-01T00:00") + 1us
+}
+
 test "a wrong flight is refused, with its line" {
   good = "A1,FRA,DEL,2027-01-07 21:30,2027-01-08 09:45,4"
   expect refusal(airports, "{good}\n{good}") == "flights.csv, line 3: A1 is listed twice that day"

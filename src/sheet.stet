@@ -12,8 +12,12 @@ pub fn Row.problem(self, message: Str) -> BadInput {
   BadInput { message: "{@file}, line {@line}: {message}" }
 }
 
+pub spec fn Row.cell(self, column: Str) -> Str? { @cells.get(column) }
+
 // `column` has to be one of those that `rows` was given.
 pub fn Row.text(self, column: Str) -> Str {
+  claim if succeeds { @cell(column) == result }
+
   cell = @cells.get(column) else panic("`rows` wasn't asked for the column {column}")
   if cell.is_empty() { fail @problem("{column} is empty") }
   if cell.chars.any(char => char.is_unsafe_to_print() or char is '\n' | '\r' | '\t') {
@@ -38,6 +42,10 @@ pub fn Row.code(self, column: Str) -> Text {
   }
 
   code
+}
+
+pub spec fn has_code(row: Row, column: Str, code: Str) -> Bool {
+  row.code(column) returns found and found == code
 }
 
 // Reads a file that has a header with at least these columns, in any order and in either case.
