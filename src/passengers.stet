@@ -1,18 +1,43 @@
 // The stranded bags, by passenger.
 import unicode
 import ./schedule { AirportId, Schedule }
-import ./sheet
+import ./sheet { Row, has_code }
 
 pub data Passenger { booking: Text, name: Text, destination: AirportId, tags: List<Text> }
   where tags.size > 0
+
+const columns: [Str] = ["tag", "booking", "passenger", "destination"]
 
 // Reads the text of bags.csv, which has a row for each bag. It takes a booking and a name to
 // identify a passenger, since families share the one and strangers can share the other.
 pub fn read(bags_csv: Str, schedule: Schedule, hub: AirportId) -> List<Passenger> {
   claim if succeeds { has_no_tag_twice(result) }
 
+  // Each row's bag belongs to that row's passenger, and there are no other bags.
+  claim if succeeds and sheet.rows("bags.csv", bags_csv, columns) returns rows {
+    result.sum(passenger => passenger.tags.size) == rows.size and every row in rows {
+      any passenger in result { owns(passenger, row, schedule) }
+    }
+  }
+
+  // Nobody's bags are divided between two passengers.
+  claim if succeeds {
+    every at, passenger in result {
+      every other in 0..at { identity(result[other]) != identity(passenger) }
+    }
+  }
+
   var passengers = Map<(Text, Text), Passenger>(), tags = Set<Text>()
-  for row in sheet.rows("bags.csv", bags_csv, ["tag", "booking", "passenger", "destination"]) {
+  bag_rows = sheet.rows("bags.csv", bags_csv, columns)
+  for at, row in bag_rows {
+    invariant passengers.values().sum(passenger => passenger.tags.size) == at
+    invariant every key, passenger in passengers { identity(passenger) == key }
+    invariant every done in 0..at {
+      row_identity(bag_rows[done]) is some(key)
+        and passengers.get(key) is some(passenger)
+        and owns(passenger, bag_rows[done], schedule)
+    }
+
     invariant every tag: Text { times_listed(passengers.values(), tag) == Int(tags.has(tag)) }
 
     tag = row.code("tag")
@@ -35,6 +60,23 @@ pub fn read(bags_csv: Str, schedule: Schedule, hub: AirportId) -> List<Passenger
   }
 
   passengers.values()
+}
+
+spec fn identity(passenger: Passenger) -> (Text, Text) {
+  (passenger.booking, unicode.name_key(passenger.name))
+}
+
+spec fn row_identity(row: Row) -> (Text, Text)? {
+  name = try row.cell("passenger")
+  if row.code("booking") returns booking { (booking, unicode.name_key(name)) } else { none }
+}
+
+spec fn owns(passenger: Passenger, row: Row, schedule: Schedule) -> Bool {
+  destination = schedule.airports.get(Int(passenger.destination)) else return false
+  row_identity(row) == identity(passenger)
+    and has_code(row, "destination", destination.code)
+    and row.code("tag") returns tag
+    and passenger.tags.has(tag)
 }
 
 pub spec fn has_no_tag_twice(passengers: [Passenger]) -> Bool {
