@@ -7,7 +7,7 @@ import ./sheet { Row, has_code }
 pub type AirportId = index of Schedule.airports
 pub type FlightId = index of Schedule.flights
 
-pub data Airport { code: Text, zone: zone.Zone, handling: Duration }
+pub data Airport { code: Text, zone: zone.Zone, handling: Duration } where handling >= 0s
 
 pub data Flight {
   // What the flight is called in the saved plan and among the loading lists, as in
@@ -216,7 +216,7 @@ pub spec fn is_workable(schedule: Schedule, start: AirportId, legs: [FlightId]) 
 
 // The later flight leaves from where the earlier one lands, at least that airport's handling time
 // afterward.
-spec fn connects(schedule: Schedule, earlier: FlightId, later: FlightId) -> Bool {
+pub spec fn connects(schedule: Schedule, earlier: FlightId, later: FlightId) -> Bool {
   inbound = schedule.flights.get(Int(earlier)) else return false
   outbound = schedule.flights.get(Int(later)) else return false
   airport = schedule.airports.get(Int(inbound.to)) else return false
