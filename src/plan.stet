@@ -1,6 +1,6 @@
 // Which bags go on which flights. Every change to that is made here, under the claims on Plan.
 import ./passengers { Passenger, has_no_tag_twice }
-import ./schedule { AirportId, FlightId, Schedule, is_in_time, is_workable }
+import ./schedule { AirportId, FlightId, Schedule, is_in_time, is_workable, leaves_after_landing }
 
 // Bags of one passenger that travel together.
 pub data Group {
@@ -169,7 +169,7 @@ pub fn Plan.book(edit self, at: Size, route: [FlightId], now: Moment) {
   claim changes_only(old @groups, @groups, at)
 
   // A pick is refused only if it would break a rule.
-  claim succeeds == can_book(old self, old @groups[at], route, now)
+  claim succeeds == can_book(old self, old @groups[at], old @groups[at].tags.size, route, now)
   claim if succeeds { @groups[at].legs == (old @groups)[at].legs + route }
   claim if succeeds {
     @groups[at].picked_at == (old @groups)[at].picked_at + route.map(_ => now)
@@ -193,14 +193,15 @@ pub fn Plan.book(edit self, at: Size, route: [FlightId], now: Moment) {
   @groups[at].is_deferred = false
 }
 
-// The group is waiting, and these flights take it on to its destination within all of the rules.
-pub spec fn can_book(plan: Plan, group: Group, route: [FlightId], now: Moment) -> Bool {
+// The group is waiting, and these flights can take this many of its bags on to their destination,
+// within all of the rules.
+pub spec fn can_book(plan: Plan, group: Group, bags: Int, route: [FlightId], now: Moment) -> Bool {
   last = route.last() else return false
   plan.is_waiting(group)
     and plan.schedule.flights.get(Int(last))?.to == group.destination
     and is_workable(plan.schedule, plan.hub, group.legs + route)
     and every leg in route {
-      is_in_time(plan.schedule, leg, now) and free_space(plan, leg) >= group.tags.size
+      is_in_time(plan.schedule, leg, now) and free_space(plan, leg) >= bags
     }
 }
 
@@ -417,13 +418,42 @@ fn later_of(a: [Moment], b: [Moment]) -> List<Moment> {
 
 // Returns how many more bags each flight can take.
 pub fn Plan.room(self) -> List<Int> {
+  claim is_room(self, result)
+
   var room = @schedule.flights.map(flight => Int(flight.spare))
-  for group in @groups {
-    for leg in group.legs { room[Int(leg)] -= group.tags.size }
+  for at, group in @groups {
+    invariant room.size == @schedule.flights.size
+    invariant every id: FlightId {
+      if Int(id) < room.size {
+        room[Int(id)] == @schedule.flights[id].spare - bags_on(@groups[..at], id)
+      }
+    }
+
+    for position, leg in group.legs {
+      invariant room.size == @schedule.flights.size
+      invariant every id: FlightId {
+        if Int(id) < room.size {
+          room[Int(id)]
+            == @schedule.flights[id].spare
+              - bags_on(@groups[..at], id)
+              - if group.legs[..position].has(id) { group.tags.size } else { 0 }
+        }
+      }
+
+      // No route has a flight twice, so none is counted twice.
+      proof leaves_after_landing(@schedule, @hub, group.legs, position)
+      room[Int(leg)] -= group.tags.size
+    }
   }
 
   for id in @canceled { room[Int(id)] = 0 }
   room
+}
+
+pub spec fn is_room(plan: Plan, room: [Int]) -> Bool {
+  room.size == plan.schedule.flights.size and every id: FlightId {
+    if Int(id) < room.size { room[Int(id)] == free_space(plan, id) }
+  }
 }
 
 // Returns when a waiting group is first on the ground at the airport that it `reaches`.

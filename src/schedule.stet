@@ -223,3 +223,14 @@ pub spec fn connects(schedule: Schedule, earlier: FlightId, later: FlightId) -> 
   outbound.from == inbound.to
     and outbound.departs.micros() - inbound.arrives.micros() >= airport.handling.micros()
 }
+
+// A flight can be caught after any of the ones before it on a route, and not just the last.
+pub proof fn leaves_after_landing(schedule: Schedule, start: AirportId, legs: [FlightId], at: Int) {
+  require is_workable(schedule, start, legs), 0 <= at < legs.size
+  claim every earlier in 0..at {
+    schedule.flights.get(Int(legs[earlier])) is some(inbound)
+      and is_in_time(schedule, legs[at], inbound.arrives)
+  }
+
+  if at > 0 { leaves_after_landing(schedule, start, legs, at - 1) }
+}
