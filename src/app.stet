@@ -41,14 +41,31 @@ pub type App {
   pub split: Split? = none,
   pub canceling: FlightId? = none,
   pub reading: List<Text>? = none,  // the lines of a loading list or a report that she has open
-  pub is_saved: Bool = false,
+  pub readonly is_saved: Bool = false,
   pub save_problem: Text? = none,
   queued_at: Moment,
   // A tag from the last pick. A group's position wouldn't do, since a join can change it.
   last_picked: Text? = none,
 }
+  // The queue never lags behind the plan.
+  claim every method {
+    if queue.entries(old @plan, old @queued_at) returns entries and old @queue == entries {
+      @queue == queue.entries(@plan, @queued_at)
+    }
+  }
+
+  // No change to the plan passes for saved.
+  claim every method { identical(@plan, old @plan) or not @is_saved }
+
+  // Bags are regrouped only when the agent confirms a split or asks for a join.
+  claim every method except [confirm_split, join] {
+    @plan.groups.size == (old @plan).groups.size
+      and every at, group in @plan.groups { group.tags == (old @plan).groups[at].tags }
+  }
 
 pub fn App.new(take plan: Plan, take passengers: List<Passenger>, now: Moment) -> App {
+  claim result.queue == queue.entries(result.plan, now) and result.queued_at == now
+
   var app = App { plan, passengers: Frozen.of(passengers), queued_at: now }
   app.refresh(now)
   app
@@ -145,6 +162,8 @@ fn App.select_group(edit self, group: Size) {
 
 // Replaces the routes that have closed. The selection stays with its bags, wherever they move.
 pub fn App.tick(edit self, now: Moment) {
+  claim @queued_at == now or every entry in @queue { queue.is_open_until(entry, now) }
+
   has_expired = queue.good_until(@queue) is some(last) and now > last
   if not has_expired and now >= @queued_at { return }
 
@@ -153,8 +172,12 @@ pub fn App.tick(edit self, now: Moment) {
   if group is some(at) { @select_group(at) }
 }
 
+pub fn App.mark_saved(edit self) { (@is_saved, @save_problem) = (true, none) }
+
 // Every change to the plan ends here.
 fn App.report(edit self, text: Str, now: Moment) {
+  claim @queue == queue.entries(@plan, now) and @queued_at == now
+
   @is_saved = false
   @notice = Notice { text }
   @refresh(now)
@@ -164,6 +187,8 @@ fn App.warn(edit self, text: Str) { @notice = Notice { text, is_warning: true } 
 
 // Books the route that's on the screen. If that has just closed, it never books another instead.
 pub fn App.pick(edit self, choice: Choice, now: Moment) {
+  claim identical(@plan, old @plan) or has_booked(old self, choice, now, @plan)
+
   entry = @selected_entry() else return
   route = match choice {
     :earliest => entry.earliest else return @warn("No route has room for these bags in time.")
@@ -175,6 +200,17 @@ pub fn App.pick(edit self, choice: Choice, now: Moment) {
   @last_picked = group.tags[0]
   flights = wording.numbers(@plan.schedule, route.legs)
   @report("Booked {wording.bags(group.tags.size)} for {@owner(group).name} on {flights}.", now)
+}
+
+// The selected bags have been given the chosen offer, as picked at this moment.
+spec fn has_booked(before: App, choice: Choice, now: Moment, after: Plan) -> Bool {
+  entry = before.selected_entry() else return false
+  route =
+    (if choice is :earliest { entry.earliest } else { entry.fewer_transfers }) else return false
+  was = before.plan.groups.get(entry.group) else return false
+  group = after.groups.get(entry.group) else return false
+  group.legs == was.legs + route.legs
+    and group.picked_at == was.picked_at + route.legs.map(_ => now)
 }
 
 pub fn App.undo_pick(edit self, now: Moment) {

@@ -71,12 +71,14 @@ fn run(options: Options) -> ui.Ending {
 type Desk { app: App, output: Output }
 
 fn Desk.save(edit self) {
+  claim before App.mark_saved(_) { Output.write returned _ }
+
   @output.write(@app.plan, @app.passengers) catch e {
     @app.save_problem = "{e}"
     return
   }
 
-  (@app.is_saved, @app.save_problem) = (true, none)
+  @app.mark_saved()
 }
 
 // A change is saved before the screen that confirms it is painted.

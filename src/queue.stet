@@ -132,6 +132,14 @@ spec fn is_honest(plan: Plan, group: Group, bags: Int, route: Route, now: Moment
 
 // Returns the last moment at which all of these entries' routes are open.
 pub fn good_until(queue: [Entry]) -> Moment? {
+  claim every entry in queue {
+    if result is some(last) {
+      is_open_until(entry, last)
+    } else {
+      entry.closes() is none and entry.fewer_transfers is none
+    }
+  }
+
   queue
     .flat_map(entry => [
       entry.earliest?.closes,
@@ -140,6 +148,12 @@ pub fn good_until(queue: [Entry]) -> Moment? {
     ])
     .filter_map(closes => closes)
     .min()
+}
+
+pub spec fn is_open_until(entry: Entry, time: Moment) -> Bool {
+  every offer in [entry.earliest, entry.fewer_transfers, entry.if_split?.route] {
+    if offer is some(route) { time <= route.closes }
+  }
 }
 
 // One search serves every group of a size that's in one place, so a long queue needs only a few.
