@@ -1,0 +1,147 @@
+// An agent works, edits her files and starts again, many times over. What she picked, and when, is
+// recorded here by tag, so these checks don't rest on the plan's own account of it.
+import ./app { App, Choice }
+import ./loading
+import ./passengers
+import ./saved
+import ./schedule { FlightId, Schedule }
+import ./world
+
+// Each number chooses among what there is.
+type Action = pick(u8, Choice) | split(u8) | join(u8) | undo | cancel(u8) | wait(u8)
+type Edit = departure(u8, time: u8) | handling(u8, time: u8) | space(u8, bags: u8)
+type Actions = List<Action> where it.size <= 12
+type Runs = List<(Actions, Edit)> where it.size <= 6
+
+data Pick { flight: Text, at: Moment }
+
+type Day { app: App, now: Moment, picks: Map<Text, List<Pick>> = Map() }
+
+fn Day.act(edit self, action: Action) {
+  if action is :pick(row, _) | :split(row) | :join(row) {
+    @app.selected = row % max(@app.rows.size, 1)
+  }
+
+  match action {
+    :pick(_, choice) => @app.pick(choice, @now)
+    :split(_) => {
+      @app.begin_split()
+      @app.confirm_split(@now)
+    }
+    :join(_) => @app.join(@now)
+    :undo => @app.undo_pick(@now)
+    :cancel(choice) => {
+      schedule = @app.plan.schedule
+      @app.cancel(FlightId.at(schedule.flights, choice % schedule.flights.size), @now)
+    }
+    :wait(minutes) => {
+      @now += 1m * Int(minutes)
+      @app.tick(@now)
+    }
+  }
+
+  @record()
+}
+
+// A flight that's new to a bag's route was picked just now.
+fn Day.record(edit self) {
+  for group in @app.plan.groups {
+    keys = group.legs.map(leg => copy @app.plan.schedule.flights[leg].key)
+    for tag in group.tags {
+      edit picks = @picks.get_or_insert(tag, [])
+      picks.truncate(keys.size)
+      for key in keys[picks.size..] { picks.push(Pick { flight: key, at: @now }) }
+      expect picks.map(pick => copy pick.flight) == keys
+    }
+  }
+}
+
+// Writes the files out again with one change, and reads them. A departure keeps its date.
+fn edited(schedule: Schedule, change: Edit) -> Schedule {
+  var airports = "airport,time_zone,handling_minutes\n"
+  for at, airport in schedule.airports {
+    var handling = airport.handling / 1m
+    if change is :handling(which, time) and which % schedule.airports.size == at {
+      handling = 3 * Int(time)
+    }
+
+    airports.add("{airport.code},{airport.zone.name() else "UTC"},{handling}\n")
+  }
+
+  var flights = "flight,from,to,departs,arrives,spare\n"
+  for at, flight in schedule.flights {
+    (from, to) = (schedule.airports[flight.from], schedule.airports[flight.to])
+    var departs = flight.departs, spare = flight.spare
+    if change is :space(which, bags) and which % schedule.flights.size == at { spare = bags % 4 }
+    if change is :departure(which, time) and which % schedule.flights.size == at {
+      departs = from.zone.start_of_day(from.zone.to_local(departs).date) + 11h + 3m * Int(time)
+    }
+
+    arrives = departs + (flight.arrives - flight.departs)
+    times = "{from.zone.format("%F %R", departs)},{to.zone.format("%F %R", arrives)}"
+    flights.add("{flight.number},{from.code},{to.code},{times},{spare}\n")
+  }
+
+  Schedule.read(airports, flights)
+}
+
+// Returns whether all of a bag's picks keep the rules under this schedule.
+fn Day.holds(self, schedule: Schedule, tag: Str) -> Bool {
+  var landed: Moment? = none
+  for pick in @picks[tag] {
+    flight = schedule.flights.first_where(each => each.key == pick.flight) else return false
+    ready = max(pick.at, landed else pick.at)
+    load = @picks.count((_, picks) => picks.any(other => other.flight == pick.flight))
+    if ready + schedule.airports[flight.from].handling > flight.departs { return false }
+    if load > flight.spare { return false }
+    landed = flight.arrives
+  }
+
+  true
+}
+
+fn Day.restart(edit self, change: Edit) {
+  before = copy self
+  (schedule, hub) = (edited(@app.plan.schedule, change), @app.plan.hub)
+  stranded = passengers.read(world.bags_csv, schedule, hub)
+  restored = saved.restore(saved.encode(@app.plan), schedule, hub, stranded, @now)
+  @app = App.new(restored.plan, stranded, @now)
+  @record()
+
+  expect @app.plan.canceled.size == before.app.plan.canceled.size
+  expect @app.plan.groups.size == before.app.plan.groups.size
+  for group in before.app.plan.groups {
+    expect @app.plan.groups.any(other => other.tags.sorted() == group.tags.sorted())
+    expect group.tags.all(tag => @holds(schedule, tag))
+    if group.tags.all(tag => @picks[tag] == before.picks[tag]) { continue }
+
+    // Bags only come off flights, the agent is told, and a whole route that holds is never lost.
+    expect group.tags.all(tag => @picks[tag].size < before.picks[tag].size)
+    expect restored.changes.any(line => line.starts_with("{before.app.owner(group).name} is off"))
+    expect before.app.plan.is_waiting(group) or not before.holds(schedule, group.tags[0])
+  }
+}
+
+fn Day.check_lists(self) {
+  for id: FlightId, flight in @app.plan.schedule.flights {
+    rows = loading.list(@app.plan, @app.passengers, id)
+      .lines()
+      .filter(line => @picks.has(line.cut(' ').0))
+    picked = @picks.keys().filter(tag => @picks[tag].any(pick => pick.flight == flight.key))
+    expect rows.map(row => Text(row.cut(' ').0)) == picked.sorted()
+  }
+}
+
+test "after any edits, a pick is kept if it still holds, and is reported if not" (runs: Runs) {
+  now = world.at("12:00")
+  var day = Day { app: App.new(world.new_plan(), world.stranded(), now), now }
+
+  // Cy and Ada are booked first, so that most edits have a pick to disturb.
+  day.act(:pick(0, :earliest))
+  day.act(:pick(1, :earliest))
+  for (actions, change) in runs {
+    for action in actions { day.act(action) }
+    day.restart(change)
+    day.check_lists()
+  }
+}
