@@ -176,6 +176,33 @@ test "each flight with bags has a list on disk, which follows a cancellation" wi
   })
 }
 
+test "a list on disk follows each bag that's added or taken back" with scenarios {
+  with_files(() => {
+    program = start()
+    press(program, "/Ada\r2", "Booked 2 bags for Ada on LH4.")
+    with_ada = list_of("2027-01-08-FRA-LH4")
+    press(program, "/Bo\r1", "Booked 2 bags for Bo on LH1 BA1.")
+    press(program, "u2", "Booked 2 bags for Bo on LH4.")
+    expect ["A1", "A2", "B1", "B2"].all(tag => list_of("2027-01-08-FRA-LH4").count("\n{tag} ") == 1)
+    press(program, "u", "Returned 2 bags for Bo")
+    expect list_of("2027-01-08-FRA-LH4") == with_ada
+  })
+}
+
+test "a list that a failed save replaced is put right when the change is undone" with scenarios {
+  with_files(() => {
+    program = start()
+    press(program, "1", "Booked 1 bag for Cy")
+    scenarios.set_disk_fault(:error_after(each(0..6)))
+    press(program, "u", "NOT SAVED")
+    press(program, "1", "Booked 1 bag for Cy")
+    scenarios.set_disk_fault(:ok)
+    expect becomes_true(5s, () => not screen(program).contains("NOT SAVED"))
+    expect list_of("2027-01-07-FRA-QR1").contains("C1")
+    expect list_of("2027-01-08-DOH-QR2").contains("C1")
+  })
+}
+
 test "wherever a change is cut off, the next start makes the lists match the plan" with scenarios {
   with_files(() => {
     program = start()

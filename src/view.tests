@@ -47,6 +47,12 @@ test "1 and 2 pick the routes that they stand beside" {
   expect desk.app.plan.groups[ada].legs == route(flights)
 }
 
+test "a key picks as of the moment that it's pressed, and not as of the last tick" {
+  var desk = Desk.new()
+  desk.now = at("15:15:01")
+  expect desk.press("1").contains("That route has closed.")
+}
+
 test "deferred bags are marked, and their time keeps running" {
   var desk = Desk.new()
   expect desk.press("d").contains("3h15 (deferred) Cy")
@@ -109,6 +115,14 @@ test "a canceled flight returns its bags to the queue, once the agent confirms i
   expect screen.contains("2 bags returned to the queue. That also changes the load on BA1.")
   expect desk.press("\t").contains("21h15 Ada 2 JFK Fri 12:40 direct")
   expect desk.press("\t\t{down}r\t").contains("5h15 Ada 2 JFK Thu 22:40 1 stop")
+}
+
+test "canceling a later flight leaves bags on the one that has closed" {
+  var desk = Desk.new()
+  _ = desk.press("{down}{down}1")
+  desk.wait_until("17:15:01")
+  expect desk.press("\t\t/BA1\rcy").contains("Canceled BA1. 2 bags returned to the queue.")
+  expect desk.app.plan.groups[ada].legs == route("LH1")
 }
 
 test "Enter shows a flight's loading list" {
