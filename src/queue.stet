@@ -50,11 +50,13 @@ pub fn entries(plan: Plan, now: Moment) -> List<Entry> {
   for at, group in plan.groups {
     invariant every entry in found { entry.group < at }
     invariant every entry in found { has_best_offers(plan, entry, now) }
-    invariant finder.now == now and finder.is_for(plan)
     invariant every done in 0..at { found.count(entry => entry.group == done) <= 1 }
     invariant every done in 0..at {
       plan.is_waiting(plan.groups[done]) == found.any(entry => entry.group == done)
     }
+
+    // A search that's reused was made for this plan, at this time.
+    invariant finder.now == now and finder.is_for(plan)
 
     if plan.is_waiting(group) { found.push(finder.entry(plan, at)) }
   }

@@ -34,20 +34,16 @@ proof fn searches_what_can_be_booked(
   require is_room(plan, room),
     is_workable(plan.schedule, plan.hub, group.legs),
     plan.is_waiting(group)
+
+  spec query = query_for(plan, room, group, bags, now)
   claim every legs: List<FlightId> {
-    can_book(plan, group, bags, legs, now)
-      == is_route(query_for(plan, room, group, bags, now), legs, group.destination)
+    can_book(plan, group, bags, legs, now) == is_route(query, legs, group.destination)
   } by {
-    prove if can_book(plan, group, bags, legs, now) {
-      every at in 0..legs.size {
-        routes.can_take(query_for(plan, room, group, bags, now), legs[at])
-      }
+    // The search also wants each flight to be open when the bags land, and any that connects is.
+    prove every at in 0..legs.size {
+      if can_book(plan, group, bags, legs, now) { routes.can_take(query, legs[at]) }
     } by {
-      prove every at in 0..legs.size {
-        routes.can_take(query_for(plan, room, group, bags, now), legs[at])
-      } by {
-        leaves_after_landing(plan.schedule, plan.hub, group.legs + legs, group.legs.size + at)
-      }
+      leaves_after_landing(plan.schedule, plan.hub, group.legs + legs, group.legs.size + at)
     }
   }
 }

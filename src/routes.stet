@@ -125,6 +125,7 @@ pub fn search(
   Routes { query: proof_only(query), by_flight, earliest, shortest }
 }
 
+// Takes out of transit each way whose bags have been handled by this time.
 fn handle_until(
   until: Moment,
   schedule: Schedule,
@@ -139,9 +140,6 @@ fn handle_until(
   claim every item in in_transit.items() { item.0 > until }
 
   while in_transit.peek() is some((time, _)) and time <= until {
-    invariant are_tracked(schedule, ways, in_transit.items(), handled)
-    invariant are_handled_by(schedule, handled, until)
-
     (_, landed) = in_transit.pop(is_handled_sooner) else panic("it was just seen")
     keep_better(edit handled[Int(schedule.flights[landed.flight].to)], landed, is_simpler)
   }

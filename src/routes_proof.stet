@@ -105,7 +105,6 @@ proof fn route_has_way(routes: Routes, legs: [FlightId], at: Int) {
     and is_as_simple(way, at + 1, closing(routes.query.schedule, legs[0]))
 
   if at > 0 { route_has_way(routes, legs, at - 1) }
-  prove is_settled(routes.query, routes.by_flight, legs[at])
 }
 
 proof fn best_ways_beat_all(routes: Routes, destination: AirportId) {

@@ -91,9 +91,7 @@ fn read_airports(rows: [Row]) -> List<Airport> {
   claim if succeeds { are_airports_of(rows, result) }
 
   var airports = List<Airport>()
-  for at, row in rows {
-    invariant are_airports_of(rows[..at], airports)
-
+  for row in rows {
     code = row.code("airport")
     if airports.any(other => other.code == code) { fail row.problem("{code} is listed twice") }
     zone_name = row.text("time_zone")
