@@ -37,6 +37,8 @@
 - Only waiting bags can be split, and split bags can be joined while they wait on the same route.
 - Bags can be taken back from a flight until it closes. A flight can be canceled even after it was
   due to leave, and a reinstated one comes back empty.
+- Bags that have passed through their destination, as they can have if it's changed in bags.csv,
+  count as delivered there if the flight that took them on is canceled.
 - A flight that loses all of its bags keeps its list, which says that there's nothing to load.
 - At a start, a saved route is checked against the files again. Its closed flights are kept as far as
   they hold, and the rest only if all of it holds. A bag that has left bags.csv leaves the lists.

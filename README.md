@@ -34,24 +34,50 @@ longer hold. To start over, delete `rerouted/`.
 
 ## What's proved
 
-- Every booked route starts at the hub, and every connection allows that airport's handling time. A
-  pick ends at the bags' destination, and leaves the handling time before its first flight.
-- No flight is booked beyond its spare space, and a canceled flight carries nothing. A cancellation
-  leaves the routes of other bags alone.
-- Each passenger's bags start as one group with one route, and only a split or a join changes a
-  group. No step loses or doubles a bag, or gives it another owner or destination.
-- The queue has exactly the groups that aren't booked to their destination. Deferred ones come last,
-  and otherwise they're in order of when the chance that was found for them closes.
-- The bags picked out for a loading list are all booked on that flight, and are as many as are booked.
+The proofs are about calls that finish. They don't rule out a crash.
+
+**The files,** once they've been cut into rows and cells and accepted
+- The airports, flights and bags are just those in the rows, with the rows' handling times and spare
+  space. No tag is there twice, and bags with one booking and name are one passenger's.
+- A flight's times are the only instants at which its own airports' clocks show what the row says,
+  unless the row gives an offset, which is then used. So the rules below hold across midnight, time
+  zones and clock changes. This leaves out the years 0 and 9999, and times finer than a millisecond.
+
+**Every plan,** whether it's new or restored
+- Every route starts at the hub, and every connection allows that airport's handling time. So does
+  the time between a flight's recorded pick and its departure.
+- No flight is booked beyond its spare space, and a canceled flight carries nothing.
+- Each passenger's bags start as one group, with her destination. No step loses or doubles a bag, or
+  gives it another owner or destination.
+
+**The agent's steps**
+- A pick books the chosen offer or nothing, records its time, and ends at the bags' destination. A
+  route for waiting bags is refused only if it would break a rule.
+- Only a split or a join regroups bags. A split moves just the chosen bags, and a join merges two
+  groups that are one passenger's and have one route.
+- A cancellation cancels that flight alone. Its bags keep only the earlier flights that have closed.
+  A take-back keeps only closed flights too, and is refused only if all have closed. Either way the
+  bags are back in the queue, unless their route had already passed through their destination.
+- A reinstatement brings back that flight alone, and empty. No step touches any other bags.
+- Any change leaves the queue up to date and the plan marked as unsaved.
+
+**The queue and the lists**
+- The queue has each group that isn't booked to its destination, once, and no others. Deferred ones
+  come last, and otherwise they're in order of when their best chance closes.
+- When the queue is made, every offer can be booked, and arrives and closes when it says. No route
+  that could be booked arrives before the first offer, or has fewer transfers than the second. An
+  offer is missing only if there's no such route. A split is suggested just if a bag could arrive
+  sooner alone. A tick of the clock makes the queue again if any offer has closed.
+- The bags picked out for a loading list are exactly those booked on that flight, each once.
 
 ## What's only tested
 
-- Reading the files, which includes turning local times into instants and telling passengers apart.
-  The proofs are about the instants, so midnight and time zones rest on these tests.
-- Finding routes: that they're the earliest and have the fewest transfers, when they close, and that
-  whatever is offered can be booked. The search is compared with one that tries every route.
-- Where a canceled flight's bags wait, and that bags are split only when the agent asks, or as
-  NOTES.md says for a bag that's added later.
-- Saving and restoring, through a kill, a power cut, a full disk and a second agent.
-- The screen, the keys and the text of the lists. test/busy_day.py books 2,000 bags over 2,000
-  flights with the built program, and checks the lists against the input on its own.
+- Cutting the files into rows, reading codes, names and the digits of a time, accepting a good file
+  and wording what's wrong with a bad one. The time zones' rules are taken from Stet's database.
+- That a restart brings back the same picks, pick times, splits and cancellations, reports a pick
+  that no longer holds, and splits bags only as NOTES.md says. src/restart.tests tries generated
+  edits to the files against its own record of the picks.
+- Writing the plan and the lists, through a kill, a power cut, a full disk and a second agent.
+- That each key takes the right step, on the selected bags and at the current time.
+- The screen and the text of the lists. test/busy_day.py books 2,000 bags over 2,000 flights with
+  the built program, and checks the lists against the input on its own.
