@@ -39,6 +39,12 @@ test "picks, splits, deferrals and cancellations come back, even once the flight
   expect restored.plan.canceled == worked_on().canceled
 }
 
+test "a flight stays canceled while its row is out of flights.csv" {
+  without = after_edit("QR0,DOH,SYD,2027-01-08 00:14,2027-01-08 22:00,9\n", "")
+  put_back = restore_edited(encode(without.plan), "nothing", "", "13:00")
+  expect put_back.plan.canceled.has(flight("QR0"))
+}
+
 test "a delay keeps its bags, unless it breaks their connection" {
   expect after_edit("10:00,2027-01-08 12:40", "11:00,2027-01-08 13:40").changes == []
 
