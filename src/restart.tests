@@ -1,5 +1,5 @@
-// An agent works, edits her files and starts again, many times over. What she picked, and when, is
-// recorded here by tag, so these checks don't rest on the plan's own account of it.
+// An agent works, edits her files and starts again, many times over. What she picked and canceled
+// is recorded here, so these checks don't rest on the plan's own account of it.
 import ./app { App, Choice }
 import ./loading
 import ./passengers
@@ -8,14 +8,26 @@ import ./schedule { FlightId, Schedule }
 import ./world
 
 // Each number chooses among what there is.
-type Action = pick(u8, Choice) | split(u8) | join(u8) | undo | cancel(u8) | wait(u8)
-type Edit = departure(u8, time: u8) | handling(u8, time: u8) | space(u8, bags: u8)
+type Action = pick(u8, Choice) | split(u8) | join(u8) | undo | cancel(u8) | reinstate(u8) | wait(u8)
+
+type Edit =
+  | departure(u8, time: u8)
+  | handling(u8, time: u8)
+  | space(u8, bags: u8)
+  | leave_out(u8)  // a flight that has no bags, for one run
+
 type Actions = List<Action> where it.size <= 12
 type Runs = List<(Actions, Edit)> where it.size <= 6
 
 data Pick { flight: Text, at: Moment }
 
-type Day { app: App, now: Moment, picks: Map<Text, List<Pick>> = Map() }
+type Day {
+  app: App,
+  now: Moment,
+  all_flights: Schedule = world.network(),
+  picks: Map<Text, List<Pick>> = Map(),  // by tag
+  canceled: Set<Text> = Set(),           // the flights' keys
+}
 
 fn Day.act(edit self, action: Action) {
   if action is :pick(row, _) | :split(row) | :join(row) {
@@ -31,8 +43,12 @@ fn Day.act(edit self, action: Action) {
     :join(_) => @app.join(@now)
     :undo => @app.undo_pick(@now)
     :cancel(choice) => {
-      schedule = @app.plan.schedule
-      @app.cancel(FlightId.at(schedule.flights, choice % schedule.flights.size), @now)
+      @app.cancel(@flight(choice), @now)
+      @canceled.add(@app.plan.schedule.flights[@flight(choice)].key)
+    }
+    :reinstate(choice) => {
+      @app.reinstate(@flight(choice), @now)
+      _ = @canceled.swap_remove(@app.plan.schedule.flights[@flight(choice)].key)
     }
     :wait(minutes) => {
       @now += 1m * Int(minutes)
@@ -41,6 +57,14 @@ fn Day.act(edit self, action: Action) {
   }
 
   @record()
+}
+
+fn Day.flight(self, choice: u8) -> FlightId {
+  FlightId.at(@app.plan.schedule.flights, choice % @app.plan.schedule.flights.size)
+}
+
+fn Day.load(self, key: Str) -> Int {
+  @picks.count((_, picks) => picks.any(pick => pick.flight == key))
 }
 
 // A flight that's new to a bag's route was picked just now.
@@ -70,6 +94,7 @@ fn edited(schedule: Schedule, change: Edit) -> Schedule {
 
   var flights = "flight,from,to,departs,arrives,spare\n"
   for at, flight in schedule.flights {
+    if change is :leave_out(which) and which % schedule.flights.size == at { continue }
     (from, to) = (schedule.airports[flight.from], schedule.airports[flight.to])
     var departs = flight.departs, spare = flight.spare
     if change is :space(which, bags) and which % schedule.flights.size == at { spare = bags % 4 }
@@ -91,9 +116,8 @@ fn Day.holds(self, schedule: Schedule, tag: Str) -> Bool {
   for pick in @picks[tag] {
     flight = schedule.flights.first_where(each => each.key == pick.flight) else return false
     ready = max(pick.at, landed else pick.at)
-    load = @picks.count((_, picks) => picks.any(other => other.flight == pick.flight))
     if ready + schedule.airports[flight.from].handling > flight.departs { return false }
-    if load > flight.spare { return false }
+    if @load(flight.key) > flight.spare { return false }
     landed = flight.arrives
   }
 
@@ -102,13 +126,22 @@ fn Day.holds(self, schedule: Schedule, tag: Str) -> Bool {
 
 fn Day.restart(edit self, change: Edit) {
   before = copy self
-  (schedule, hub) = (edited(@app.plan.schedule, change), @app.plan.hub)
+  (schedule, hub) = (edited(@all_flights, change), @app.plan.hub)
+  if change is :leave_out(which) {
+    if @load(@all_flights.flights[which % @all_flights.flights.size].key) > 0 { return }
+  } else {
+    @all_flights = schedule
+  }
+
   stranded = passengers.read(world.bags_csv, schedule, hub)
   restored = saved.restore(saved.encode(@app.plan), schedule, hub, stranded, @now)
   @app = App.new(restored.plan, stranded, @now)
   @record()
 
-  expect @app.plan.canceled.size == before.app.plan.canceled.size
+  for id: FlightId, flight in schedule.flights {
+    expect @app.plan.canceled.has(id) == @canceled.has(flight.key)
+  }
+
   expect @app.plan.groups.size == before.app.plan.groups.size
   for group in before.app.plan.groups {
     expect @app.plan.groups.any(other => other.tags.sorted() == group.tags.sorted())
