@@ -36,7 +36,8 @@
 - If a route closes as it's picked, the pick is refused, and no other route is booked.
 - Only waiting bags can be split, and split bags can be joined while they wait on the same route.
 - Bags can be taken back from a flight until it closes. A flight can be canceled even after it was
-  due to leave, and a reinstated one comes back empty.
+  due to leave, and a reinstated one comes back empty. It stays canceled until it's reinstated, even
+  if its row leaves flights.csv and comes back.
 - Bags that have passed through their destination, as they can have if it's changed in bags.csv,
   count as delivered there if the flight that took them on is canceled.
 - A flight that loses all of its bags keeps its list, which says that there's nothing to load.

@@ -17,6 +17,8 @@ pub type Plan {
   pub readonly hub: AirportId,
   pub readonly groups: List<Group>,
   pub readonly canceled: Set<FlightId> = Set(),
+  // The keys of canceled flights that have left flights.csv, in case their rows come back.
+  pub readonly canceled_unlisted: List<Text>,
 }
   // Every route starts at the hub, and every connection allows that airport's handling time.
   claim every group in @groups { is_workable(@schedule, @hub, group.legs) }
@@ -46,6 +48,7 @@ pub type Plan {
 
   // Nothing else cancels a flight or brings one back.
   claim every method except [cancel, reinstate] { identical(@canceled, old @canceled) }
+  claim every method { @canceled_unlisted == old @canceled_unlisted }
 
   // Only a split or a join changes which bags travel together.
   claim every method except [split, join] {
@@ -116,10 +119,15 @@ pub table Refusal | message: Str {
   no_room         | "There isn't room for these bags."
 }
 
-pub fn Plan.new(take schedule: Schedule, hub: AirportId, passengers: [Passenger]) -> Plan {
+pub fn Plan.new(
+  take schedule: Schedule,
+  hub: AirportId,
+  passengers: [Passenger],
+  take canceled_unlisted: List<Text> = [],
+) -> Plan {
   proved require has_no_tag_twice(passengers)
   claim identical(result.schedule, Frozen.of(schedule)) and result.hub == hub
-  claim result.canceled.is_empty()
+  claim result.canceled.is_empty() and result.canceled_unlisted == canceled_unlisted
 
   // Each passenger starts with all of her bags in one group, which is hers and has her destination.
   claim result.groups.size == passengers.size
@@ -137,7 +145,7 @@ pub fn Plan.new(take schedule: Schedule, hub: AirportId, passengers: [Passenger]
     tags: passengers[at].tags,
   })
 
-  Plan { schedule: Frozen.of(schedule), hub, groups }
+  Plan { schedule: Frozen.of(schedule), hub, groups, canceled_unlisted }
 }
 
 // Returns the airport at which a group's flights leave it.

@@ -23,7 +23,7 @@ SavedPlan is json.Json { is_saved = true }
 pub fn encode(plan: Plan) -> Text {
   json.encode(SavedPlan {
     hub: plan.schedule.airports[plan.hub].code,
-    canceled: plan.canceled.map(id => copy plan.schedule.flights[id].key),
+    canceled: plan.canceled.map(id => copy plan.schedule.flights[id].key) + plan.canceled_unlisted,
     groups: plan.groups.map(group => SavedGroup {
       passenger: group.passenger,
       tags: group.tags,
@@ -52,7 +52,8 @@ pub fn restore(
   var ids = Map<Text, FlightId>()
   for id: FlightId, flight in schedule.flights { ids[flight.key] = id }
 
-  var restored = Restored { plan: Plan.new(schedule, hub, passengers) }
+  unlisted = saved.canceled.filter(key => not ids.has(key))
+  var restored = Restored { plan: Plan.new(schedule, hub, passengers, unlisted) }
   for key in saved.canceled {
     if ids.get(key) is some(id) { restored.plan.cancel(id, now) }
   }
