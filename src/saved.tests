@@ -108,6 +108,27 @@ test "bags aren't sent on to a destination that's no longer theirs" {
   expect flights_of(after_edit("Ada,JFK", "Ada,SYD", "17:30"), "A1") == "LH1"
 }
 
+test "the agent is told of bags whose flights have all closed, but now end in the wrong place" {
+  (before, after, line) = each(
+    ("Ada,JFK", "Ada,SYD", "Ada is in the queue at JFK, since LH1 BA1 won't end at SYD."),
+    (
+      "BA1,LHR,JFK,2027-01-07 19:40,2027-01-07",
+      "BA1,LHR,DOH,2027-01-07 19:40,2027-01-08",
+      "Ada is in the queue at DOH, since LH1 BA1 won't end at JFK.",
+    ),
+  )
+  restored = after_edit(before, after, "23:00")
+  expect restored.changes == [line]
+  expect restore_edited(encode(restored.plan), before, after, "23:00").changes == []
+}
+
+test "the agent is told of waiting bags that now count as delivered" {
+  var plan = worked_on()
+  plan.cancel(flight("BA1"), at("23:00"))
+  expect restore_edited(encode(plan), "Ada,JFK", "Ada,LHR", "23:00").changes
+    == ["Ada has left the queue, since LH1 will end at LHR."]
+}
+
 test "bags that flew past their new destination stay there if the later flight is canceled" {
   var restored = after_edit("Ada,JFK", "Ada,LHR", "23:00")
   expect flights_of(restored, "A1") == "LH1 BA1"
