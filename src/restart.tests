@@ -3,6 +3,7 @@
 import ./app { App, Choice }
 import ./loading
 import ./passengers
+import ./plan { Group }
 import ./saved
 import ./schedule { FlightId, Schedule }
 import ./world
@@ -14,19 +15,31 @@ type Edit =
   | departure(u8, time: u8)
   | handling(u8, time: u8)
   | space(u8, bags: u8)
-  | leave_out(u8)  // a flight that has no bags, for one run
+  | diversion(u8, airport: u8)
+  | destination(u8, airport: u8)  // of a passenger
+  | leave_out(u8)                 // a flight that has no bags, for one run
 
 type Actions = List<Action> where it.size <= 12
 type Runs = List<(Actions, Edit)> where it.size <= 6
 
+data BagRow { tag: Text, owner: Text, destination: Text }
 data Pick { flight: Text, at: Moment }
 
 type Day {
   app: App,
   now: Moment,
   all_flights: Schedule = world.network(),
+  bags: List<BagRow> = first_bags(),
   picks: Map<Text, List<Pick>> = Map(),  // by tag
   canceled: Set<Text> = Set(),           // the flights' keys
+}
+
+fn first_bags() -> List<BagRow> {
+  world.stranded().flat_map(passenger => passenger.tags.map(tag => BagRow {
+    tag,
+    owner: passenger.name,
+    destination: world.network().airports[passenger.destination].code,
+  }))
 }
 
 fn Day.act(edit self, action: Action) {
@@ -95,7 +108,13 @@ fn edited(schedule: Schedule, change: Edit) -> Schedule {
   var flights = "flight,from,to,departs,arrives,spare\n"
   for at, flight in schedule.flights {
     if change is :leave_out(which) and which % schedule.flights.size == at { continue }
-    (from, to) = (schedule.airports[flight.from], schedule.airports[flight.to])
+    var lands = Int(flight.to)
+    if change is :diversion(which, airport) and which % schedule.flights.size == at {
+      lands =
+        (Int(flight.from) + 1 + airport % (schedule.airports.size - 1)) % schedule.airports.size
+    }
+
+    (from, to) = (schedule.airports[flight.from], schedule.airports[lands])
     var departs = flight.departs, spare = flight.spare
     if change is :space(which, bags) and which % schedule.flights.size == at { spare = bags % 4 }
     if change is :departure(which, time) and which % schedule.flights.size == at {
@@ -110,15 +129,35 @@ fn edited(schedule: Schedule, change: Edit) -> Schedule {
   Schedule.read(airports, flights)
 }
 
+// Returns the new text of bags.csv. The hub is the first airport, and is nobody's destination.
+fn Day.edit_bags(edit self, change: Edit) -> Text {
+  if change is :destination(which, airport) {
+    owner = copy @bags[which % @bags.size].owner
+    code = @all_flights.airports[1 + airport % (@all_flights.airports.size - 1)].code
+    for edit bag in @bags {
+      if bag.owner == owner { bag.destination = code }
+    }
+  }
+
+  rows = @bags.map(bag => "{bag.tag},PNR,{bag.owner},{bag.destination}\n")
+  "tag,booking,passenger,destination\n{rows.join("")}"
+}
+
+fn Day.group_of(self, tag: Str) -> read Group {
+  @app.plan.groups.first_where(group => group.tags.has(tag)) else panic("{tag} is lost")
+}
+
 // Returns whether all of a bag's picks keep the rules under this schedule.
 fn Day.holds(self, schedule: Schedule, tag: Str) -> Bool {
-  var landed: Moment? = none
+  var landed: Moment? = none, place = @app.plan.hub
   for pick in @picks[tag] {
     flight = schedule.flights.first_where(each => each.key == pick.flight) else return false
+    if flight.from != place { return false }
     ready = max(pick.at, landed else pick.at)
     if ready + schedule.airports[flight.from].handling > flight.departs { return false }
     if @load(flight.key) > flight.spare { return false }
     landed = flight.arrives
+    place = flight.to
   }
 
   true
@@ -133,7 +172,7 @@ fn Day.restart(edit self, change: Edit) {
     @all_flights = schedule
   }
 
-  stranded = passengers.read(world.bags_csv, schedule, hub)
+  stranded = passengers.read(@edit_bags(change), schedule, hub)
   restored = saved.restore(saved.encode(@app.plan), schedule, hub, stranded, @now)
   @app = App.new(restored.plan, stranded, @now)
   @record()
@@ -146,12 +185,22 @@ fn Day.restart(edit self, change: Edit) {
   for group in before.app.plan.groups {
     expect @app.plan.groups.any(other => other.tags.sorted() == group.tags.sorted())
     expect group.tags.all(tag => @holds(schedule, tag))
+
+    // No bags enter or leave the queue unannounced.
+    after = @group_of(group.tags[0])
+    name = @app.owner(after).name
+    if @app.plan.is_waiting(after) != before.app.plan.is_waiting(group) {
+      expect restored.changes.any(line => line.starts_with("{name} "))
+    }
+
     if group.tags.all(tag => @picks[tag] == before.picks[tag]) { continue }
 
     // Bags only come off flights, the agent is told, and a whole route that holds is never lost.
     expect group.tags.all(tag => @picks[tag].size < before.picks[tag].size)
-    expect restored.changes.any(line => line.starts_with("{before.app.owner(group).name} is off"))
-    expect before.app.plan.is_waiting(group) or not before.holds(schedule, group.tags[0])
+    expect restored.changes.any(line => line.starts_with("{name} is off"))
+    last = before.picks[group.tags[0]].last()?.flight
+    ends_at = schedule.flights.first_where(flight => flight.key == last)?.to
+    expect ends_at != after.destination or not before.holds(schedule, group.tags[0])
   }
 }
 
@@ -172,6 +221,10 @@ test "after any edits, a pick is kept if it still holds, and is reported if not"
   // Cy and Ada are booked first, so that most edits have a pick to disturb.
   day.act(:pick(0, :earliest))
   day.act(:pick(1, :earliest))
+
+  // Then none of their flights has closed, or the first ones have, or all.
+  day.now += each(0h, 5h + 30m, 11h)
+  day.app.tick(day.now)
   for (actions, change) in runs {
     for action in actions { day.act(action) }
     day.restart(change)
