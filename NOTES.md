@@ -43,6 +43,7 @@
 - A flight that loses all of its bags keeps its list, which says that there's nothing to load.
 - At a start, a saved route is checked against the files again. Its closed flights are kept as far as
   they hold, and the rest only if all of it holds. A bag that has left bags.csv leaves the lists.
+  The agent is told of any saved bags that come off a flight, or that enter or leave the queue.
 - Joined bags count as picked when the later of them were. In a plan from before pick times were
   saved, a flight counts as picked when the plan is next opened, or when it closed if that's sooner.
 - A flight is known by its number, airport and local date of departure. The program won't start if

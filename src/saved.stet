@@ -14,6 +14,7 @@ data SavedGroup {
   flights: List<Text>,
   picked_at: List<Moment>? = none,  // none in a plan from before these were saved
   is_deferred: Bool,
+  is_waiting: Bool = false,
 } where picked_at is none or picked_at?.size == flights.size
 
 data SavedPlan { hub: Text, canceled: List<Text>, groups: List<SavedGroup> }
@@ -30,6 +31,7 @@ pub fn encode(plan: Plan) -> Text {
       flights: group.legs.map(leg => copy plan.schedule.flights[leg].key),
       picked_at: group.picked_at,
       is_deferred: group.is_deferred,
+      is_waiting: plan.is_waiting(group),
     }),
   })
 }
@@ -70,6 +72,7 @@ pub fn restore(
       route,
       picked_at,
       is_deferred: group.is_deferred,
+      was_waiting: group.is_waiting,
     }
 
     for tag in group.tags {
@@ -82,6 +85,7 @@ pub fn restore(
   var routes = List<(Size, Work)>()
   for at, passenger in passengers { routes.append(restored.regroup(at, passenger, work, now)) }
   restored.rebook(routes, passengers, now)
+  restored.note_queue_changes(routes, passengers)
   restored
 }
 
@@ -99,6 +103,7 @@ data Work {
   route: List<FlightId>,
   picked_at: List<Moment>,
   is_deferred: Bool,
+  was_waiting: Bool,
 }
 
 fn Restored.note_removed(edit self, work: Map<Text, Work>, passengers: [Passenger]) {
@@ -168,5 +173,27 @@ fn Restored.rebook(edit self, routes: [(Size, Work)], passengers: [Passenger], n
     } else {
       @changes.push("{off} It no longer ends at their destination.")
     }
+  }
+}
+
+// Bags can keep all of their flights, and still enter or leave the queue, if a flight is diverted
+// or their destination is corrected.
+fn Restored.note_queue_changes(edit self, routes: [(Size, Work)], passengers: [Passenger]) {
+  for (at, part) in routes {
+    group = copy @plan.groups[at]
+    if group.legs.is_empty() or group.legs != part.route { continue }
+    if @plan.is_waiting(group) == part.was_waiting { continue }
+
+    name = passengers[group.passenger].name
+    flights = wording.numbers(@plan.schedule, group.legs)
+    place = @plan.schedule.airports[@plan.reaches(group)].code
+    destination = @plan.schedule.airports[group.destination].code
+    @changes.push(
+      if part.was_waiting {
+        "{name} has left the queue, since {flights} will end at {destination}."
+      } else {
+        "{name} is in the queue at {place}, since {flights} won't end at {destination}."
+      }
+    )
   }
 }
