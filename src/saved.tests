@@ -150,6 +150,20 @@ test "a bag that turns up joins its passenger's others, unless they've left or w
   expect flights_of(split, "D3") == "QR1 QR2" and split.plan.groups.size == 6
 }
 
+test "a bag that turns up isn't kept from others that the same edit brings back to the hub" {
+  schedule = Schedule.read(world.airports_csv, world.flights_csv.replace("18:40,3", "18:40,1"))
+  hub = world.airport("FRA")
+  stranded = passengers.read("{world.bags_csv}\nA3,AAA,Ada,JFK", schedule, hub)
+  restored = restore(encode(worked_on()), schedule, hub, stranded, at("17:30"))
+  expect restored.plan.groups[ada].tags == ["A1", "A2", "A3"]
+}
+
+test "bags that turn up one after another, once the first have left, wait together" {
+  first = after_edit("B1,", "A3,AAA,Ada,JFK\nB1,", "17:30")
+  second = restore_edited(encode(first.plan), "B1,", "A3,AAA,Ada,JFK\nA4,AAA,Ada,JFK\nB1,", "17:30")
+  expect second.plan.groups.any(group => group.tags == ["A3", "A4"])
+}
+
 test "two passengers who turn out to be one are brought together" {
   restored = after_edit("BBB,Bo", "AAA,Ada")
   expect restored.plan.groups[ada].tags.size == 4 and flights_of(restored, "B1") == ""
