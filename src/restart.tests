@@ -17,10 +17,13 @@ type Edit =
   | space(u8, bags: u8)
   | diversion(u8, airport: u8)
   | destination(u8, airport: u8)  // of a passenger
-  | leave_out(u8)                 // a flight that has no bags, for one run
+  | late_bag(u8)
+  | owner(u8, like: u8)  // a bag turns out to be another bag's passenger's
+  | leave_out(u8)        // a flight that has no bags, for one run
 
 type Actions = List<Action> where it.size <= 12
-type Runs = List<(Actions, Edit)> where it.size <= 6
+type Edits = List<Edit> where it.size <= 3
+type Runs = List<(Actions, Edits)> where it.size <= 6
 
 data BagRow { tag: Text, owner: Text, destination: Text }
 data Pick { flight: Text, at: Moment }
@@ -35,10 +38,11 @@ type Day {
 }
 
 fn first_bags() -> List<BagRow> {
+  schedule = world.network()
   world.stranded().flat_map(passenger => passenger.tags.map(tag => BagRow {
     tag,
     owner: passenger.name,
-    destination: world.network().airports[passenger.destination].code,
+    destination: schedule.airports[passenger.destination].code,
   }))
 }
 
@@ -129,18 +133,30 @@ fn edited(schedule: Schedule, change: Edit) -> Schedule {
   Schedule.read(airports, flights)
 }
 
-// Returns the new text of bags.csv. The hub is the first airport, and is nobody's destination.
-fn Day.edit_bags(edit self, change: Edit) -> Text {
-  if change is :destination(which, airport) {
-    owner = copy @bags[which % @bags.size].owner
-    code = @all_flights.airports[1 + airport % (@all_flights.airports.size - 1)].code
-    for edit bag in @bags {
-      if bag.owner == owner { bag.destination = code }
+fn Day.edit_bags(edit self, change: Edit) {
+  match change {
+    :destination(which, airport) => {
+      // The hub is the first airport, and is nobody's destination.
+      code = @all_flights.airports[1 + airport % (@all_flights.airports.size - 1)].code
+      owner = copy @bags[which % @bags.size].owner
+      for edit bag in @bags {
+        if bag.owner == owner { bag.destination = code }
+      }
     }
+    :late_bag(like) => {
+      bag = BagRow { ..@bags[like % @bags.size], tag: "N{@bags.size}" }
+      @bags.insert(like % (@bags.size + 1), bag)
+    }
+    :owner(which, like) => {
+      at = which % @bags.size
+      @bags[at] = BagRow { ..@bags[like % @bags.size], tag: @bags[at].tag }
+    }
+    else => {}
   }
+}
 
-  rows = @bags.map(bag => "{bag.tag},PNR,{bag.owner},{bag.destination}\n")
-  "tag,booking,passenger,destination\n{rows.join("")}"
+fn Day.owner_of(self, tag: Str) -> Text? {
+  @bags.first_where(bag => bag.tag == tag).map(bag => copy bag.owner)
 }
 
 fn Day.group_of(self, tag: Str) -> read Group {
@@ -163,16 +179,29 @@ fn Day.holds(self, schedule: Schedule, tag: Str) -> Bool {
   true
 }
 
-fn Day.restart(edit self, change: Edit) {
-  before = copy self
-  (schedule, hub) = (edited(@all_flights, change), @app.plan.hub)
-  if change is :leave_out(which) {
-    if @load(@all_flights.flights[which % @all_flights.flights.size].key) > 0 { return }
-  } else {
-    @all_flights = schedule
+// Returns the schedule for the next run.
+fn Day.edit_files(edit self, changes: [Edit]) -> Schedule {
+  for change in changes {
+    if change is not :leave_out(_) { @all_flights = edited(@all_flights, change) }
+    @edit_bags(change)
   }
 
-  stranded = passengers.read(@edit_bags(change), schedule, hub)
+  var schedule = copy @all_flights
+  for change in changes {
+    :leave_out(which) = change else continue
+    key = copy schedule.flights[which % schedule.flights.size].key
+    if @load(key) == 0 { schedule = edited(schedule, change) }
+  }
+
+  schedule
+}
+
+fn Day.restart(edit self, changes: [Edit]) {
+  before = copy self
+  schedule = @edit_files(changes)
+  hub = @app.plan.hub
+  rows = @bags.map(bag => "{bag.tag},PNR,{bag.owner},{bag.destination}\n")
+  stranded = passengers.read("tag,booking,passenger,destination\n{rows.join("")}", schedule, hub)
   restored = saved.restore(saved.encode(@app.plan), schedule, hub, stranded, @now)
   @app = App.new(restored.plan, stranded, @now)
   @record()
@@ -181,26 +210,51 @@ fn Day.restart(edit self, change: Edit) {
     expect @app.plan.canceled.has(id) == @canceled.has(flight.key)
   }
 
-  expect @app.plan.groups.size == before.app.plan.groups.size
-  for group in before.app.plan.groups {
-    expect @app.plan.groups.any(other => other.tags.sorted() == group.tags.sorted())
-    expect group.tags.all(tag => @holds(schedule, tag))
+  for bag in before.bags { @check_bag(before, bag.tag, restored.changes) }
+  @check_together(before)
+}
 
-    // No bags enter or leave the queue unannounced.
-    after = @group_of(group.tags[0])
-    name = @app.owner(after).name
-    if @app.plan.is_waiting(after) != before.app.plan.is_waiting(group) {
-      expect restored.changes.any(line => line.starts_with("{name} "))
+fn Day.check_bag(self, before: Day, tag: Str, report: [Text]) {
+  schedule = @app.plan.schedule
+  expect @holds(schedule, tag)
+
+  // It stays with just the bags that it was with, unless its passenger has gained some.
+  (was, group) = (before.group_of(tag), @group_of(tag))
+  owner = @app.owner(group)
+  has_gained = owner.tags.any(other => before.owner_of(other) != before.owner_of(tag))
+  companions = was.tags.filter(other => owner.tags.has(other))
+  expect companions.all(other => group.tags.has(other))
+  if has_gained {
+    expect report.any(line => line.starts_with("{owner.name} has more bags"))
+  } else {
+    expect group.tags.size == companions.size
+  }
+
+  // It doesn't enter or leave the queue unannounced.
+  if @app.plan.is_waiting(group) != before.app.plan.is_waiting(was) {
+    expect report.any(line => line.starts_with("{owner.name} "))
+  }
+
+  // It only comes off flights, the agent is told, and a whole route that holds is never lost,
+  // except to bring a passenger's bags together.
+  if @picks[tag] == before.picks[tag] { return }
+  expect @picks[tag].size < before.picks[tag].size
+  if has_gained and group.tags.size == owner.tags.size { return }
+  expect report.any(line => line.starts_with("{owner.name} is off"))
+  last = before.picks[tag].last()?.flight
+  ends_at = schedule.flights.first_where(flight => flight.key == last)?.to
+  expect ends_at != group.destination or not before.holds(schedule, tag)
+}
+
+// A restart never makes a split. Bags that could wait together do, unless they were already apart.
+fn Day.check_together(self, before: Day) {
+  for at, group in @app.plan.groups {
+    for other in @app.plan.groups[..at] {
+      if other.passenger != group.passenger or other.legs != group.legs { continue }
+      expect not @app.plan.is_waiting(group) or group.tags.any(a => other.tags.any(b => {
+        before.owner_of(a) is not none and before.owner_of(a) == before.owner_of(b)
+      }))
     }
-
-    if group.tags.all(tag => @picks[tag] == before.picks[tag]) { continue }
-
-    // Bags only come off flights, the agent is told, and a whole route that holds is never lost.
-    expect group.tags.all(tag => @picks[tag].size < before.picks[tag].size)
-    expect restored.changes.any(line => line.starts_with("{name} is off"))
-    last = before.picks[group.tags[0]].last()?.flight
-    ends_at = schedule.flights.first_where(flight => flight.key == last)?.to
-    expect ends_at != after.destination or not before.holds(schedule, group.tags[0])
   }
 }
 
@@ -225,9 +279,9 @@ test "after any edits, a pick is kept if it still holds, and is reported if not"
   // Then none of their flights has closed, or the first ones have, or all.
   day.now += each(0h, 5h + 30m, 11h)
   day.app.tick(day.now)
-  for (actions, change) in runs {
+  for (actions, changes) in runs {
     for action in actions { day.act(action) }
-    day.restart(change)
+    day.restart(changes)
     day.check_lists()
   }
 }
