@@ -6,8 +6,10 @@
 - **What if a later flight of a route is canceled once the bags are on their way?** They stay on
   any earlier flight that has closed, and return to the queue at the airport where that lands.
 - **What if a passenger's bag is added to bags.csv after her others were booked?** They all return
-  to the queue together. But if she was split, or one of her flights has closed, the new bag waits
-  apart without the agent having chosen that, and the agent is told.
+  to the queue together. But if she was split, or one of her flights has closed, her picks stand,
+  and the new bag joins any of her bags that wait at the hub. If none do, it waits apart without the
+  agent having chosen that, and the agent is told. If a cancellation later brings the others back,
+  they stay apart until she joins them.
 - **What if an edit to the files leaves too little time between a pick and its flight?** The pick is
   undone at the next start, and the agent is told. That's so even if the flight has left, since the
   program can't know that the bags were loaded. If the handling time still fits after the pick, it

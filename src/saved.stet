@@ -2,7 +2,7 @@
 // it's restored by taking her steps again, under Plan's own rules.
 import json
 import ./passengers { Passenger, has_no_tag_twice }
-import ./plan { Plan }
+import ./plan { Group, Plan }
 import ./schedule { AirportId, FlightId, Schedule }
 import ./sheet { BadInput }
 import ./wording
@@ -86,6 +86,7 @@ pub fn restore(
   for at, passenger in passengers { routes.append(restored.regroup(at, passenger, work, now)) }
   restored.rebook(routes, passengers, now)
   restored.note_queue_changes(routes, passengers)
+  for passenger in passengers { restored.gather(passenger, work) }
   restored
 }
 
@@ -126,18 +127,11 @@ fn Restored.regroup(
   parts = passenger.tags.group_by(tag => work.get(tag)?.group).values()
   done = parts.filter_map(tags => work.get(tags[0]).map(found => copy found))
 
-  // Bags that are new to her join the others, unless they're apart by choice or it's too late.
+  // If she has new bags, they all start again together, unless she was split or it's too late.
   owners = Set.of(done.map(part => part.owner))
-  if owners.size + (parts.size - done.size) > 1 {
-    was_split = owners.size < done.size
-    has_left = done.any(part => part.route.any(leg => not @plan.schedule.is_open(leg, now)))
-    if not was_split and not has_left {
-      @changes.push("{passenger.name} has more bags now, and they all wait in the queue together.")
-      return []
-    }
-
-    @changes.push("{passenger.name} has more bags now, and they're apart from the others.")
-  }
+  was_split = owners.size < done.size
+  has_left = done.any(part => part.route.any(leg => not @plan.schedule.is_open(leg, now)))
+  if parts.size > 1 and not was_split and not has_left { return [] }
 
   var routes = List<(Size, Work)>()
   for number, tags in parts {
@@ -197,3 +191,29 @@ fn Restored.note_queue_changes(edit self, routes: [(Size, Work)], passengers: [P
     )
   }
 }
+
+// Joins the bags that are new to a passenger to any of her others that wait on the same route. This
+// comes last, since a pick that's undone can bring her others back to the hub.
+fn Restored.gather(edit self, passenger: Passenger, work: Map<Text, Work>) {
+  owner = passenger.tags.filter_map(tag => work.get(tag)?.owner).first() else return
+  gained = passenger.tags.filter(tag => work.get(tag)?.owner != owner)
+  if gained.is_empty() { return }
+
+  for tag in gained {
+    at = @plan.groups.find_where(group => group.tags.has(tag) and has_only(group, gained))
+      else continue
+    _ = @plan.join(at) catch _ {}  // They're booked, or there's nothing to join.
+  }
+
+  outcome = if @plan.groups.any(group => has_only(group, gained)) {
+    "they're apart from the others"
+  } else if @plan.groups.any(group => passenger.tags.all(tag => group.tags.has(tag))) {
+    "they all wait in the queue together"
+  } else {
+    "they've joined others that wait in the queue"
+  }
+
+  @changes.push("{passenger.name} has more bags now, and {outcome}.")
+}
+
+fn has_only(group: Group, tags: [Text]) -> Bool { group.tags.all(tag => tags.has(tag)) }

@@ -137,7 +137,7 @@ test "bags that flew past their new destination stay there if the later flight i
   expect not restored.plan.is_waiting(restored.plan.groups[ada])
 }
 
-test "a bag that turns up joins its passenger's others, unless they've left or were split" {
+test "a bag that turns up joins its passenger's others, unless they've left or are split and booked" {
   together = after_edit("A2,A", "A3,AAA,Ada,JFK\nA2,A")
   expect together.plan.groups[ada].tags == ["A1", "A3", "A2"] and flights_of(together, "A1") == ""
   expect together.changes == ["Ada has more bags now, and they all wait in the queue together."]
@@ -147,7 +147,16 @@ test "a bag that turns up joins its passenger's others, unless they've left or w
   expect late.changes == ["Ada has more bags now, and they're apart from the others."]
 
   split = after_edit("D2,", "D4,DDD,Di,SYD\nD2,")
-  expect flights_of(split, "D3") == "QR1 QR2" and split.plan.groups.size == 6
+  expect flights_of(split, "D3") == "QR1 QR2" and split.plan.groups[di].tags == ["D1", "D2", "D4"]
+  expect split.changes
+    == ["Di has more bags now, and they've joined others that wait in the queue."]
+
+  var plan = new_plan()
+  plan.split(ada, ["A2"])
+  for part in [ada, 4] { plan.book(part, route("LH4"), at("12:00")) }
+  booked = restore_edited(encode(plan), "B1,", "A3,AAA,Ada,JFK\nB1,", "13:00")
+  expect ["A1", "A2", "A3"].map(tag => flights_of(booked, tag)) == ["LH4", "LH4", ""]
+  expect booked.changes == late.changes
 }
 
 test "a bag that turns up isn't kept from others that the same edit brings back to the hub" {
