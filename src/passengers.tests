@@ -14,6 +14,16 @@ test "a passenger's bags are gathered however her name is typed, and wherever th
   expect found.map(passenger => passenger.tags) == [["1", "3"], ["2"]]
 }
 
+test "a name is the same with other spaces inside it, or in Turkish capitals" {
+  (first, second) = each(
+    ("Ada King", "Ada  King"),
+    ("Ada King", "Ada\u{a0}King"),
+    ("Işık", "IŞIK"),
+    ("ipek", "İPEK"),
+  )
+  expect from_rows("1,AAA,{first},JFK\n2,AAA,{second},JFK").size == 1
+}
+
 test "namesakes, and people who share a booking, are different passengers" {
   expect from_rows("1,AAA,Bo,JFK\n2,BBB,Bo,SYD\n3,AAA,Cy,JFK").size == 3
 }
