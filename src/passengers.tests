@@ -24,6 +24,29 @@ test "a name is the same with other spaces inside it, or in Turkish capitals" {
   expect from_rows("1,AAA,{first},JFK\n2,AAA,{second},JFK").size == 1
 }
 
+// Each row has ways of typing one thing.
+const spellings: List<List<Text>> = [
+  ["a", "A"],
+  ["i", "I", "İ", "I\u{307}"],
+  ["ı", "I"],
+  ["ë", "Ë", "e\u{308}", "E\u{308}"],
+  ["ß", "SS"],
+  ["σ", "ς", "Σ"],
+  [" ", "  ", "\u{a0}", " \u{3000}"],
+]
+
+test "however a name is typed, its bags are one passenger's" (letters: List<(u8, u8)>) {
+  var first = "x", second = "X"
+  for (letter, way) in letters {
+    ways = spellings[letter % spellings.size]
+    first.add(ways[0])
+    second.add(ways[way % ways.size])
+  }
+
+  found = from_rows("1,AAA,{first},JFK\n2,AAA,{second},JFK\n3,AAA,{first}a,JFK")
+  expect found.map(passenger => passenger.tags) == [["1", "2"], ["3"]]
+}
+
 test "namesakes, and people who share a booking, are different passengers" {
   expect from_rows("1,AAA,Bo,JFK\n2,BBB,Bo,SYD\n3,AAA,Cy,JFK").size == 3
 }

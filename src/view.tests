@@ -1,5 +1,6 @@
 // A Session runs the view with no terminal.
 import extra/tui { Frame }
+import ./passengers { Passenger }
 import ./world { ada, at, di, route }
 
 const down = "\x1b[B"
@@ -139,6 +140,13 @@ test "/ finds bags by name, booking or tag, and what's typed there picks nothing
   expect desk.press("\t").contains("Ada 2 JFK Thu 22:40 LH1 BA1")
   expect desk.press("\t/doh\r").contains("QR2") and desk.app.rows.size == 3
   expect desk.press(escape).contains("LH4") and desk.app.rows.size == 8
+}
+
+test "/ finds a name however it's typed" {
+  stranded = world.stranded().map(each => Passenger { ..each, name: "{each.name}\u{a0}IŞIK" })
+  var app = App.new(world.new_plan(), stranded, at("12:00"))
+  app.set_filter("ada ışık")
+  expect app.rows.size == 1
 }
 
 test "no keys, clicks or waits break a screen of any size" (
