@@ -27,7 +27,7 @@
 7. The loading lists say what the agent picked, and her work survives a restart.
 
 ## Other rules
-- A passenger is a booking and a name, in any case. Her bags must share a destination.
+- A passenger is a booking and a name, in any case or spacing, but accents count. Her bags must share a destination.
 - A mistake in a file stops the program, which names the line. So does a local time that's skipped
   or repeated as the clocks change, unless it has an offset such as `+01:00`.
 - Of routes that arrive together, the earliest offered has the fewest flights, and then closes last.

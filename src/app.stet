@@ -1,8 +1,7 @@
 // The state of the interface, and what the agent can do to it. There are no ports here, so the
 // caller says what time it is.
-import unicode
 import ./loading
-import ./passengers { Passenger }
+import ./passengers { Passenger, name_key }
 import ./plan { Group, Plan, Refusal }
 import ./queue { Entry }
 import ./schedule { FlightId }
@@ -112,8 +111,8 @@ fn App.list_rows(edit self) {
   }
 
   if not @filter.is_blank() {
-    wanted = unicode.name_key(@filter)
-    @rows = @rows.filter(row => @names(row).any(name => unicode.name_key(name).contains(wanted)))
+    wanted = name_key(@filter)
+    @rows = @rows.filter(row => @names(row).any(name => name_key(name).contains(wanted)))
   }
 
   @selected = max(min(@selected, @rows.size - 1), 0)
@@ -149,7 +148,7 @@ fn App.flight_rows(self) -> List<Row> {
 fn App.bookings_by_name(self) -> List<Size> {
   var booked = List<(Text, Size)>()
   for at, group in @plan.groups {
-    if not @plan.is_waiting(group) { booked.push((unicode.name_key(@owner(group).name), at)) }
+    if not @plan.is_waiting(group) { booked.push((name_key(@owner(group).name), at)) }
   }
 
   booked.sorted().map(((_, at)) => at)

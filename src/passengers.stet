@@ -47,7 +47,7 @@ pub fn read(bags_csv: Str, schedule: Schedule, hub: AirportId) -> List<Passenger
 
     booking = row.code("booking")
     name = row.text("passenger")
-    key = (booking, unicode.name_key(name))
+    key = (booking, name_key(name))
     if edit passengers.get(key) is some(passenger) {
       if passenger.destination != destination {
         fail row.problem("{name} has bags for two destinations, so they can't stay together")
@@ -62,13 +62,19 @@ pub fn read(bags_csv: Str, schedule: Schedule, hub: AirportId) -> List<Passenger
   passengers.values()
 }
 
+// Two ways of typing one name have the same key, whatever their case and spacing. I is the capital
+// of ı in Turkish and of i elsewhere, so the dot doesn't count.
+pub fn name_key(name: Str) -> Text {
+  unicode.name_key(unicode.words(name).join(" ")).replace("ı", "i").replace("i\u{307}", "i")
+}
+
 spec fn identity(passenger: Passenger) -> (Text, Text) {
-  (passenger.booking, unicode.name_key(passenger.name))
+  (passenger.booking, name_key(passenger.name))
 }
 
 spec fn row_identity(row: Row) -> (Text, Text)? {
   name = try row.cell("passenger")
-  if row.code("booking") returns booking { (booking, unicode.name_key(name)) } else { none }
+  if row.code("booking") returns booking { (booking, name_key(name)) } else { none }
 }
 
 spec fn owns(passenger: Passenger, row: Row, schedule: Schedule) -> Bool {
