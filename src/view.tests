@@ -1,5 +1,6 @@
 // A Session runs the view with no terminal.
 import extra/tui { Frame }
+import ./app { Notice }
 import ./passengers { Passenger }
 import ./world { ada, at, di, route }
 
@@ -130,6 +131,20 @@ test "Enter shows a flight's loading list" {
   var desk = Desk.new()
   expect desk.press("1\t\t\r").contains("C1 Cy CCC SYD - QR2")
   expect not desk.press(escape).contains("LOADING LIST")
+}
+
+test "a long name cuts nothing off a loading list or the start-up report" {
+  name = "Maria del Carmen Fernandez de la Vega"
+  var desk = Desk.new()
+  stranded = world.stranded().map(each => Passenger { ..each, name })
+  desk.app = App.new(world.new_plan(), stranded, desk.now)
+  _ = desk.press("1")
+  desk.app.notice = Notice {}
+  desk.app.show_list(world.flight("QR1"))
+  expect desk.press("").contains("QR2")
+
+  desk.app.reading = ["{name} is off LH1 BA1. That route had closed before it was picked."]
+  expect desk.press("").contains("picked.")
 }
 
 test "/ finds bags by name, booking or tag, and what's typed there picks nothing" {
