@@ -265,7 +265,7 @@ fn cancel_dialog(edit app: App, now: Moment) {
 fn reading_dialog(edit app: App) {
   lines = copy (app.reading else return)
   ui.dialog("reading", "", width: :percent(95), height: :percent(90), () => {
-    ui.scroll_list("lines", lines.size, at => ui.label(lines[at]))
+    ui.scroll_list("lines", lines.size, at => ui.text(lines[at]))
     if ui.is_pressed(:escape, help: "close") or ui.is_pressed(:enter) { app.reading = none }
     ui.key_help()
   })
