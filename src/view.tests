@@ -2,6 +2,7 @@
 import extra/tui { Frame }
 import ./app { Notice }
 import ./passengers { Passenger }
+import ./saved
 import ./world { ada, at, di, route }
 
 const down = "\x1b[B"
@@ -125,6 +126,20 @@ test "canceling a later flight leaves bags on the one that has closed" {
   desk.wait_until("17:15:01")
   expect desk.press("\t\t/BA1\rcy").contains("Canceled BA1. 2 bags returned to the queue.")
   expect desk.app.plan.groups[ada].legs == route("LH1")
+}
+
+test "bags that a cancellation leaves at their destination aren't said to return" {
+  var desk = Desk.new()
+  _ = desk.press("{down}{down}1")
+  desk.wait_until("23:00")
+
+  // Ada's bags are on LH1 and BA1 when it turns out that she's staying in London.
+  (schedule, hub) = (world.network(), world.airport("FRA"))
+  stranded = passengers.read(world.bags_csv.replace("Ada,JFK", "Ada,LHR"), schedule, hub)
+  restored = saved.restore(saved.encode(desk.app.plan), schedule, hub, stranded, desk.now)
+  desk.app = App.new(restored.plan, stranded, desk.now)
+  expect desk.press("\t\t/BA1\rc").contains("0 bags will return to the queue.")
+  expect desk.press("y").contains("0 bags returned to the queue.")
 }
 
 test "Enter shows a flight's loading list" {
