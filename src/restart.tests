@@ -6,6 +6,7 @@ import ./passengers
 import ./plan { Group }
 import ./saved
 import ./schedule { FlightId, Schedule }
+import ./wording
 import ./world
 
 // Each number chooses among what there is.
@@ -268,6 +269,17 @@ fn Day.check_lists(self) {
   }
 }
 
+// Whichever flight is canceled next, the notice counts its bags that are then in the queue.
+fn Day.check_cancel_notices(self) {
+  for id: FlightId, flight in @app.plan.schedule.flights {
+    var app = copy @app
+    app.cancel(id, @now)
+    queued = app.queue.flat_map(entry => copy app.plan.groups[entry.group].tags)
+    returned = queued.count(tag => @picks[tag].any(pick => pick.flight == flight.key))
+    expect app.notice.text.contains(". {wording.bags(returned)} returned")
+  }
+}
+
 test "after any edits, a pick is kept if it still holds, and is reported if not" (runs: Runs) {
   now = world.at("12:00")
   var day = Day { app: App.new(world.new_plan(), world.stranded(), now), now }
@@ -283,5 +295,6 @@ test "after any edits, a pick is kept if it still holds, and is reported if not"
     for action in actions { day.act(action) }
     day.restart(changes)
     day.check_lists()
+    day.check_cancel_notices()
   }
 }
