@@ -269,9 +269,20 @@ pub fn App.join(edit self, now: Moment) {
   @select_group(joined)
 }
 
+// Counts the flight's bags, but for any that canceling it would leave at their destination.
+pub fn App.returned_by_cancel(self, id: FlightId, now: Moment) -> Int {
+  var after = copy @plan, bags = 0
+  after.cancel(id, now)
+  for at, group in @plan.groups {
+    if group.legs.has(id) and after.is_waiting(after.groups[at]) { bags += group.tags.size }
+  }
+
+  bags
+}
+
 // Says which other flights lose bags too, since their lists may already have gone out.
 pub fn App.cancel(edit self, id: FlightId, now: Moment) {
-  returned = @plan.load(id)
+  returned = @returned_by_cancel(id, now)
   room_before = @plan.room()
   @plan.cancel(id, now)
   @canceling = none

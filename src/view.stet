@@ -251,7 +251,7 @@ fn cancel_dialog(edit app: App, now: Moment) {
   id = app.canceling else return
   ui.dialog("cancel", "Is this flight canceled?", width: :fixed(60), () => {
     ui.text(wording.flight(app.plan.schedule, id))
-    ui.text("{wording.bags(app.plan.load(id))} will return to the queue.")
+    ui.text("{wording.bags(app.returned_by_cancel(id, now))} will return to the queue.")
     if now > app.plan.schedule.flights[id].departs {
       ui.text("It was due to have left already.", caution)
     }
