@@ -27,6 +27,9 @@ pub type Schedule { pub readonly airports: List<Airport>, pub readonly flights: 
     every earlier in 0..later { @flights[earlier].departs <= @flights[later].departs }
   }
 
+  // No two flights share a loading list's file, or a name in the saved plan.
+  claim every key: Text { @flights.count(flight => flight.key == key) <= 1 }
+
 const airport_columns: [Str] = ["airport", "time_zone", "handling_minutes"]
 const flight_columns: [Str] = ["flight", "from", "to", "departs", "arrives", "spare"]
 
@@ -49,6 +52,10 @@ pub fn Schedule.read(airports_csv: Str, flights_csv: Str) -> Schedule {
   flight_rows = sheet.rows("flights.csv", flights_csv, flight_columns)
   for at, row in flight_rows {
     invariant flights.size == at
+    invariant every key: Text {
+      flights.count(flight => flight.key == key) == Int(keys.has(key))
+    }
+
     invariant every done in 0..at { is_flight_of(flight_rows[done], airports, flights[done]) }
 
     flight = no_flights.read_flight(row)
