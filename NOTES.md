@@ -10,10 +10,19 @@
   and the new bag joins any of her bags that wait at the hub. If none do, it waits apart without the
   agent having chosen that, and the agent is told. If a cancellation later brings the others back,
   they stay apart until she joins them.
-- **What if an edit to the files leaves too little time between a pick and its flight?** The pick is
-  undone at the next start, and the agent is told. That's so even if the flight has left, since the
-  program can't know that the bags were loaded. If the handling time still fits after the pick, it
-  stands, even though the flight may now have closed.
+- **Should an edit undo a pick whose flight has left?** If it leaves too little time after the pick,
+  or too little space, the pick is undone at the next start, the list is rewritten and the agent is
+  told, since the program can't know that the bags were loaded. The alternative is to take a closed
+  flight's load as fact, though it then breaks rule 1 or 2 by the files. If the handling time still
+  fits after the pick, it stands, even though the flight may now have closed.
+- **Who loses a place when a flight's space shrinks?** Bags keep theirs in the order of bags.csv, as
+  far as they fit. The alternative is to favor earlier picks, or bags that are already on their way.
+- **Should a start ask before it undoes picks?** It saves at once, so putting a mistaken edit right
+  doesn't bring them back. A run with `--at` also changes the folder's real plan and lists, and its
+  clock reopens flights that have left. The alternative is to ask, and to keep practice apart.
+- **Should a pick be refused just after the offer changes?** A closed offer is replaced within a
+  second, and a key then books the new one, which may be a day later. The notice names the flights,
+  and `u` undoes it. The alternative is to refuse picks for a moment after such a change.
 
 ## Rules that must always hold
 1. Every connection allows at least that airport's handling time, including across midnight and
@@ -27,7 +36,8 @@
 7. The loading lists say what the agent picked, and her work survives a restart.
 
 ## Other rules
-- A passenger is a booking and a name, in any case or spacing, but accents count. Her bags must share a destination.
+- A passenger is a booking and a name, in any case or spacing, but accents count. Her bags must
+  share a destination.
 - A mistake in a file stops the program, which names the line. So does a local time that's skipped
   or repeated as the clocks change, unless it has an offset such as `+01:00`.
 - Of routes that arrive together, the earliest offered has the fewest flights, and then closes last.
@@ -35,7 +45,7 @@
 - Every passenger is offered all of the space that's free. Only a pick holds space.
 - Bags that only fit apart take their place in the queue from the chance that a split would give.
   Bags with no route come after the rest, and deferred bags come last, with their time still running.
-- If a route closes as it's picked, the pick is refused, and no other route is booked.
+- If the route on the screen has closed when it's picked, the pick is refused.
 - Only waiting bags can be split, and split bags can be joined while they wait on the same route.
 - Bags can be taken back from a flight until it closes. A flight can be canceled even after it was
   due to leave, and a reinstated one comes back empty. It stays canceled until it's reinstated, even
@@ -50,8 +60,8 @@
   saved, a flight counts as picked when the plan is next opened, or when it closed if that's sooner.
 - A flight is known by its number, airport and local date of departure. The program won't start if
   one with bags on it has left flights.csv. So for a delay past midnight, add a row for the new date,
-  and cancel the old one.
-- It also won't start on a saved plan that's damaged or is for another hub, or on a folder that's
-  open on another screen.
+  and cancel the old one. If that number already flies on the new date, add a letter, as in LH1D.
+- It also won't start on a saved plan that's damaged, is for another hub or has fields from a newer
+  version, or on a folder that's open on another screen.
 - If a save fails, the screen says so and it's tried again every two seconds. If the work is still
   unsaved when she quits, the exit code is 1.

@@ -38,7 +38,8 @@ The proofs are about calls that finish. They don't rule out a crash.
 
 **The files,** once they've been cut into rows and cells and accepted
 - The airports, flights and bags are just those in the rows, with the rows' handling times and spare
-  space. No tag is there twice, and bags with one booking and name are one passenger's.
+  space. No tag is there twice, no two flights share a list's file, and bags with one booking and
+  name are one passenger's. Telling whether two spellings are one name is only tested.
 - A flight's times are the only instants at which its own airports' clocks show what the row says,
   unless the row gives an offset, which is then used. So the rules below hold across midnight, time
   zones and clock changes. This leaves out the years 0 and 9999, and times finer than a millisecond.
@@ -75,8 +76,9 @@ The proofs are about calls that finish. They don't rule out a crash.
 - Cutting the files into rows, reading codes, names and the digits of a time, accepting a good file
   and wording what's wrong with a bad one. The time zones' rules are taken from Stet's database.
 - That a restart brings back the same picks, pick times, splits and cancellations, reports a pick
-  that no longer holds, and splits bags only as NOTES.md says. src/restart.tests tries generated
-  edits to the files against its own record of the picks.
+  that no longer holds and bags that enter or leave the queue, and splits bags only as NOTES.md says.
+  src/restart.tests tries generated edits to the files against its own record of the picks and
+  cancellations.
 - Writing the plan and the lists, through a kill, a power cut, a full disk and a second agent.
 - That each key takes the right step, on the selected bags and at the current time.
 - The screen and the text of the lists. test/busy_day.py books 2,000 bags over 2,000 flights with

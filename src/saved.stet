@@ -14,7 +14,7 @@ data SavedGroup {
   flights: List<Text>,
   picked_at: List<Moment>? = none,  // none in a plan from before these were saved
   is_deferred: Bool,
-  is_waiting: Bool = false,
+  is_waiting: Bool = false,  // to tell when an edit moves the bags into or out of the queue
 } where picked_at is none or picked_at?.size == flights.size
 
 data SavedPlan { hub: Text, canceled: List<Text>, groups: List<SavedGroup> }
