@@ -1,20 +1,6 @@
 # Notes
 
 ## Open questions
-- **What is a passenger's "best chance"?** It's taken to be the route that arrives earliest. It
-  closes one handling time before its first flight leaves.
-- **What if a later flight of a route is canceled once the bags are on their way?** They stay on
-  any earlier flight that has closed, and return to the queue at the airport where that lands.
-- **What if a passenger's bag is added to bags.csv after her others were booked?** They all return
-  to the queue together. But if she was split, or one of her flights has closed, her picks stand,
-  and the new bag joins any of her bags that wait at the hub. If none do, it waits apart without the
-  agent having chosen that, and the agent is told. If a cancellation later brings the others back,
-  they stay apart until she joins them.
-- **Should an edit undo a pick whose flight has left?** If it leaves too little time after the pick,
-  or too little space, the pick is undone at the next start, the list is rewritten and the agent is
-  told, since the program can't know that the bags were loaded. The alternative is to take a closed
-  flight's load as fact, though it then breaks rule 1 or 2 by the files. If the handling time still
-  fits after the pick, it stands, even though the flight may now have closed.
 - **Who loses a place when a flight's space shrinks?** Bags keep theirs in the order of bags.csv, as
   far as they fit. The alternative is to favor earlier picks, or bags that are already on their way.
 - **Should a start ask before it undoes picks?** It saves at once, so putting a mistaken edit right
@@ -40,6 +26,8 @@
   share a destination.
 - A mistake in a file stops the program, which names the line. So does a local time that's skipped
   or repeated as the clocks change, unless it has an offset such as `+01:00`.
+- A passenger's best chance is the route that arrives earliest. It closes one handling time before
+  its first flight leaves.
 - Of routes that arrive together, the earliest offered has the fewest flights, and then closes last.
 - The second offer has the fewest transfers there are, and is shown only if that's fewer.
 - Every passenger is offered all of the space that's free. Only a pick holds space.
@@ -50,12 +38,19 @@
 - Bags can be taken back from a flight until it closes. A flight can be canceled even after it was
   due to leave, and a reinstated one comes back empty. It stays canceled until it's reinstated, even
   if its row leaves flights.csv and comes back.
+- If a later flight is canceled once bags are on their way, they stay on any earlier flight that has
+  closed, and rejoin the queue where that lands.
 - Bags that have passed through their destination, as they can have if it's changed in bags.csv,
   count as delivered there if the flight that took them on is canceled.
 - A flight that loses all of its bags keeps its list, which says that there's nothing to load.
 - At a start, a saved route is checked against the files again. Its closed flights are kept as far as
   they hold, and the rest only if all of it holds. A bag that has left bags.csv leaves the lists.
   The agent is told of any saved bags that come off a flight, or that enter or leave the queue.
+- An edit that leaves too little time after a pick, or too little space, undoes even a closed
+  flight's pick. If the handling time still fits after the pick, it stands.
+- A bag that's added to bags.csv returns its passenger's others to the queue with it. But if she was
+  split, or one of her flights has closed, her picks stand, and it joins any of her bags that wait at
+  the hub. If none do, it waits apart until the agent joins them, and the agent is told.
 - Joined bags count as picked when the later of them were. In a plan from before pick times were
   saved, a flight counts as picked when the plan is next opened, or when it closed if that's sooner.
 - A flight is known by its number, airport and local date of departure. The program won't start if
