@@ -3,6 +3,7 @@ import extra/tui
 import server/scenarios {
   HostProcess, becomes_true, read_file, run_command, start_command, write_file,
 }
+import ./oslo { sk1, sk2, sk3 }
 import ./world
 
 const at_noon = "day --hub fra --at 2027-01-07T12:00"
@@ -216,5 +217,61 @@ test "wherever a change is cut off, the next start makes the lists match the pla
     is_booked = screen(start()).contains("7 bags waiting")
     expect list_of("2027-01-07-FRA-QR1").contains("C1") == is_booked
     expect list_of("2027-01-08-DOH-QR2").contains("C1") == is_booked
+  })
+}
+
+fn with_oslo(story: fn()) {
+  with_files(() => {
+    write_file("day/airports.csv", oslo.airports_csv)
+    write_file("day/flights.csv", oslo.flights_csv)
+    write_file("day/bags.csv", oslo.bags_csv)
+    story()
+  })
+}
+
+fn at_time(time: Str) -> Text { "day --hub FRA --at 2027-01-07T{time}" }
+
+fn book_ann_and_bob() {
+  program = start()
+  press(program, "1", "Booked 1 bag for Ann on SK2 SK3.")
+  press(program, "1", "Booked 1 bag for Bob on SK1 SK3.")
+  quit(program)
+}
+
+// Returns what each file under rerouted/ holds.
+fn written() -> Map<Text, Text> {
+  scenarios.main_host().edit_disk(disk => {
+    paths = disk.files.keys().filter(path => path.starts_with("day/rerouted/"))
+    Map.of(paths, path => (copy path, disk.files[path].utf8_lossy()))
+  })
+}
+
+test "a start on an emptied bags.csv loses no pick unless the agent accepts it" with scenarios {
+  with_oslo(() => {
+    book_ann_and_bob()
+    before = written()
+    write_file("day/bags.csv", oslo.no_bags_csv)
+    asking = start_command(at_time("12:10"), has_terminal: true)
+    for key in ["", "\r", "\x1b"] {
+      asking.type_text(key)
+      scenarios.wait(3s)
+      expect written() == before
+      expect ["T1 has left", "T2 has left", "y accept"].all(text => screen(asking).contains(text))
+    }
+
+    quit(asking)
+    expect written() == before
+
+    write_file("day/bags.csv", oslo.bags_csv)
+    mended = start(at_time("12:10"))
+    press(mended, "\t", "SK2 SK3")
+    expect screen(mended).contains("SK1 SK3")
+    quit(mended)
+
+    write_file("day/bags.csv", oslo.no_bags_csv)
+    accepting = start_command(at_time("12:10"), has_terminal: true)
+    press(accepting, "", "y accept")
+    press(accepting, "y", "No bags are waiting.")
+    expect [sk1, sk2, sk3].all(key => list_of(key).ends_with("No bags to load.\n"))
   })
 }
