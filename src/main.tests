@@ -275,3 +275,55 @@ test "a start on an emptied bags.csv loses no pick unless the agent accepts it" 
     expect [sk1, sk2, sk3].all(key => list_of(key).ends_with("No bags to load.\n"))
   })
 }
+
+// There's one for each thing that a report can say.
+const reported_edits: [(Str, Str)] = [
+  ("T1,AAA,Ann,TOS\n", ""),
+  ("T2,", "T3,AAA,Ann,TOS\nT2,"),
+  ("Ann,TOS", "Ann,OSL"),
+  ("23:00,2", "23:00,0"),
+  ("21:00", "21:01"),
+  ("14:00", "12:30"),
+]
+
+// These are the keys that do anything, apart from y and q, and a click on the Booked tab.
+const other_keys: [Str] = [
+  "1", "2", "u", "d", "s", "j", "c", "r", "/", "\t", "\r", "\x1b", "\x1b[B", "\x1b[<0;11;1M",
+]
+
+type Presses = List<u8> where it.size <= 6
+
+test "however a start with a report ends, it has written nothing without a y" (
+  change: u8,
+  has_closed: Bool,
+  presses: Presses,
+  ending: u8,
+) with scenarios {
+  with_oslo(() => {
+    book_ann_and_bob()
+    before = written()
+    (was, now) = reported_edits[change % reported_edits.size]
+    write_file("day/flights.csv", oslo.flights_csv.replace(was, now))
+    write_file("day/bags.csv", oslo.bags_csv.replace(was, now))
+
+    program = start_command(at_time(if has_closed { "22:00" } else { "12:10" }), has_terminal: true)
+    press(program, "", "THE FILES HAVE CHANGED")
+    for key in presses {
+      program.type_text(other_keys[key % other_keys.size])
+      scenarios.wait(1s)
+    }
+
+    match ending % 6 {
+      0 => program.type_text("q")
+      1 => program.type_text("\x03")
+      2 => program.signal(:term)
+      3 => program.signal(:hup)
+      4 => program.signal(:int)
+      else => program.signal(:kill)
+    }
+
+    exit_code = program.wait_for_exit(10s)
+    expect written() == before
+    expect exit_code is not none
+  })
+}
