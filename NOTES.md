@@ -3,9 +3,7 @@
 ## Open questions
 - **Who loses a place when a flight's space shrinks?** Bags keep theirs in the order of bags.csv, as
   far as they fit. The alternative is to favor earlier picks, or bags that are already on their way.
-- **Should a start ask before it undoes picks?** It saves at once, so putting a mistaken edit right
-  doesn't bring them back. A run with `--at` also changes the folder's real plan and lists, and its
-  clock reopens flights that have left. The alternative is to ask, and to keep practice apart.
+- **Should practice be kept apart?** A run with `--at` changes the folder's real plan and lists.
 - **Should a pick be refused just after the offer changes?** A closed offer is replaced within a
   second, and a key then books the new one, which may be a day later. The notice names the flights,
   and `u` undoes it. The alternative is to refuse picks for a moment after such a change.
@@ -20,6 +18,7 @@
 6. The queue offers the earliest arrival there is, and leads with the bags whose best chance closes
    soonest.
 7. The loading lists say what the agent picked, and her work survives a restart.
+8. A start never drops or changes a saved pick until the agent has accepted its report.
 
 ## Other rules
 - A passenger is a booking and a name, in any case or spacing, but accents count. Her bags must
@@ -47,7 +46,7 @@
   they hold, and the rest only if all of it holds. A bag that has left bags.csv leaves the lists.
   The agent is told of any saved bags that come off a flight, or that enter or leave the queue.
 - An edit that leaves too little time after a pick, or too little space, undoes even a closed
-  flight's pick. If the handling time still fits after the pick, it stands.
+  flight's pick, once she accepts it. If the handling time still fits after the pick, it stands.
 - A bag that's added to bags.csv returns its passenger's others to the queue with it. But if she was
   split, or one of her flights has closed, her picks stand, and it joins any of her bags that wait at
   the hub. If none do, it waits apart until the agent joins them, and the agent is told.

@@ -29,8 +29,9 @@ before any that this program books.
 
 Each change is saved at once in the folder's `rerouted/`, and `rerouted/lists/` has an up-to-date
 loading list for each departure that has been given bags. The next run carries on from there. To
-enter a delay, new space or more bags, quit, edit the files and start again: it says which picks no
-longer hold. To start over, delete `rerouted/`.
+enter a delay, new space or more bags, quit, edit the files and start again: it reports which picks no
+longer hold, and writes nothing until you press `y` to accept that. `q` leaves the plan and the lists
+as they were, so that you can put a mistaken edit right. To start over, delete `rerouted/`.
 
 ## What's proved
 

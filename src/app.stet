@@ -39,7 +39,9 @@ pub type App {
   pub notice: Notice = Notice {},
   pub split: Split? = none,
   pub canceling: FlightId? = none,
-  pub reading: List<Text>? = none,  // the lines of a loading list or a report that she has open
+  pub reading: List<Text>? = none,  // the lines of a loading list that she has open
+  // The start-up report, until she accepts it.
+  pub readonly unaccepted: List<Text>,
   pub readonly is_saved: Bool = false,
   pub save_problem: Text? = none,
   queued_at: Moment,
@@ -56,16 +58,25 @@ pub type App {
   // No change to the plan passes for saved.
   claim every method { identical(@plan, old @plan) or not @is_saved }
 
+  // Nothing but accepting the start-up report puts it away.
+  claim every method except [accept] { @unaccepted == old @unaccepted }
+
   // Bags are regrouped only when the agent confirms a split or asks for a join.
   claim every method except [confirm_split, join] {
     @plan.groups.size == (old @plan).groups.size
       and every at, group in @plan.groups { group.tags == (old @plan).groups[at].tags }
   }
 
-pub fn App.new(take plan: Plan, take passengers: List<Passenger>, now: Moment) -> App {
+pub fn App.new(
+  take plan: Plan,
+  take passengers: List<Passenger>,
+  now: Moment,
+  take unaccepted: List<Text> = [],
+) -> App {
   claim result.queue == queue.entries(result.plan, now) and result.queued_at == now
+  claim result.unaccepted == unaccepted
 
-  var app = App { plan, passengers: Frozen.of(passengers), queued_at: now }
+  var app = App { plan, passengers: Frozen.of(passengers), unaccepted, queued_at: now }
   app.refresh(now)
   app
 }
@@ -170,6 +181,8 @@ pub fn App.tick(edit self, now: Moment) {
   @refresh(now)
   if group is some(at) { @select_group(at) }
 }
+
+pub fn App.accept(edit self) { @unaccepted = [] }
 
 pub fn App.mark_saved(edit self) { (@is_saved, @save_problem) = (true, none) }
 

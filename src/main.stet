@@ -28,6 +28,9 @@ Options is cli.Cli { folder as "FOLDER", hub as "--hub CODE", at as "--at TIME" 
 // How long the program has to finish after a signal such as SIGTERM.
 const time_to_stop = 5s
 
+// Apart from making the folder that it locks, the program writes only through Desk.save.
+claim never uses files except [files.read, Output.lock, Desk.save]
+
 fn run(options: Options) -> ui.Ending {
   folder = options.folder.path()
   schedule =
@@ -54,13 +57,9 @@ fn run(options: Options) -> ui.Ending {
     none => Restored { plan: Plan.new(schedule, hub, stranded) }
   }
 
-  var desk = Desk { app: App.new(restored.plan, stranded, now), output }
-  if not restored.changes.is_empty() {
-    desk.app.reading = ["THE FILES HAVE CHANGED SINCE THE LAST RUN"] + restored.changes
-  }
-
+  var desk = Desk { app: App.new(restored.plan, stranded, now, restored.changes), output }
   ending = run_on_screen(edit desk, clock_shift)
-  if not desk.app.is_saved { desk.save() }
+  desk.save()
   if desk.app.save_problem is some(problem) {
     fail BadInput { message: "the last changes aren't saved: {problem}" }
   }
@@ -72,7 +71,9 @@ type Desk { app: App, output: Output }
 
 fn Desk.save(edit self) {
   claim before App.mark_saved(_) { Output.write returned _ }
+  claim if not (old @app.unaccepted).is_empty() { Output.write never called }
 
+  if @app.is_saved or not @app.unaccepted.is_empty() { return }
   @output.write(@app.plan, @app.passengers) catch e {
     @app.save_problem = "{e}"
     return
@@ -84,8 +85,7 @@ fn Desk.save(edit self) {
 // A change is saved before the screen that confirms it is painted.
 fn Desk.show(edit self, now: Moment) {
   view.show(edit @app, now)
-  may_try = ui.every("retry", 2s) or @app.save_problem is none
-  if not @app.is_saved and may_try { @save() }
+  if ui.every("retry", 2s) or @app.save_problem is none { @save() }
 }
 
 // Takes over the terminal, runs the view until it ends, and then puts the terminal back.

@@ -144,7 +144,8 @@ test "the agent is told what her edits have undone" with scenarios {
     write_file("day/flights.csv", world.flights_csv.replace("23:45", "23:50"))
     again = start_command(at_noon, has_terminal: true)
     press(again, "", "Cy is off QR1 QR2. Those flights don't connect.")
-    press(again, "\r", "8 bags waiting")
+    press(again, "y", "1 earliest")
+    expect screen(again).contains("8 bags waiting")
   })
 }
 
@@ -158,7 +159,8 @@ test "a corrected departure that closed before the pick comes off its list" with
     write_file("day/flights.csv", world.flights_csv.replace("16:00", "12:30"))
     again = start_command("day --hub FRA --at 2027-01-07T12:05", has_terminal: true)
     press(again, "", "Cy is off QR1 QR2. That route had closed before it was picked.")
-    press(again, "\r", "8 bags waiting")
+    press(again, "y", "1 earliest")
+    expect screen(again).contains("8 bags waiting")
     expect list_of("2027-01-07-FRA-QR1").ends_with("No bags to load.\n")
   })
 }

@@ -31,8 +31,8 @@ pub fn Output.read_plan(self) -> List<u8>? {
 // Finds the lists from earlier runs, so that `write` mends any that are out of date. The lock has
 // to be held.
 pub fn Output.read_lists(edit self) {
-  io.make_folders("{@folder}/lists")
-  for name in io.list_names("{@folder}/lists") {
+  names = io.list_names("{@folder}/lists") catch io.Error { reason: :missing, .. } { return }
+  for name in names {
     key = name.strip_suffix(".txt") else continue
     @lists[key] = io.read("{@folder}/lists/{name}").utf8_lossy()
   }
@@ -42,6 +42,7 @@ pub fn Output.read_lists(edit self) {
 // first bag. If it loses them all, the list stays and says so, as a copy may have gone to the ramp.
 pub fn Output.write(edit self, plan: Plan, passengers: [Passenger]) {
   io.save("{@folder}/plan.json", saved.encode(plan))
+  if @lists.is_empty() { io.make_folders("{@folder}/lists") }
 
   in_use = Set.of(plan.groups.flat_map(group => copy group.legs))
   for id: FlightId, flight in plan.schedule.flights {

@@ -61,6 +61,7 @@ pub fn show(edit app: App, now: Moment) {
   split_dialog(edit app, now)
   cancel_dialog(edit app, now)
   reading_dialog(edit app)
+  report_dialog(edit app)
 }
 
 fn header(edit app: App, now: Moment) {
@@ -264,9 +265,23 @@ fn cancel_dialog(edit app: App, now: Moment) {
 
 fn reading_dialog(edit app: App) {
   lines = copy (app.reading else return)
-  ui.dialog("reading", "", width: :percent(95), height: :percent(90), () => {
-    ui.scroll_list("lines", lines.size, at => ui.text(lines[at]))
+  text_dialog("reading", lines, () => {
     if ui.is_pressed(:escape, help: "close") or ui.is_pressed(:enter) { app.reading = none }
+  })
+}
+
+fn report_dialog(edit app: App) {
+  if app.unaccepted.is_empty() { return }
+  text_dialog("report", ["THE FILES HAVE CHANGED SINCE THE LAST RUN"] + app.unaccepted, () => {
+    if ui.is_pressed(:char('y'), help: "accept") { app.accept() }
+    if ui.is_pressed(:char('q'), help: "quit, and change nothing") { ui.quit() }
+  })
+}
+
+fn text_dialog(name: Str, lines: [Text], handle_keys: fn()) {
+  ui.dialog(name, "", width: :percent(95), height: :percent(90), () => {
+    ui.scroll_list("lines", lines.size, at => ui.text(lines[at]))
+    handle_keys()
     ui.key_help()
   })
 }

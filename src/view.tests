@@ -158,7 +158,8 @@ test "a long name cuts nothing off a loading list or the start-up report" {
   desk.app.show_list(world.flight("QR1"))
   expect desk.press("").contains("QR2")
 
-  desk.app.reading = ["{name} is off LH1 BA1. That route had closed before it was picked."]
+  change = "{name} is off LH1 BA1. That route had closed before it was picked."
+  desk.app = App.new(world.new_plan(), stranded, desk.now, [change])
   expect desk.press("").contains("picked.")
 }
 
