@@ -329,3 +329,16 @@ test "however a start with a report ends, it has written nothing without a y" (
     expect exit_code is not none
   })
 }
+
+test "an offer that the clock has just replaced can't be picked for a moment" with scenarios {
+  with_oslo(() => {
+    program = start(at_time("18:14:58"))
+    expect screen(program).contains("1 Earliest: arrives Thu")
+    press(program, "", "1 Earliest: arrives Fri")
+    scenarios.wait(1s)
+    press(program, "1", "That offer has just changed. Check it, and pick again.")
+    expect screen(program).contains("2 bags waiting")
+    scenarios.wait(2s)
+    press(program, "1", "Booked 1 bag for Ann on SK4.")
+  })
+}
