@@ -1,3 +1,4 @@
+import ./schedule { Schedule }
 import ./world { ada, at, bo, cy, di, route }
 
 fn at_noon() -> App { App.new(world.new_plan(), world.stranded(), at("12:00")) }
@@ -41,4 +42,101 @@ test "deferred bags can be recalled" {
   app.selected = 3
   app.defer(at("12:00"))
   expect app.selected == 0 and app.queue[0].group == cy
+}
+
+// Each number chooses among what there is. A wait needn't end in a tick, since a key can come
+// first.
+type Step =
+  | wait(u8)
+  | tick
+  | pick(u8, Choice)
+  | defer(u8)
+  | split(u8)
+  | join(u8)
+  | undo
+  | cancel(u8)
+  | reinstate(u8)
+
+type Steps = List<Step> where it.size <= 25
+
+fn flight_of(app: App, choice: u8) -> FlightId {
+  FlightId.at(app.plan.schedule.flights, choice % app.plan.schedule.flights.size)
+}
+
+fn take_step(edit app: App, step: Step, edit now: Moment) {
+  if step is :pick(row, _) | :defer(row) | :split(row) | :join(row) {
+    app.selected = row % max(app.rows.size, 1)
+  }
+
+  match step {
+    :wait(time) => now += 500ms * (1 + Int(time) % 6)
+    :tick => app.tick(now)
+    :pick(_, choice) => app.pick(choice, now)
+    :defer(_) => app.defer(now)
+    :split(_) => {
+      app.begin_split()
+      app.confirm_split(now)
+    }
+    :join(_) => app.join(now)
+    :undo => app.undo_pick(now)
+    :cancel(which) => app.cancel(flight_of(app, which), now)
+    :reinstate(which) => app.reinstate(flight_of(app, which), now)
+  }
+}
+
+fn offers_by_tag(plan: Plan, entries: [Entry]) -> Map<(Text, Choice), List<FlightId>> {
+  var offers = Map<(Text, Choice), List<FlightId>>()
+  for entry in entries {
+    for tag in plan.groups[entry.group].tags {
+      if entry.earliest is some(offer) { offers[(tag, :earliest)] = offer.legs }
+      if entry.fewer_transfers is some(offer) { offers[(tag, :fewer_transfers)] = offer.legs }
+    }
+  }
+
+  offers
+}
+
+// The ways to JFK close a few seconds apart, from 17:15 on, so that both offers keep changing.
+fn at_closing_time() -> App {
+  schedule = Schedule.read(world.airports_csv, """
+    {world.flights_csv}
+    LH5,FRA,JFK,2027-01-07 18:00:02,2027-01-08 11:00,3
+    LH2,FRA,LHR,2027-01-07 18:00:04,2027-01-07 20:00,4
+    BA3,LHR,JFK,2027-01-07 22:00,2027-01-08 01:00,4
+    """)
+  App.new(Plan.new(schedule, world.airport("FRA"), world.stranded()), world.stranded(), at("17:15"))
+}
+
+test "an open offer is refused just if the clock put it there in the last three seconds" (
+  steps: Steps,
+) {
+  var app = at_closing_time(), now = at("17:15")
+  var replaced_at = Map<(Text, Choice), Moment>()
+  for step in steps {
+    before = copy app
+    take_step(edit app, step, edit now)
+
+    was_shown = offers_by_tag(before.plan, before.queue)
+    without_step = offers_by_tag(before.plan, queue.entries(before.plan, now))
+    shown = offers_by_tag(app.plan, app.queue)
+    replaced_at.retain((key, _) => shown.get(key) == was_shown.get(key))
+    for key, legs in shown {
+      if was_shown.get(key) != legs and without_step.get(key) == legs { replaced_at[key] = now }
+    }
+
+    for entry in app.queue {
+      group = app.plan.groups[entry.group]
+      for choice in Choice.all {
+        legs = shown.get((group.tags[0], choice)) else continue
+        if not app.plan.schedule.is_open(legs[0], now) { continue }
+        var tried = copy app
+        tried.select_group(entry.group)
+        tried.pick(choice, now)
+        is_new =
+          group.tags.any(tag => replaced_at.get((tag, choice)) is some(time) and now - time < 3s)
+        expect tried.plan.groups[entry.group].legs
+          == if is_new { group.legs } else { group.legs + legs }
+      }
+    }
+  }
 }
