@@ -4,9 +4,6 @@
 - **Who loses a place when a flight's space shrinks?** Bags keep theirs in the order of bags.csv, as
   far as they fit. The alternative is to favor earlier picks, or bags that are already on their way.
 - **Should practice be kept apart?** A run with `--at` changes the folder's real plan and lists.
-- **Should a pick be refused just after the offer changes?** A closed offer is replaced within a
-  second, and a key then books the new one, which may be a day later. The notice names the flights,
-  and `u` undoes it. The alternative is to refuse picks for a moment after such a change.
 
 ## Rules that must always hold
 1. Every connection allows at least that airport's handling time, including across midnight and
@@ -33,6 +30,8 @@
 - Bags that only fit apart take their place in the queue from the chance that a split would give.
   Bags with no route come after the rest, and deferred bags come last, with their time still running.
 - If the route on the screen has closed when it's picked, the pick is refused.
+- For three seconds after the clock replaces an offer, or adds a second one, picking it is refused.
+  An offer that's unchanged, or that the agent's own step changed, can be picked at once.
 - Only waiting bags can be split, and split bags can be joined while they wait on the same route.
 - Bags can be taken back from a flight until it closes. A flight can be canceled even after it was
   due to leave, and a reinstated one comes back empty. It stays canceled until it's reinstated, even

@@ -9,6 +9,15 @@ import ./wording
 
 pub type Choice = earliest | fewer_transfers
 
+// What one bag is offered. It goes by the tag, which outlasts a split or a join.
+data Offer { tag: Text, choice: Choice, legs: List<FlightId> }
+
+// How long an offer can't be picked, after the clock has put it in another's place.
+const time_to_read = 3s
+
+// The clock can be set back, which mustn't hold an offer up until it has caught up again.
+fn is_recent(replaced_at: Moment, now: Moment) -> Bool { (now - replaced_at).abs() < time_to_read }
+
 pub table Page | title: Str {
   queue        | "Queue"
   booked       | "Booked"
@@ -45,6 +54,7 @@ pub type App {
   pub readonly is_saved: Bool = false,
   pub save_problem: Text? = none,
   queued_at: Moment,
+  replaced_at: Map<Offer, Moment> = Map(),  // for offers in the queue that the clock put there
   // A tag from the last pick. A group's position wouldn't do, since a join can change it.
   last_picked: Text? = none,
 }
@@ -110,7 +120,27 @@ pub fn App.set_filter(edit self, filter: Str) {
 fn App.refresh(edit self, now: Moment) {
   @queue = queue.entries(@plan, now)
   @queued_at = now
+  if not @replaced_at.is_empty() {
+    offers = @offers()
+    @replaced_at.retain((offer, at) => offers.has(offer) and is_recent(at, now))
+  }
+
   @list_rows()
+}
+
+fn App.offers(self) -> Set<Offer> {
+  var offers = Set<Offer>()
+  for entry in @queue {
+    for choice in Choice.all {
+      route =
+        (if choice is :earliest { entry.earliest } else { entry.fewer_transfers }) else continue
+      for tag in @plan.groups[entry.group].tags {
+        offers.add(Offer { tag, choice, legs: route.legs })
+      }
+    }
+  }
+
+  offers
 }
 
 // The selection keeps its row, so it falls on the next bags once these have left the list.
@@ -170,15 +200,21 @@ fn App.select_group(edit self, group: Size) {
   if found is some(row) { @selected = row }
 }
 
+spec fn App.has_ticked(self, now: Moment) -> Bool {
+  @queued_at == now or every entry in @queue { queue.is_open_until(entry, now) }
+}
+
 // Replaces the routes that have closed. The selection stays with its bags, wherever they move.
 pub fn App.tick(edit self, now: Moment) {
-  claim @queued_at == now or every entry in @queue { queue.is_open_until(entry, now) }
+  claim @has_ticked(now)
 
   has_expired = queue.good_until(@queue) is some(last) and now > last
   if not has_expired and now >= @queued_at { return }
 
   group = @selected_entry()?.group
+  before = @offers()
   @refresh(now)
+  for offer in @offers().difference(before) { @replaced_at[offer] = now }
   if group is some(at) { @select_group(at) }
 }
 
@@ -186,8 +222,10 @@ pub fn App.accept(edit self) { @unaccepted = [] }
 
 pub fn App.mark_saved(edit self) { (@is_saved, @save_problem) = (true, none) }
 
-// Every change to the plan ends here.
+// Every change to the plan ends here. It has to begin with a tick, or an offer that had closed
+// since the last one would pass for one that the agent changed.
 fn App.report(edit self, text: Str, now: Moment) {
+  proved require @has_ticked(now)
   claim @queue == queue.entries(@plan, now) and @queued_at == now
 
   @is_saved = false
@@ -207,6 +245,15 @@ pub fn App.pick(edit self, choice: Choice, now: Moment) {
     :fewer_transfers => entry.fewer_transfers else return @warn("No route has fewer transfers.")
   }
 
+  is_unread = @plan.groups[entry.group].tags.any(tag => {
+    @replaced_at.get(Offer { tag, choice, legs: route.legs }) is some(at) and is_recent(at, now)
+  })
+
+  if is_unread {
+    return @warn("That offer has just changed. Check it, and pick again.")
+  }
+
+  @tick(now)
   @plan.book(entry.group, route.legs, now) catch refusal { return @warn(refusal.message) }
   group = @plan.groups[entry.group]
   @last_picked = group.tags[0]
@@ -237,6 +284,7 @@ pub fn App.undo_pick(edit self, now: Moment) {
 }
 
 pub fn App.take_back(edit self, at: Size, now: Moment) {
+  @tick(now)
   @plan.take_back(at, now) catch refusal { return @warn(refusal.message) }
   group = @plan.groups[at]
   place = @plan.schedule.airports[@plan.reaches(group)].code
@@ -251,6 +299,7 @@ pub fn App.take_back(edit self, at: Size, now: Moment) {
 pub fn App.defer(edit self, now: Moment) {
   entry = @selected_entry() else return
   name = @owner(@plan.groups[entry.group]).name
+  @tick(now)
   @plan.set_deferred(entry.group, not entry.is_deferred)
   @report(if entry.is_deferred { "Recalled {name}." } else { "Deferred {name}." }, now)
   if entry.is_deferred { @select_group(entry.group) }
@@ -267,6 +316,7 @@ pub fn App.begin_split(edit self) {
 
 pub fn App.confirm_split(edit self, now: Moment) {
   split = copy (@split else return)
+  @tick(now)
   @plan.split(split.group, split.marked) catch refusal { return @warn(refusal.message) }
   @split = none
   name = @owner(@plan.groups[split.group]).name
@@ -276,6 +326,7 @@ pub fn App.confirm_split(edit self, now: Moment) {
 
 pub fn App.join(edit self, now: Moment) {
   entry = @selected_entry() else return
+  @tick(now)
   joined = @plan.join(entry.group) catch refusal { return @warn(refusal.message) }
   group = @plan.groups[joined]
   @report("Joined {wording.bags(group.tags.size)} for {@owner(group).name}.", now)
@@ -295,6 +346,7 @@ pub fn App.returned_by_cancel(self, id: FlightId, now: Moment) -> Int {
 
 // Says which other flights lose bags too, since their lists may already have gone out.
 pub fn App.cancel(edit self, id: FlightId, now: Moment) {
+  @tick(now)
   returned = @returned_by_cancel(id, now)
   room_before = @plan.room()
   @plan.cancel(id, now)
@@ -316,6 +368,7 @@ pub fn App.cancel(edit self, id: FlightId, now: Moment) {
 }
 
 pub fn App.reinstate(edit self, id: FlightId, now: Moment) {
+  @tick(now)
   @plan.reinstate(id)
   @report("Reinstated {@plan.schedule.flights[id].number}, with no bags on it.", now)
 }

@@ -140,3 +140,24 @@ test "an open offer is refused just if the clock put it there in the last three 
     }
   }
 }
+
+test "a pick that's undone can be made again at once, while a new offer to other bags can't" {
+  var app = at_closing_time(), now = at("17:15")
+  for step in [Step.wait(0), :split(0), :pick(0, :fewer_transfers), :undo] {
+    take_step(edit app, step, edit now)
+  }
+
+  app.pick(:earliest, now)
+  expect app.notice.text == "Booked 1 bag for Ada on LH2 BA3."
+  app.select_group(4)
+  app.pick(:earliest, now)
+  expect app.notice.text == "That offer has just changed. Check it, and pick again."
+}
+
+test "setting the clock back doesn't hold an offer up" {
+  var app = at_noon()
+  app.select_group(ada)
+  for time in ["17:16", "17:00", "16:00"] { app.tick(at(time)) }
+  app.pick(:earliest, at("16:00"))
+  expect app.plan.groups[ada].legs == route("LH1 BA1")
+}

@@ -68,13 +68,17 @@ fn Day.act(edit self, action: Action) {
       @app.reinstate(@flight(choice), @now)
       _ = @canceled.swap_remove(@app.plan.schedule.flights[@flight(choice)].key)
     }
-    :wait(minutes) => {
-      @now += 1m * Int(minutes)
-      @app.tick(@now)
-    }
+    :wait(minutes) => @wait(1m * Int(minutes))
   }
 
   @record()
+}
+
+// She has time to read any new offers, so that her next pick isn't refused.
+fn Day.wait(edit self, time: Duration) {
+  @app.tick(max(@now, @now + time - 3s))
+  @now += time
+  @app.tick(@now)
 }
 
 fn Day.flight(self, choice: u8) -> FlightId {
@@ -289,8 +293,7 @@ test "after any edits, a pick is kept if it still holds, and is reported if not"
   day.act(:pick(1, :earliest))
 
   // Then none of their flights has closed, or the first ones have, or all.
-  day.now += each(0h, 5h + 30m, 11h)
-  day.app.tick(day.now)
+  day.wait(each(0h, 5h + 30m, 11h))
   for (actions, changes) in runs {
     for action in actions { day.act(action) }
     day.restart(changes)
