@@ -342,3 +342,40 @@ test "an offer that the clock has just replaced can't be picked for a moment" wi
     press(program, "1", "Booked 1 bag for Ann on SK4.")
   })
 }
+
+const for_real = "day --hub FRA"
+
+// Expects a start to say that the plan is of the other kind, and to change nothing.
+fn check_other_kind(arguments: Str) {
+  before = written()
+  program = start_command(arguments, has_terminal: true)
+  expect program.wait_for_exit(5s) == 1
+  expect refusal(arguments)
+    == if arguments == for_real {
+      "bags: this plan is practice, since it was begun with --at. To begin real work, delete rerouted/\n"
+    } else {
+      "bags: this plan is real, so leave out --at, or practice on a copy of the three files\n"
+    }
+
+  expect written() == before
+}
+
+test "a real plan can't be opened for practice, or a practice plan for real" with scenarios {
+  with_oslo(() => {
+    (first, second) = each((for_real, at_noon), (at_noon, for_real))
+    quit(start(first))
+    check_other_kind(second)
+    quit(start(first))
+  })
+}
+
+const plan_of_no_kind = `{"hub":"FRA","canceled":[],"groups":[]}`
+
+test "an older plan opens either way, until it's saved for real" with scenarios {
+  with_oslo(() => {
+    write_file(plan_file, plan_of_no_kind)
+    book_ann_and_bob()
+    quit(start(for_real))
+    check_other_kind(at_noon)
+  })
+}
