@@ -379,3 +379,48 @@ test "an older plan opens either way, until it's saved for real" with scenarios 
     check_other_kind(at_noon)
   })
 }
+
+data Visit { is_real: Bool, cancels: Bool, is_killed: Bool }
+type Visits = List<Visit> where it.size <= 4
+
+test "whatever runs follow, none changes a plan of the other kind" (is_older: Bool, visits: Visits)
+    with scenarios {
+  with_oslo(() => {
+    if is_older { write_file(plan_file, plan_of_no_kind) }
+    var is_real: Bool? = none
+    for visit in visits {
+      arguments = if visit.is_real { for_real } else { at_noon }
+      if is_real == (not visit.is_real) {
+        check_other_kind(arguments)
+        continue
+      }
+
+      program = start(arguments)
+      if visit.cancels { press(program, "\t\trcy", "Canceled SK1.") }
+      if visit.is_killed { program.signal(:kill) } else { quit(program) }
+      if visit.is_real or not is_older { is_real = visit.is_real }
+    }
+  })
+}
+
+fn remove_folder(path: Str) {
+  scenarios.main_host().edit_disk(disk => {
+    disk.files.retain((name, _) => not name.starts_with("{path}/"))
+    disk.folders.retain((name, _) => name != path and not name.starts_with("{path}/"))
+  })
+}
+
+// The lock goes with the folder, so it doesn't keep these two apart.
+test "a practice run that's left open doesn't save over real work begun after it" with scenarios {
+  with_oslo(() => {
+    practice = start()
+    remove_folder("day/rerouted")
+    quit(start(for_real))
+    before = written()
+    press(practice, "1", "Booked 1 bag for Ann")
+    expect written() == before
+    expect screen(practice).contains("NOT SAVED: this plan is real")
+    practice.type_text("q")
+    expect practice.wait_for_exit(5s) == 1 and written() == before
+  })
+}
