@@ -3,7 +3,6 @@
 ## Open questions
 - **Who loses a place when a flight's space shrinks?** Bags keep theirs in the order of bags.csv, as
   far as they fit. The alternative is to favor earlier picks, or bags that are already on their way.
-- **Should practice be kept apart?** A run with `--at` changes the folder's real plan and lists.
 
 ## Rules that must always hold
 1. Every connection allows at least that airport's handling time, including across midnight and
@@ -16,6 +15,7 @@
    soonest.
 7. The loading lists say what the agent picked, and her work survives a restart.
 8. A start never drops or changes a saved pick until the agent has accepted its report.
+9. A practice run never changes a real plan or its lists.
 
 ## Other rules
 - A passenger is a booking and a name, in any case or spacing, but accents count. Her bags must
@@ -56,5 +56,7 @@
   and cancel the old one. If that number already flies on the new date, add a letter, as in LH1D.
 - It also won't start on a saved plan that's damaged, is for another hub or has fields from a newer
   version, or on a folder that's open on another screen.
+- A plan from before practice was kept apart opens either way, and becomes real when it's first
+  saved without `--at`.
 - If a save fails, the screen says so and it's tried again every two seconds. If the work is still
   unsaved when she quits, the exit code is 1.

@@ -33,6 +33,10 @@ enter a delay, new space or more bags, quit, edit the files and start again: it 
 longer hold, and writes nothing until you press `y` to accept that. `q` leaves the plan and the lists
 as they were, so that you can put a mistaken edit right. To start over, delete `rerouted/`.
 
+A plan that's begun with `--at` is practice, and one that's begun without it is real. Opening either
+the other way changes nothing, and exits with code 1. So practice on a copy of the three files, or
+delete `rerouted/` afterward.
+
 ## What's proved
 
 The proofs are about calls that finish. They don't rule out a crash.

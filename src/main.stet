@@ -48,11 +48,11 @@ fn run(options: Options) -> ui.Ending {
     clock_shift = start - Clock.now()
   }
 
-  var output = Output.new(folder)
+  var output = Output.new(folder, if options.at is none { :real } else { :practice })
   _lock = output.lock()
   output.read_lists()
   now = Clock.now() + clock_shift
-  restored = match output.read_plan() {
+  restored = match output.open_plan() {
     some(source) => saved.restore(source, schedule, hub, stranded, now)
     none => Restored { plan: Plan.new(schedule, hub, stranded) }
   }
@@ -75,7 +75,11 @@ fn Desk.save(edit self) {
 
   if @app.is_saved or not @app.unaccepted.is_empty() { return }
   @output.write(@app.plan, @app.passengers) catch e {
-    @app.save_problem = "{e}"
+    @app.save_problem = match e {
+      BadInput(bad) => bad.message
+      io.Error(error) => "{error}"
+    }
+
     return
   }
 

@@ -17,11 +17,19 @@ data SavedGroup {
   is_waiting: Bool = false,  // to tell when an edit moves the bags into or out of the queue
 } where picked_at is none or picked_at?.size == flights.size
 
-data SavedPlan { hub: Text, canceled: List<Text>, groups: List<SavedGroup> }
+// A run with --at is practice, and a plan is of the same kind as the run that began it.
+pub type Kind = real | practice
+
+data SavedPlan {
+  hub: Text,
+  canceled: List<Text>,
+  groups: List<SavedGroup>,
+  kind: Kind? = none,  // none in a plan from before this was saved, until a real run saves it
+}
 
 SavedPlan is json.Json { is_saved = true }
 
-pub fn encode(plan: Plan) -> Text {
+pub fn encode(plan: Plan, kind: Kind? = none) -> Text {
   json.encode(SavedPlan {
     hub: plan.schedule.airports[plan.hub].code,
     canceled: plan.canceled.map(id => copy plan.schedule.flights[id].key) + plan.canceled_unlisted,
@@ -33,7 +41,14 @@ pub fn encode(plan: Plan) -> Text {
       is_deferred: group.is_deferred,
       is_waiting: plan.is_waiting(group),
     }),
+    kind,
   })
+}
+
+// Returns none for a plan that can't be read, too. It's for `restore` to say what's wrong with
+// that.
+pub fn kind_of(source: [u8]) -> Kind? {
+  json.decode<SavedPlan>(source).kind catch _ { none }
 }
 
 // `changes` tells the agent what couldn't be put back as she left it.
