@@ -424,3 +424,34 @@ test "a practice run that's left open doesn't save over real work begun after it
     expect practice.wait_for_exit(5s) == 1 and written() == before
   })
 }
+
+// Leaves room for one bag on SK3, and accepts a report that has this line alone.
+fn cut_space(time: Str, change: Str) -> HostProcess {
+  write_file("day/flights.csv", oslo.flights_csv.replace("23:00,2", "23:00,1"))
+  program = start_command(at_time(time), has_terminal: true)
+  press(program, "", change)
+  expect screen(program).count(" is off ") == 1
+  press(program, "y", "1 earliest")
+  program
+}
+
+test "a bag that's on its way keeps its place when space is cut" with scenarios {
+  with_oslo(() => {
+    book_ann_and_bob()
+    program = cut_space("15:00", "Ann is off SK2 SK3.")
+    expect screen(program).contains("Ann · AAA") and screen(program).contains("SK4    FRA")
+    expect list_of(sk1).contains("\nT2 ") and list_of(sk3).contains("\nT2 ")
+  })
+}
+
+test "of two bags at the hub, the earlier pick keeps its place" with scenarios {
+  with_oslo(() => {
+    program = start()
+    press(program, "\x1b[B1", "Booked 1 bag for Bob on SK2 SK3.")
+    scenarios.wait(5m)
+    press(program, "1", "Booked 1 bag for Ann on SK1 SK3.")
+    quit(program)
+    _ = cut_space("12:10", "Ann is off SK1 SK3.")
+    expect list_of(sk2).contains("\nT2 ") and list_of(sk3).contains("\nT2 ")
+  })
+}
