@@ -1,8 +1,7 @@
 # Notes
 
 ## Open questions
-- **Who loses a place when a flight's space shrinks?** Bags keep theirs in the order of bags.csv, as
-  far as they fit. The alternative is to favor earlier picks, or bags that are already on their way.
+None.
 
 ## Rules that must always hold
 1. Every connection allows at least that airport's handling time, including across midnight and
@@ -46,6 +45,10 @@
   The agent is told of any saved bags that come off a flight, or that enter or leave the queue.
 - An edit that leaves too little time after a pick, or too little space, undoes even a closed
   flight's pick, once she accepts it. If the handling time still fits after the pick, it stands.
+- When bags no longer all fit, those with a closed flight in their route keep their places first.
+  Within those, and within the rest, the earlier last pick wins, and then the group whose first bag
+  comes first in bags.csv. Bags that don't fit together come off together, and later ones that do
+  fit keep their places.
 - A bag that's added to bags.csv returns its passenger's others to the queue with it. But if she was
   split, or one of her flights has closed, her picks stand, and it joins any of her bags that wait at
   the hub. If none do, it waits apart until the agent joins them, and the agent is told.

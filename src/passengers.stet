@@ -3,8 +3,17 @@ import unicode
 import ./schedule { AirportId, Schedule }
 import ./sheet { Row, has_code }
 
-pub data Passenger { booking: Text, name: Text, destination: AirportId, tags: List<Text> }
-  where tags.size > 0
+pub data Passenger {
+  booking: Text,
+  name: Text,
+  destination: AirportId,
+  tags: List<Text>,
+  rows: List<Size>,  // each of those bags' position in bags.csv
+} where tags.size > 0
+
+pub fn Passenger.row_of(self, tag: Str) -> Size {
+  @rows[@tags.find(tag) else panic("{tag} is another passenger's")]
+}
 
 const columns: [Str] = ["tag", "booking", "passenger", "destination"]
 
@@ -54,8 +63,9 @@ pub fn read(bags_csv: Str, schedule: Schedule, hub: AirportId) -> List<Passenger
       }
 
       passenger.tags.push(tag)
+      passenger.rows.push(at)
     } else {
-      passengers[key] = Passenger { booking, name, destination, tags: [tag] }
+      passengers[key] = Passenger { booking, name, destination, tags: [tag], rows: [at] }
     }
   }
 

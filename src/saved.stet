@@ -122,6 +122,10 @@ data Work {
   was_waiting: Bool,
 }
 
+fn Work.has_left(self, schedule: Schedule, now: Moment) -> Bool {
+  @route.any(leg => not schedule.is_open(leg, now))
+}
+
 fn Restored.note_removed(edit self, work: Map<Text, Work>, passengers: [Passenger]) {
   listed = Set.of(passengers.flat_map(passenger => copy passenger.tags))
   for tag, _ in work {
@@ -145,7 +149,7 @@ fn Restored.regroup(
   // If she has new bags, they all start again together, unless she was split or it's too late.
   owners = Set.of(done.map(part => part.owner))
   was_split = owners.size < done.size
-  has_left = done.any(part => part.route.any(leg => not @plan.schedule.is_open(leg, now)))
+  has_left = done.any(part => part.has_left(@plan.schedule, now))
   if parts.size > 1 and not was_split and not has_left { return [] }
 
   var routes = List<(Size, Work)>()
@@ -162,27 +166,52 @@ fn Restored.regroup(
   routes
 }
 
-// Flights that have closed are kept as far as they still hold. The rest of a route is kept only if
-// all of it does.
+// Space goes first to bags that have a closed flight, then to the earlier last pick, and then by
+// the order of bags.csv. The report stays in the order of the passengers.
 fn Restored.rebook(edit self, routes: [(Size, Work)], passengers: [Passenger], now: Moment) {
-  for (at, part) in routes {
-    for position, leg in part.route {
-      if @plan.schedule.is_open(leg, now) { break }
-      @plan.extend(at, [leg], [part.picked_at[position]]) catch _ { break }
-    }
+  booked = routes.filter(((_, part)) => not part.route.is_empty())
+  in_turn = booked.sorted_by(((at, part)) => {
+    group = @plan.groups[at]
+    last_pick = part.picked_at[part.picked_at.size - 1]
+    row = passengers[group.passenger].row_of(group.tags[0])
+    (not part.has_left(@plan.schedule, now), last_pick, row)
+  })
 
-    group = copy @plan.groups[at]
-    rest = part.route[group.legs.size..]
-    last = rest.last() else continue
-    off = "{passengers[group.passenger].name} is off {wording.numbers(@plan.schedule, rest)}."
-    if @plan.schedule.flights[last].to == group.destination {
-      @plan.extend(at, rest, part.picked_at[group.legs.size..]) catch refusal {
-        @changes.push("{off} {refusal.message}")
-      }
-    } else {
-      @changes.push("{off} It no longer ends at their destination.")
-    }
+  var changes = Map<Size, Text>()
+  for (at, part) in in_turn {
+    if @put_back(at, part, passengers, now) is some(change) { changes[at] = change }
   }
+
+  @changes.append(booked.filter_map(((at, _)) => changes.swap_remove(at)))
+}
+
+// Flights that have closed are kept as far as they still hold. The rest of a route is kept only if
+// all of it does. Returns a line for the report, if the bags come off any flight.
+fn Restored.put_back(
+  edit self,
+  at: Size,
+  part: Work,
+  passengers: [Passenger],
+  now: Moment,
+) -> Text? {
+  for position, leg in part.route {
+    if @plan.schedule.is_open(leg, now) { break }
+    @plan.extend(at, [leg], [part.picked_at[position]]) catch _ { break }
+  }
+
+  group = copy @plan.groups[at]
+  rest = part.route[group.legs.size..]
+  last = try rest.last()
+  off = "{passengers[group.passenger].name} is off {wording.numbers(@plan.schedule, rest)}."
+  if @plan.schedule.flights[last].to != group.destination {
+    return "{off} It no longer ends at their destination."
+  }
+
+  @plan.extend(at, rest, part.picked_at[group.legs.size..]) catch refusal {
+    return "{off} {refusal.message}"
+  }
+
+  none
 }
 
 // Bags can keep all of their flights, and still enter or leave the queue, if a flight is diverted
