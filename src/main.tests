@@ -149,7 +149,11 @@ test "the agent is told what her edits have undone" with scenarios {
   })
 }
 
-fn list_of(key: Str) -> Text { read_file("day/rerouted/lists/{key}.txt") else "" }
+const lists_folder = "day/rerouted/lists"
+
+fn list_file(key: Str) -> Text { "{lists_folder}/{key}.txt" }
+
+fn list_of(key: Str) -> Text { read_file(list_file(key)) else "" }
 
 test "a corrected departure that closed before the pick comes off its list" with scenarios {
   with_files(() => {
@@ -453,5 +457,36 @@ test "of two bags at the hub, the earlier pick keeps its place" with scenarios {
     quit(program)
     _ = cut_space("12:10", "Ann is off SK1 SK3.")
     expect list_of(sk2).contains("\nT2 ") and list_of(sk3).contains("\nT2 ")
+  })
+}
+
+fn tags_on(key: Str) -> List<Text> {
+  first_words = list_of(key).lines().map(line => Text(line.cut(' ').0))
+  first_words.filter(word => word.strip_prefix("T")?.to_int() is not none)
+}
+
+// Puts a folder where a flight's list would go.
+fn block_list(key: Str) {
+  scenarios.main_host().edit_disk(disk => {
+    _ = disk.files.swap_remove(list_file(key))
+    disk.files["{list_file(key)}/in-the-way"] = []
+  })
+}
+
+test "a list that can't be written holds up no other, and deleted lists come back" with scenarios {
+  with_oslo(() => {
+    program = start()
+    block_list(sk2)
+    press(program, "1", "NOT SAVED")
+    expect tags_on(sk3) == ["T1"]
+
+    remove_folder(list_file(sk2))
+    expect becomes_true(3s, () => not screen(program).contains("NOT SAVED"))
+    expect tags_on(sk2) == ["T1"]
+
+    remove_folder(lists_folder)
+    press(program, "1", "Booked 1 bag for Bob")
+    expect tags_on(sk1) == ["T2"] and tags_on(sk2) == ["T1"] and tags_on(sk3) == ["T1", "T2"]
+    quit(program)
   })
 }
