@@ -1,9 +1,10 @@
 // These tests run the real main on a simulated machine, so waiting takes no time.
+import json
 import extra/tui
 import server/scenarios {
   HostProcess, becomes_true, read_file, run_command, start_command, write_file,
 }
-import ./oslo { sk1, sk2, sk3 }
+import ./oslo { sk1, sk2, sk3, sk4 }
 import ./world
 
 const at_noon = "day --hub fra --at 2027-01-07T12:00"
@@ -488,5 +489,76 @@ test "a list that can't be written holds up no other, and deleted lists come bac
     press(program, "1", "Booked 1 bag for Bob")
     expect tags_on(sk1) == ["T2"] and tags_on(sk2) == ["T1"] and tags_on(sk3) == ["T1", "T2"]
     quit(program)
+  })
+}
+
+const oslo_keys: [Str] = [sk1, sk2, sk3, sk4]
+
+data GroupOnDisk { tags: List<Text>, flights: List<Text> }
+data PlanOnDisk { groups: List<GroupOnDisk> }
+
+PlanOnDisk is json.Json
+
+fn planned_on(key: Str) -> List<Text> {
+  on_disk = json.try_decode<PlanOnDisk>(read_file(plan_file) else "") else panic("no plan")
+  on_disk.groups.filter(group => group.flights.has(key)).flat_map(group => copy group.tags).sorted()
+}
+
+// Each number chooses a flight.
+type Mishap = block(u8) | unblock(u8) | delete(u8) | delete_all
+type Mishaps = List<Mishap> where it.size <= 2
+type Save = pick | undo | defer | restart
+type Rounds = List<(Mishaps, Save)> where it.size <= 5
+
+fn key_of(choice: u8) -> Str { oslo_keys[choice % oslo_keys.size] }
+
+fn is_blocked(key: Str) -> Bool {
+  scenarios.main_host().edit_disk(disk => disk.is_folder(list_file(key)))
+}
+
+fn suffer(mishap: Mishap) {
+  match mishap {
+    :block(which) => block_list(key_of(which))
+    :unblock(which) => remove_folder(list_file(key_of(which)))
+    :delete(which) => if list_of(key_of(which)) != "" {
+      scenarios.remove_file(list_file(key_of(which)))
+    }
+    :delete_all => remove_folder(lists_folder)
+  }
+}
+
+test "whatever befalls the lists, the next save mends each that it can" (rounds: Rounds)
+    with scenarios {
+  with_oslo(() => {
+    rows = List.filled_by(8, at => "T{at},PNR,N{at},TOS\n")
+    write_file("day/bags.csv", oslo.no_bags_csv + rows.join(""))
+    var program = start(), listed = Set<Text>()
+    for (mishaps, save) in [(List<Mishap>(), Save.pick)] + rounds {
+      for mishap in mishaps { suffer(mishap) }
+      match save {
+        :pick => program.type_text("1")
+        :undo => program.type_text("ud")  // The d makes a change even if there's no pick to undo.
+        :defer => program.type_text("d")
+        :restart => {
+          program.signal(:kill)
+
+          // A new run can't know of an empty list that's gone.
+          listed.retain(key => list_of(key) != "")
+          program = start()
+        }
+      }
+
+      scenarios.wait(100ms)  // This is too soon for a retry to have helped.
+      listed.extend(oslo_keys.filter(key => planned_on(key) != []).map(key => Text(key)))
+      for key in oslo_keys.filter(key => not is_blocked(key)) {
+        expect tags_on(key) == planned_on(key)
+        expect list_of(key).ends_with("No bags to load.\n")
+          == (listed.has(key) and planned_on(key) == [])
+      }
+
+      expect screen(program).contains("NOT SAVED") == listed.any(key => is_blocked(key))
+      booked = [sk3, sk4].sum(key => planned_on(key).size)
+      expect screen(program).contains("{rows.size - booked} bags waiting")
+    }
   })
 }
