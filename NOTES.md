@@ -61,5 +61,8 @@ None.
   version, or on a folder that's open on another screen.
 - A plan from before practice was kept apart opens either way, and becomes real when it's first
   saved without `--at`.
-- If a save fails, the screen says so and it's tried again every two seconds. If the work is still
-  unsaved when she quits, the exit code is 1.
+- Once the plan is saved, every list that can be written is. A save also brings back any list that
+  has gone missing during the run, and the lists' folder.
+- Until the plan and every list are written, the screen says NOT SAVED, and the save is tried again
+  at each change and every two seconds. If the work is still unsaved when she quits, the exit code
+  is 1.

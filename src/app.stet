@@ -228,7 +228,8 @@ fn App.report(edit self, text: Str, now: Moment) {
   proved require @has_ticked(now)
   claim @queue == queue.entries(@plan, now) and @queued_at == now
 
-  @is_saved = false
+  // A new change is tried at once, even if the last save failed.
+  (@is_saved, @save_problem) = (false, none)
   @notice = Notice { text }
   @refresh(now)
 }

@@ -50,7 +50,6 @@ fn run(options: Options) -> ui.Ending {
 
   var output = Output.new(folder, if options.at is none { :real } else { :practice })
   _lock = output.lock()
-  output.read_lists()
   now = Clock.now() + clock_shift
   restored = match output.open_plan() {
     some(source) => saved.restore(source, schedule, hub, stranded, now)

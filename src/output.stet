@@ -12,7 +12,8 @@ pub type Output {
   folder: Path,
   run_kind: Kind,
   plan_kind: Kind?,
-  lists: Map<Text, Text> = Map(),  // what each loading list's file holds, by its flight's key
+  listed: Set<Text> = Set(),  // the keys of the flights that have had a loading list
+  unsure: Set<Text> = Set(),  // those whose last save failed, even if it replaced the file
 }
 
 pub fn Output.new(input_folder: Path, run_kind: Kind) -> Output {
@@ -51,33 +52,48 @@ table advice(plan_kind: Kind) -> Str {
   :practice => "this plan is practice, since it was begun with --at. To begin real work, delete rerouted/"
 }
 
-// Finds the lists from earlier runs, so that `write` mends any that are out of date. The lock has
-// to be held.
-pub fn Output.read_lists(edit self) {
-  names = io.list_names("{@folder}/lists") catch io.Error { reason: :missing, .. } { return }
-  for name in names {
-    key = name.strip_suffix(".txt") else continue
-    @lists[key] = io.read("{@folder}/lists/{name}").utf8_lossy()
-  }
-}
-
-// The plan goes first, since the lists can be made again from it. A flight gets a list with its
-// first bag. If it loses them all, the list stays and says so, as a copy may have gone to the ramp.
+// The plan goes first, since the lists can be made again from it.
 pub fn Output.write(edit self, plan: Plan, passengers: [Passenger]) {
   // If the folder was deleted, its lock went too, and another run may have begun a plan there.
   _ = @read_plan()
   io.save("{@folder}/plan.json", saved.encode(plan, @plan_kind))
-  if @lists.is_empty() { io.make_folders("{@folder}/lists") }
+  @write_lists(plan, passengers)
+}
 
+// A flight gets a list with its first bag. If it loses them all, the list stays and says so, as a
+// copy may have gone to the ramp. This fails only after it has tried every list.
+fn Output.write_lists(edit self, plan: Plan, passengers: [Passenger]) {
+  found = @find_lists()
   in_use = Set.of(plan.groups.flat_map(group => copy group.legs))
+  var problem: io.Error? = none
   for id: FlightId, flight in plan.schedule.flights {
-    if not in_use.has(id) and not @lists.has(flight.key) { continue }
-    list = loading.list(plan, passengers, id)
-    if @lists.get(flight.key) == list { continue }
-
-    // A save that fails may still have replaced the file.
-    @lists[flight.key] = ""
-    io.save("{@folder}/lists/{flight.key}.txt", list)
-    @lists[flight.key] = list
+    if in_use.has(id) or found.has(flight.key) { @listed.add(flight.key) }
+    if not @listed.has(flight.key) { continue }
+    @write_list(flight.key, loading.list(plan, passengers, id)) catch e { problem = problem else e }
   }
+
+  if problem is some(first) { fail first }
+}
+
+// Returns the names of the text files among the lists, without .txt. Makes the folder if need be.
+fn Output.find_lists(self) -> Set<Text> {
+  entries = io.list("{@folder}/lists") catch io.Error { reason: :missing, .. } {
+    io.make_folders("{@folder}/lists")
+    return Set()
+  }
+
+  files = entries.filter(entry => entry.stat.kind is not :folder)
+  Set.of(files.filter_map(file => file.name.strip_suffix(".txt").map(key => Text(key))))
+}
+
+fn Output.write_list(edit self, key: Str, list: Str) {
+  file: Path = "{@folder}/lists/{key}.txt"
+
+  // A list that can't be read is written again, whatever the reason.
+  is_current = (io.read_text(file) == list) catch _ { false }
+  if is_current and not @unsure.has(key) { return }
+
+  @unsure.add(key)
+  io.save(file, list)
+  _ = @unsure.swap_remove(key)
 }
