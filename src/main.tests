@@ -562,3 +562,26 @@ test "whatever befalls the lists, the next save mends each that it can" (rounds:
     }
   })
 }
+
+fn remove_row(key: Str) {
+  rows = oslo.flights_csv.lines().filter(row => not key.ends_with(row.cut(',').0))
+  write_file("day/flights.csv", rows.join("\n"))
+}
+
+test "a list that was cut off keeps no bag once its flight's row is removed" with scenarios {
+  with_oslo(() => {
+    program = start()
+    press(program, "1", "Booked 1 bag for Ann on SK2 SK3.")
+    stale = list_of(sk2)
+    press(program, "u", "Returned 1 bag")
+    quit(program)
+    write_file(list_file(sk2), stale)
+    write_file(list_file("notes"), "T1 has a torn handle.")
+    remove_row(sk2)
+
+    press(start(at_time("12:10")), "1", "Booked 1 bag for Ann on SK1 SK3.")
+    expect oslo_keys.filter(key => list_of(key).contains("T1")) == [sk1, sk3]
+    expect list_of(sk2).ends_with("No bags to load.\n")
+    expect list_of("notes") == "T1 has a torn handle."
+  })
+}
