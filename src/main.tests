@@ -585,3 +585,47 @@ test "a list that was cut off keeps no bag once its flight's row is removed" wit
     expect list_of("notes") == "T1 has a torn handle."
   })
 }
+
+test "whichever row is removed, a start mends every old list and no other file" with scenarios {
+  with_oslo(() => {
+    // Every flight gets a list with a bag on it, which is put back once the bag has come off.
+    program = start()
+    press(program, "2", "Booked 1 bag for Ann on SK4.")
+    direct = list_of(sk4)
+    press(program, "u11", "Booked 1 bag for Bob on SK1 SK3.")
+    stale = [list_of(sk1), list_of(sk2), list_of(sk3), direct]
+    is_canceled = each(false, true)
+    press(program, if is_canceled { "\t\t/SK3\rcy" } else { "\tuu" }, "2 bags waiting")
+    quit(program)
+    for at, key in oslo_keys { write_file(list_file(key), stale[at]) }
+
+    // Each of these has a list's name or its text, but not both.
+    others: [(Text, Text)] = [
+      ("2027-01-07-FRA-NOTES", "T1 has a torn handle."),
+      ("{sk4} copy", direct),
+      ("{sk4}-2", direct),
+      ("COPY-OF-MY-OLD-LIST", direct),
+    ]
+    for (name, text) in others { write_file(list_file(name), text) }
+
+    removed = each(oslo_keys)
+    remove_row(removed)
+    again = start()
+    for key in oslo_keys {
+      ending = if is_canceled and key == sk3 {
+        "CANCELED. Load nothing.\n"
+      } else {
+        "No bags to load.\n"
+      }
+
+      expect tags_on(key) == [] and list_of(key).ends_with(ending)
+    }
+
+    for (name, text) in others { expect list_of(name) == text }
+
+    before = written()
+    scenarios.remove_file(list_file(removed))
+    press(again, "d", "Deferred")
+    expect list_of(removed) == before[list_file(removed)]
+  })
+}
