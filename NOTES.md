@@ -15,6 +15,7 @@ None.
 7. The loading lists say what the agent picked, and her work survives a restart.
 8. A start never drops or changes a saved pick until the agent has accepted its report.
 9. A practice run never changes a real plan or its lists.
+10. Once work is saved, no list names a bag that the plan doesn't put on that flight.
 
 ## Other rules
 - A passenger is a booking and a name, in any case or spacing, but accents count. Her bags must
@@ -39,7 +40,9 @@ None.
   closed, and rejoin the queue where that lands.
 - Bags that have passed through their destination, as they can have if it's changed in bags.csv,
   count as delivered there if the flight that took them on is canceled.
-- A flight that loses all of its bags keeps its list, which says that there's nothing to load.
+- A flight that loses all of its bags keeps its list, which says that there's nothing to load. So
+  does one that has left flights.csv. Its list is known by a name like `2027-01-07-FRA-SK2.txt` and
+  the heading LOADING LIST. Other files in that folder, such as a renamed copy, are left alone.
 - At a start, a saved route is checked against the files again. Its closed flights are kept as far as
   they hold, and the rest only if all of it holds. A bag that has left bags.csv leaves the lists.
   The agent is told of any saved bags that come off a flight, or that enter or leave the queue.

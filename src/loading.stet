@@ -47,13 +47,23 @@ spec fn is_booked(groups: [Group], bag: Bag, id: FlightId) -> Bool {
   groups.get(bag.group) is some(group) and group.legs.has(id) and group.tags.has(bag.tag)
 }
 
+pub const heading = "LOADING LIST"
+const canceled_line = "CANCELED. Load nothing.\n"
+const empty_line = "No bags to load.\n"
+
+// The list of a flight that has left flights.csv, and so has no bags.
+pub fn list_of_removed(plan: Plan, key: Str) -> Text {
+  last_line = if plan.canceled_unlisted.has(key) { canceled_line } else { empty_line }
+  "{heading}\n{key} is no longer in flights.csv.\n{last_line}"
+}
+
 pub fn list(plan: Plan, passengers: [Passenger], id: FlightId) -> Text {
   schedule = plan.schedule
   flight = schedule.flights[id]
-  title = "LOADING LIST\n{wording.flight(schedule, id)}\n"
-  if plan.canceled.has(id) { return "{title}CANCELED. Load nothing.\n" }
+  title = "{heading}\n{wording.flight(schedule, id)}\n"
+  if plan.canceled.has(id) { return title + canceled_line }
   bags = bags_to_load(plan, id)
-  if bags.is_empty() { return "{title}No bags to load.\n" }
+  if bags.is_empty() { return title + empty_line }
 
   var rows: List<List<Text>> = [["Tag", "Passenger", "Booking", "To", "Comes off", "Goes on"]]
   for bag in bags {

@@ -5,7 +5,7 @@ import ./loading
 import ./passengers { Passenger }
 import ./plan { Plan }
 import ./saved { Kind }
-import ./schedule { FlightId }
+import ./schedule { is_flight_key }
 import ./sheet { BadInput }
 
 pub type Output {
@@ -63,31 +63,53 @@ pub fn Output.write(edit self, plan: Plan, passengers: [Passenger]) {
 // A flight gets a list with its first bag. If it loses them all, the list stays and says so, as a
 // copy may have gone to the ramp. This fails only after it has tried every list.
 fn Output.write_lists(edit self, plan: Plan, passengers: [Passenger]) {
-  found = @find_lists()
-  in_use = Set.of(plan.groups.flat_map(group => copy group.legs))
+  for group in plan.groups {
+    for leg in group.legs { @listed.add(plan.schedule.flights[leg].key) }
+  }
+
+  ids = plan.schedule.ids_by_key()
   var problem: io.Error? = none
-  for id: FlightId, flight in plan.schedule.flights {
-    if in_use.has(id) or found.has(flight.key) { @listed.add(flight.key) }
-    if not @listed.has(flight.key) { continue }
-    @write_list(flight.key, loading.list(plan, passengers, id)) catch e { problem = problem else e }
+  for key in @listed.union(@text_files()) {
+    {
+      if not @listed.has(key) and not @is_list(key, ids.has(key)) { continue }
+      @listed.add(key)
+      @write_list(key, match ids.get(key) {
+        some(id) => loading.list(plan, passengers, id)
+        none => loading.list_of_removed(plan, key)
+      })
+    } catch e {
+      problem = problem else e
+    }
   }
 
   if problem is some(first) { fail first }
 }
 
-// Returns the names of the text files among the lists, without .txt. Makes the folder if need be.
-fn Output.find_lists(self) -> Set<Text> {
-  entries = io.list("{@folder}/lists") catch io.Error { reason: :missing, .. } {
+// Returns the names in the lists' folder that end in .txt, without it. Makes the folder if need be.
+fn Output.text_files(self) -> Set<Text> {
+  names = io.list_names("{@folder}/lists") catch io.Error { reason: :missing, .. } {
     io.make_folders("{@folder}/lists")
     return Set()
   }
 
-  files = entries.filter(entry => entry.stat.kind is not :folder)
-  Set.of(files.filter_map(file => file.name.strip_suffix(".txt").map(key => Text(key))))
+  Set.of(names.filter_map(name => name.strip_suffix(".txt").map(stem => Text(stem))))
+}
+
+fn Output.list_file(self, key: Str) -> Path { "{@folder}/lists/{key}.txt" }
+
+// A file that's named for no flight in flights.csv may be the agent's own. So it needs both a
+// list's kind of name and its heading.
+fn Output.is_list(self, key: Str, is_scheduled: Bool) -> Bool {
+  if not is_scheduled and not is_flight_key(key) { return false }
+  text = io.read(@list_file(key)) catch io.Error { reason: :missing | :is_folder, .. } {
+    return false
+  }
+
+  is_scheduled or text.starts_with(loading.heading)
 }
 
 fn Output.write_list(edit self, key: Str, list: Str) {
-  file: Path = "{@folder}/lists/{key}.txt"
+  file = @list_file(key)
 
   // A list that can't be read is written again, whatever the reason.
   is_current = (io.read_text(file) == list) catch _ { false }

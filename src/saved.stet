@@ -66,9 +66,7 @@ pub fn restore(
   saved = json.decode_saved<SavedPlan>(source) catch e { fail problem("can't be read: {e}") }
   if saved.hub != schedule.airports[hub].code { fail problem("is for the hub {saved.hub}") }
 
-  var ids = Map<Text, FlightId>()
-  for id: FlightId, flight in schedule.flights { ids[flight.key] = id }
-
+  ids = schedule.ids_by_key()
   unlisted = saved.canceled.filter(key => not ids.has(key))
   var restored = Restored { plan: Plan.new(schedule, hub, passengers, unlisted) }
   for key in saved.canceled {

@@ -128,6 +128,20 @@ fn Schedule.read_flight(self, row: Row) -> Flight {
   Flight { key, number, from, to, departs, arrives, spare: row.count("spare") }
 }
 
+// Returns whether a flight could have this key.
+pub fn is_flight_key(text: Str) -> Bool {
+  [year, month, day, airport, number] = text.split('-').list() else return false
+  zone.parse_iso8601("{year}-{month}-{day}") is not none and [airport, number].all(code => {
+    not code.is_empty() and code.bytes.all(byte => byte is 'A'..='Z' | '0'..='9')
+  })
+}
+
+pub fn Schedule.ids_by_key(self) -> Map<Text, FlightId> {
+  var ids = Map<Text, FlightId>()
+  for id: FlightId, flight in @flights { ids[flight.key] = id }
+  ids
+}
+
 pub fn Schedule.read_airport(self, row: Row, column: Str) -> AirportId {
   claim if succeeds {
     Int(result) < @airports.size and has_code(row, column, @airports[result].code)
