@@ -629,3 +629,26 @@ test "whichever row is removed, a start mends every old list and no other file" 
     expect list_of(removed) == before[list_file(removed)]
   })
 }
+
+test "a refused join says so if the other bags came on different flights" with scenarios {
+  with_oslo(() => {
+    write_file("day/bags.csv", oslo.bags_csv.replace("BBB,Bob", "AAA,Ann"))
+    program = start()
+    press(program, "s\r11", "No bags are waiting.")
+    quit(program)
+
+    later = start(at_time("19:30"))
+    press(later, "\t\t\x1b[B\x1b[Bcy", "Canceled SK3. 2 bags returned")
+    press(
+      later,
+      "\tj",
+      "This passenger's other bags came here on different flights, so they can't be\njoined.",
+    )
+  })
+}
+
+test "a refused join says so if there are no other bags" with scenarios {
+  with_oslo(
+    () => press(start(), "j", "This passenger has no other bags waiting in the same place.")
+  )
+}
