@@ -382,6 +382,12 @@ pub fn Plan.join(edit self, at: Size) -> Size {
       other != at and is_same_party(group, before[at]) and group.legs == before[at].legs
     })
 
+  // She's said to have no other bags waiting there just if that's so.
+  claim (fails Refusal.nothing_to_join)
+    == (@is_waiting(before[at]) and not any other, group in before {
+      other != at and is_same_party(group, before[at]) and @reaches(group) == @reaches(before[at])
+    })
+
   // These bags and one other group become one, and no other group is touched.
   claim if succeeds {
     any gone in result + 1..before.size {
