@@ -648,7 +648,9 @@ test "a refused join says so if the other bags came on different flights" with s
 }
 
 test "a refused join says so if there are no other bags" with scenarios {
-  with_oslo(
-    () => press(start(), "j", "This passenger has no other bags waiting in the same place.")
-  )
+  with_oslo(() => {
+    program = start()
+    press(program, "j", "This passenger has no other bags waiting in the same place.")
+    quit(program)
+  })
 }

@@ -115,6 +115,7 @@ pub table Refusal | message: Str {
   loaded          | "Their flights have closed, so it's too late to take these bags back."
   one_part        | "Choose some of the bags, but not all of them."
   nothing_to_join | "This passenger has no other bags waiting in the same place."
+  came_apart      | "This passenger's other bags came here on different flights, so they can't be joined."
   no_connection   | "Those flights don't connect."
   no_room         | "There isn't room for these bags."
 }
@@ -409,6 +410,14 @@ pub fn Plan.join(edit self, at: Size) -> Size {
     }
   }
 
+  for other, group in @groups {
+    if other != at
+        and have_one_owner(group, @groups[at])
+        and @reaches(group) == @reaches(@groups[at]) {
+      fail Refusal.came_apart
+    }
+  }
+
   fail Refusal.nothing_to_join
 }
 
@@ -420,9 +429,11 @@ spec fn is_union(a: Group, b: Group, union: Group) -> Bool {
     and every at, time in union.picked_at { time == max(a.picked_at[at], b.picked_at[at]) }
 }
 
-fn can_join(a: Group, b: Group) -> Bool {
-  a.passenger == b.passenger and a.destination == b.destination and a.legs == b.legs
+fn have_one_owner(a: Group, b: Group) -> Bool {
+  a.passenger == b.passenger and a.destination == b.destination
 }
+
+fn can_join(a: Group, b: Group) -> Bool { have_one_owner(a, b) and a.legs == b.legs }
 
 fn later_of(a: [Moment], b: [Moment]) -> List<Moment> {
   require a.size == b.size
