@@ -11,6 +11,11 @@ pub data Passenger {
   rows: List<Size>,  // each of those bags' position in bags.csv
 } where tags.size > 0
 
+fn Passenger.add_bag(edit self, tag: Str, row: Size) {
+  @tags.push(tag)
+  @rows.push(row)
+}
+
 pub fn Passenger.row_of(self, tag: Str) -> Size {
   @rows[@tags.find(tag) else panic("{tag} is another passenger's")]
 }
@@ -62,8 +67,7 @@ pub fn read(bags_csv: Str, schedule: Schedule, hub: AirportId) -> List<Passenger
         fail row.problem("{name} has bags for two destinations, so they can't stay together")
       }
 
-      passenger.tags.push(tag)
-      passenger.rows.push(at)
+      passenger.add_bag(tag, at)
     } else {
       passengers[key] = Passenger { booking, name, destination, tags: [tag], rows: [at] }
     }
