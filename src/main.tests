@@ -331,7 +331,7 @@ test "however a start with a report ends, it has written nothing without a y" (
 
     exit_code = program.wait_for_exit(10s)
     expect written() == before
-    expect exit_code is not none
+    expect exit_code is some(code) and (code == 0) == (ending % 6 == 0)
   })
 }
 

@@ -2,6 +2,7 @@
 """Works through a day ten times the spec's size, then audits the lists from the input alone."""
 import random
 import re
+import shutil
 import time
 from collections import Counter, defaultdict, namedtuple
 from datetime import datetime, timedelta, timezone
@@ -45,19 +46,23 @@ def write_csv(name, header, rows):
     Path(name).write_text("\n".join([header] + [",".join(map(str, row)) for row in rows]) + "\n")
 
 
+def write_flights():
+    write_csv(
+        "flights.csv",
+        "flight,from,to,departs,arrives,spare",
+        [
+            (number, origin, to, local(departs, origin), local(arrives, to), spare)
+            for number, (origin, to, departs, arrives, spare) in flights.items()
+        ],
+    )
+
+
 write_csv(
     "airports.csv",
     "airport,time_zone,handling_minutes",
     [(code, zone[code].key, handling[code]) for code in zone],
 )
-write_csv(
-    "flights.csv",
-    "flight,from,to,departs,arrives,spare",
-    [
-        (number, origin, to, local(departs, origin), local(arrives, to), spare)
-        for number, (origin, to, departs, arrives, spare) in flights.items()
-    ],
-)
+write_flights()
 write_csv(
     "bags.csv",
     "tag,booking,passenger,destination",
@@ -106,8 +111,12 @@ def reachable(count, load, now):
     return ready.keys()
 
 
-def open_desk():
-    return Desk(".", "--hub", HUB, "--at", local(START, HUB))
+def open_desk(**options):
+    return Desk(".", "--hub", HUB, "--at", local(START, HUB), **options)
+
+
+def written():
+    return {path: path.read_bytes() for path in Path("rerouted").rglob("*") if path.is_file()}
 
 
 # She finds each passenger and picks a route, for some of them the one with fewer transfers.
@@ -133,3 +142,16 @@ desk = open_desk()
 desk.press(f"\t\t/{busiest}\rcy", f"Canceled {busiest}. {load[busiest]} bags returned")
 desk.quit()
 assert audit() == {tag: route for tag, route in routes.items() if busiest not in route}
+
+# Then every flight's space is halved. She quits at the report once, and then accepts it.
+before = written()
+flights = {number: flight._replace(spare=flight.spare // 2) for number, flight in flights.items()}
+write_flights()
+open_desk(expected="y accept").quit()
+assert written() == before
+
+desk = open_desk(expected="y accept")
+shutil.rmtree("rerouted/lists")
+desk.quit("y")
+kept = audit()
+assert kept and all(routes[tag] == route for tag, route in kept.items())

@@ -16,14 +16,14 @@ def squeeze(text):
 
 
 class Desk:
-    def __init__(self, *arguments):
+    def __init__(self, *arguments, expected="Passenger"):
         self.keyboard, terminal = pty.openpty()
         fcntl.ioctl(terminal, termios.TIOCSWINSZ, struct.pack("4H", 30, 100, 0, 0))
         self.program = subprocess.Popen(
             [os.environ["PROGRAM"], *arguments], stdin=terminal, stdout=terminal
         )
         os.close(terminal)
-        self.wait_for("Passenger")
+        self.wait_for(expected)
 
     def wait_for(self, text):
         output, deadline = b"", time.monotonic() + 120
