@@ -28,8 +28,9 @@ Options is cli.Cli { folder as "FOLDER", hub as "--hub CODE", at as "--at TIME" 
 // How long the program has to finish after a signal such as SIGTERM.
 const time_to_stop = 5s
 
-// Apart from making the folder that it locks, the program writes only through Desk.save.
-claim never uses files except [files.read, Output.lock, Desk.save]
+// Files are written only through Desk.save, which waits for any start-up report to be accepted.
+claim never uses files except [files.read, io.make_folders, io.lock, Output.write]
+claim never uses Output.write except [Desk.save]
 
 fn run(options: Options) -> ui.Ending {
   folder = options.folder.path()
