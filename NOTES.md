@@ -1,7 +1,9 @@
 # Notes
 
 ## Open questions
-None.
+- **Should practice on an older plan give a warning?** A plan from before practice was kept apart
+  opens either way, so `--at` can still change one that holds real work. One start without `--at`
+  makes it real, once any report is accepted.
 
 ## Rules that must always hold
 1. Every connection allows at least that airport's handling time, including across midnight and
@@ -53,8 +55,8 @@ None.
   comes first in bags.csv. Bags that don't fit together come off together, and later ones that do
   fit keep their places.
 - A bag that's added to bags.csv returns its passenger's others to the queue with it. But if she was
-  split, or one of her flights has closed, her picks stand, and it joins any of her bags that wait at
-  the hub. If none do, it waits apart until the agent joins them, and the agent is told.
+  split, or one of her flights has closed, her picks stand, and it joins any of her bags that wait
+  at the hub. If none do, it waits apart until the agent joins them, and the agent is told.
 - Joined bags count as picked when the later of them were. In a plan from before pick times were
   saved, a flight counts as picked when the plan is next opened, or when it closed if that's sooner.
 - A flight is known by its number, airport and local date of departure. The program won't start if

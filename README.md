@@ -29,9 +29,9 @@ before any that this program books.
 
 Each change is saved at once in the folder's `rerouted/`, and `rerouted/lists/` has an up-to-date
 loading list for each departure that has been given bags. The next run carries on from there. To
-enter a delay, new space or more bags, quit, edit the files and start again: it reports which picks no
-longer hold, and writes nothing until you press `y` to accept that. `q` leaves the plan and the lists
-as they were, so that you can put a mistaken edit right. To start over, delete `rerouted/`.
+enter a delay, new space or more bags, quit, edit the files and start again: it reports which picks
+no longer hold, and writes nothing until you press `y` to accept that. `q` leaves the plan and the
+lists as they were, so that you can put a mistaken edit right. To start over, delete `rerouted/`.
 
 A plan that's begun with `--at` is practice, and one that's begun without it is real. Opening either
 the other way changes nothing, and exits with code 1. So practice on a copy of the three files, or
@@ -58,14 +58,21 @@ The proofs are about calls that finish. They don't rule out a crash.
 
 **The agent's steps**
 - A pick books the chosen offer or nothing, records its time, and ends at the bags' destination. A
-  route for waiting bags is refused only if it would break a rule.
+  route for waiting bags is refused by the plan only if it would break a rule. Before that, the
+  screen refuses an offer that has just changed.
 - Only a split or a join regroups bags. A split moves just the chosen bags, and a join merges two
-  groups that are one passenger's and have one route.
+  groups that are one passenger's and have one route. A refused join says that she has no other bags
+  waiting there just if she has none.
 - A cancellation cancels that flight alone. Its bags keep only the earlier flights that have closed.
   A take-back keeps only closed flights too, and is refused only if all have closed. Either way the
   bags are back in the queue, unless their route had already passed through their destination.
 - A reinstatement brings back that flight alone, and empty. No step touches any other bags.
 - Any change leaves the queue up to date and the plan marked as unsaved.
+
+**A start**
+- Nothing is written to the plan or the lists while a report waits to be accepted. That the report
+  covers every pick that changed, that it reaches the screen and that only `y` accepts it are only
+  tested.
 
 **The queue and the lists**
 - The queue has each group that isn't booked to its destination, once, and no others. Deferred ones
@@ -84,7 +91,11 @@ The proofs are about calls that finish. They don't rule out a crash.
   that no longer holds and bags that enter or leave the queue, and splits bags only as NOTES.md says.
   src/restart.tests tries generated edits to the files against its own record of the picks and
   cancellations.
-- Writing the plan and the lists, through a kill, a power cut, a full disk and a second agent.
+- Who keeps a place when space is cut, on generated bookings and cuts.
+- That practice and real work are kept apart.
+- The three seconds in which an offer that the clock has replaced can't be picked.
+- Writing the plan and the lists, through a kill, a power cut, a full disk and a second agent, and
+  with lists that are blocked, deleted, out of date or for a flight that has left flights.csv.
 - That each key takes the right step, on the selected bags and at the current time.
 - The screen and the text of the lists. test/busy_day.py books 2,000 bags over 2,000 flights with
   the built program, and checks the lists against the input on its own.
