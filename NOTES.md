@@ -1,9 +1,7 @@
 # Notes
 
 ## Open questions
-- **Should practice on an older plan give a warning?** A plan from before practice was kept apart
-  opens either way, so `--at` can still change one that holds real work. One start without `--at`
-  makes it real, once any report is accepted.
+None.
 
 ## Rules that must always hold
 1. Every connection allows at least that airport's handling time, including across midnight and
@@ -18,6 +16,10 @@
 8. A start never drops or changes a saved pick until the agent has accepted its report.
 9. A practice run never changes a real plan or its lists.
 10. Once work is saved, no list names a bag that the plan doesn't put on that flight.
+11. An update takes off exactly the bags and flights that its accepted preview named.
+12. After any update, rules 1 and 2 hold by the new times and space.
+13. With the files unchanged, a restart brings back the same times, space and picks, and asks
+    nothing.
 
 ## Other rules
 - A passenger is a booking and a name, in any case or spacing, but accents count. Her bags must
@@ -59,15 +61,40 @@
   at the hub. If none do, it waits apart until the agent joins them, and the agent is told.
 - Joined bags count as picked when the later of them were. In a plan from before pick times were
   saved, a flight counts as picked when the plan is next opened, or when it closed if that's sooner.
-- A flight is known by its number, airport and local date of departure. The program won't start if
-  one with bags on it has left flights.csv. So for a delay past midnight, add a row for the new date,
-  and cancel the old one. If that number already flies on the new date, add a letter, as in LH1D.
+- A flight is known by its number, airport and local date of departure in flights.csv, so one that's
+  delayed past midnight at the desk keeps its bags and its list's file. The program won't start if
+  one with bags on it has left flights.csv.
 - It also won't start on a saved plan that's damaged, is for another hub or has fields from a newer
   version, or on a folder that's open on another screen.
-- A plan from before practice was kept apart opens either way, and becomes real when it's first
-  saved without `--at`.
+- A plan from before practice was kept apart opens either way, with no warning, and becomes real
+  when it's first saved without `--at`.
 - Once the plan is saved, every list that can be written is. A save also brings back any list that
   has gone missing during the run, and the lists' folder.
 - Until the plan and every list are written, the screen says NOT SAVED, and the save is tried again
   at each change and every two seconds. If the work is still unsaved when she quits, the exit code
   is 1.
+
+### Updates at the desk
+- A delay is one or two whole numbers of elapsed minutes, from -180 to 2880, counted from the times
+  in flights.csv. It replaces any earlier delay, and the flight must still land after it leaves.
+  Space is counted as in flights.csv, and entering the file's own number removes that update.
+- A refused entry is cleared, and the prompt stays open with the reason.
+- A closed flight can be updated. A canceled one can't, but keeps its updates.
+- Picks stand or come off as they would at a start with the new times and space, and a flight has
+  closed or not by its new time. So bags that wait where a flight lands come off it if it reopens.
+  Splits and deferrals stay, and no update books bags.
+- The preview has a line, with the tags, for each group of bags that would come off. It also names
+  each that stays booked on the flight but would be offered an earlier arrival, if it alone were
+  taken back. Only `y` applies it, and `n` or Esc goes back to the Flights page.
+- The preview follows the clock. `y` is refused for three seconds after that changes who would come
+  off what, but not after any other change to it.
+- An update is the agent's own step, so an offer that it changes to other flights can be picked at
+  once. Afterward she's told how many bags returned, and which other flights' loads changed.
+- A flight is marked "updated" while it differs from flights.csv, even if it's canceled. Its details
+  and its list then give the file's departure, arrival and space, each only if it differs.
+- Flights that leave together are in the order of flights.csv.
+- Updates are saved with the plan, and flights.csv is never written. A start drops a delay if either
+  of its row's times has changed, new space if its spare has, and both if the row has gone. The
+  report names each, and the rest are in force when picks are checked.
+- A time that's only written another way hasn't changed, and nor has one whose airport's time zone
+  is corrected. That drops a delay only if the flight would no longer land after it leaves.
