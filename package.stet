@@ -6,4 +6,4 @@ limits src/main.stet
   may edit $1/rerouted
   may run nothing
   // It takes pick times on trust, and needn't end at the destination. A new pick has to use `book`.
-  only src/saved may use src/plan.Plan.extend
+  only src/rebooking may use src/plan.Plan.extend

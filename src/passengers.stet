@@ -16,8 +16,9 @@ fn Passenger.add_bag(edit self, tag: Str, row: Size) {
   @rows.push(row)
 }
 
-pub fn Passenger.row_of(self, tag: Str) -> Size {
-  @rows[@tags.find(tag) else panic("{tag} is another passenger's")]
+// Returns where the first of these bags is in bags.csv. A join can leave them in any order.
+pub fn Passenger.first_row_of(self, tags: [Text]) -> Size {
+  @rows[@tags.find_where(tag => tags.has(tag)) else panic("these are another passenger's")]
 }
 
 const columns: [Str] = ["tag", "booking", "passenger", "destination"]

@@ -109,6 +109,7 @@ spec fn passes_destination(plan: Plan, group: Group) -> Bool {
 pub table Refusal | message: Str {
   already_booked  | "These bags already have a route."
   wrong_end       | "That route doesn't end at their destination."
+  ends_elsewhere  | "It no longer ends at their destination."
   too_late        | "That route has closed."
   picked_late     | "That route had closed before it was picked."
   canceled        | "That flight is canceled."

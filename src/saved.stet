@@ -3,7 +3,8 @@
 import json
 import ./passengers { Passenger, has_no_tag_twice }
 import ./plan { Group, Plan }
-import ./schedule { AirportId, FlightId, Schedule }
+import ./rebooking { Picks }
+import ./schedule { AirportId, Schedule }
 import ./sheet { BadInput }
 import ./wording
 
@@ -82,8 +83,7 @@ pub fn restore(
     done = Work {
       group: at,
       owner: group.passenger,
-      route,
-      picked_at,
+      picks: Picks { legs: route, picked_at },
       is_deferred: group.is_deferred,
       was_waiting: group.is_waiting,
     }
@@ -111,18 +111,7 @@ fn missing_flight(key: Str) -> BadInput {
 }
 
 // What had been done with a bag. `group` and `owner` are positions in the saved plan.
-data Work {
-  group: Size,
-  owner: Size,
-  route: List<FlightId>,
-  picked_at: List<Moment>,
-  is_deferred: Bool,
-  was_waiting: Bool,
-}
-
-fn Work.has_left(self, schedule: Schedule, now: Moment) -> Bool {
-  @route.any(leg => not schedule.is_open(leg, now))
-}
+data Work { group: Size, owner: Size, picks: Picks, is_deferred: Bool, was_waiting: Bool }
 
 fn Restored.note_removed(edit self, work: Map<Text, Work>, passengers: [Passenger]) {
   listed = Set.of(passengers.flat_map(passenger => copy passenger.tags))
@@ -147,7 +136,7 @@ fn Restored.regroup(
   // If she has new bags, they all start again together, unless she was split or it's too late.
   owners = Set.of(done.map(part => part.owner))
   was_split = owners.size < done.size
-  has_left = done.any(part => part.has_left(@plan.schedule, now))
+  has_left = done.any(part => part.picks.has_left(@plan.schedule, now))
   if parts.size > 1 and not was_split and not has_left { return [] }
 
   var routes = List<(Size, Work)>()
@@ -164,52 +153,18 @@ fn Restored.regroup(
   routes
 }
 
-// Space goes first to bags that have a closed flight, then to the earlier last pick, and then by
-// the order of bags.csv. The report stays in the order of the passengers.
+// The report is in the order of the passengers.
 fn Restored.rebook(edit self, routes: [(Size, Work)], passengers: [Passenger], now: Moment) {
-  booked = routes.filter(((_, part)) => not part.route.is_empty())
-  in_turn = booked.sorted_by(((at, part)) => {
+  var picks = List.filled(@plan.groups.size, Picks {})
+  for (at, part) in routes { picks[at] = part.picks }
+
+  refusals = rebooking.rebook(edit @plan, picks, passengers, now)
+  for (at, part) in routes {
+    refusal = refusals.get(at) else continue
     group = @plan.groups[at]
-    last_pick = part.picked_at[part.picked_at.size - 1]
-    row = passengers[group.passenger].row_of(group.tags[0])
-    (not part.has_left(@plan.schedule, now), last_pick, row)
-  })
-
-  var changes = Map<Size, Text>()
-  for (at, part) in in_turn {
-    if @put_back(at, part, passengers, now) is some(change) { changes[at] = change }
+    flights = wording.numbers(@plan.schedule, part.picks.legs[group.legs.size..])
+    @changes.push("{passengers[group.passenger].name} is off {flights}. {refusal.message}")
   }
-
-  @changes.append(booked.filter_map(((at, _)) => changes.swap_remove(at)))
-}
-
-// Flights that have closed are kept as far as they still hold. The rest of a route is kept only if
-// all of it does. Returns a line for the report, if the bags come off any flight.
-fn Restored.put_back(
-  edit self,
-  at: Size,
-  part: Work,
-  passengers: [Passenger],
-  now: Moment,
-) -> Text? {
-  for position, leg in part.route {
-    if @plan.schedule.is_open(leg, now) { break }
-    @plan.extend(at, [leg], [part.picked_at[position]]) catch _ { break }
-  }
-
-  group = copy @plan.groups[at]
-  rest = part.route[group.legs.size..]
-  last = try rest.last()
-  off = "{passengers[group.passenger].name} is off {wording.numbers(@plan.schedule, rest)}."
-  if @plan.schedule.flights[last].to != group.destination {
-    return "{off} It no longer ends at their destination."
-  }
-
-  @plan.extend(at, rest, part.picked_at[group.legs.size..]) catch refusal {
-    return "{off} {refusal.message}"
-  }
-
-  none
 }
 
 // Bags can keep all of their flights, and still enter or leave the queue, if a flight is diverted
@@ -217,7 +172,7 @@ fn Restored.put_back(
 fn Restored.note_queue_changes(edit self, routes: [(Size, Work)], passengers: [Passenger]) {
   for (at, part) in routes {
     group = copy @plan.groups[at]
-    if group.legs.is_empty() or group.legs != part.route { continue }
+    if group.legs.is_empty() or group.legs != part.picks.legs { continue }
     if @plan.is_waiting(group) == part.was_waiting { continue }
 
     name = passengers[group.passenger].name
