@@ -9,9 +9,20 @@ pub type FlightId = index of Schedule.flights
 
 pub data Airport { code: Text, zone: zone.Zone, handling: Duration } where handling >= 0s
 
+// What a flight's row in flights.csv says, whatever has been entered at the desk since.
+pub data Listing {
+  row: Size,
+  departs: Moment,
+  arrives: Moment,
+  spare: Size,
+  // The two times as they're written there.
+  departs_text: Text,
+  arrives_text: Text,
+}
+
 pub data Flight {
   // What the flight is called in the saved plan and among the loading lists, as in
-  // 2027-01-07-FRA-LH400. It leaves out the time of day, so that a delay doesn't change it.
+  // 2027-01-07-FRA-LH400. It has the date in flights.csv, so that a delay doesn't change it.
   key: Text,
   number: Text,
   from: AirportId,
@@ -19,7 +30,16 @@ pub data Flight {
   departs: Moment,
   arrives: Moment,
   spare: Size,  // in bags
+  listed: Listing,
 } where departs < arrives
+
+pub type Minutes = Int where -180 <= it <= 2880
+
+// In elapsed minutes, counted from the times in flights.csv.
+pub data Delay { departure: Minutes = 0, arrival: Minutes = 0 }
+
+// What's entered at the desk for one flight. A part that's none stays as it is.
+pub data Update { delay: Delay? = none, spare: Size? = none }
 
 pub type Schedule { pub readonly airports: List<Airport>, pub readonly flights: List<Flight> }
   // The flights are in order of departure.
@@ -58,7 +78,7 @@ pub fn Schedule.read(airports_csv: Str, flights_csv: Str) -> Schedule {
 
     invariant every done in 0..at { is_flight_of(flight_rows[done], airports, flights[done]) }
 
-    flight = no_flights.read_flight(row)
+    flight = no_flights.read_flight(row, at)
     if not keys.add(flight.key) { fail row.problem("{flight.number} is listed twice that day") }
     flights.push(flight)
   }
@@ -92,6 +112,9 @@ spec fn is_flight_of(row: Row, airports: [Airport], flight: Flight) -> Bool {
     and means(departs, from.zone, flight.departs)
     and means(arrives, to.zone, flight.arrives)
     and row.cell("spare")?.to_int() == flight.spare
+    and flight.listed.departs == flight.departs
+    and flight.listed.arrives == flight.arrives
+    and flight.listed.spare == flight.spare
 }
 
 fn read_airports(rows: [Row]) -> List<Airport> {
@@ -110,7 +133,7 @@ fn read_airports(rows: [Row]) -> List<Airport> {
   airports
 }
 
-fn Schedule.read_flight(self, row: Row) -> Flight {
+fn Schedule.read_flight(self, row: Row, position: Size) -> Flight {
   claim if succeeds { is_flight_of(row, @airports, result) }
 
   number = row.code("flight")
@@ -125,7 +148,42 @@ fn Schedule.read_flight(self, row: Row) -> Flight {
   }
 
   key = "{@airports[from].zone.format("%F", departs)}-{@airports[from].code}-{number}"
-  Flight { key, number, from, to, departs, arrives, spare: row.count("spare") }
+  spare = row.count("spare")
+  listed = Listing {
+    row: position,
+    departs,
+    arrives,
+    spare,
+    departs_text: row.text("departs"),
+    arrives_text: row.text("arrives"),
+  }
+
+  Flight { key, number, from, to, departs, arrives, spare, listed }
+}
+
+// Returns whether the flight would still land after it leaves.
+pub fn Flight.allows(self, delay: Delay) -> Bool {
+  @listed.departs + 1m * delay.departure < @listed.arrives + 1m * delay.arrival
+}
+
+pub fn Flight.is_updated(self) -> Bool {
+  @departs != @listed.departs or @arrives != @listed.arrives or @spare != @listed.spare
+}
+
+fn Flight.updated(self, update: Update) -> Flight {
+  spare = update.spare else @spare
+  delay = update.delay else return Flight { ..self, spare }
+  departs = @listed.departs + 1m * delay.departure
+  arrives = @listed.arrives + 1m * delay.arrival
+  Flight { ..self, departs, arrives, spare }
+}
+
+// `updates` goes by the flights' keys, and each flight has to allow its delay. The flights are put
+// in order again, so an id in one schedule may mean another flight in the other.
+pub fn Schedule.updated(self, updates: Map<Text, Update>) -> Schedule {
+  var flights = @flights.map(flight => flight.updated(updates.get(flight.key) else Update {}))
+  flights.sort_by(flight => (flight.departs, flight.listed.row))
+  Schedule { airports: @airports, flights }
 }
 
 // Returns whether a flight could have this key.

@@ -94,3 +94,50 @@ test "a wrong airport is refused, with its line" {
   expect refusal("{airports}\nOSL,Oslo,5", "").contains("line 6: Oslo isn't a time zone")
   expect refusal("{airports}\nOSL,UTC,-5", "").contains("handling_minutes must be a whole number")
 }
+
+fn updated(schedule: Schedule, key: Str, update: Update) -> Schedule {
+  schedule.updated(Map.of_pairs([(Text(key), update)]))
+}
+
+fn delay_of(departure: Minutes, arrival: Minutes) -> Update {
+  Update { delay: Delay { departure, arrival } }
+}
+
+const a1 = "2027-01-07-FRA-A1"
+const two_flights = """
+  A1,FRA,DEL,2027-01-07 21:30,2027-01-08 09:45,4
+  A2,FRA,DEL,2027-01-07 21:30,2027-01-08 09:45,4
+  """
+
+test "a flight that's delayed past midnight keeps its key, and takes its new place" {
+  flight = updated(with_flights(two_flights), a1, delay_of(180, 200)).flights[1]
+  expect flight.key == a1 and flight.is_updated()
+  expect flight.departs == utc("2027-01-07T23:30") and flight.arrives == utc("2027-01-08T07:35")
+}
+
+test "a delay replaces the last one, and 0 leaves no trace, even in the order of a tie" {
+  listed = with_flights(two_flights)
+  late = updated(listed, a1, delay_of(60, 60))
+  expect updated(late, a1, delay_of(-5, 9)).flights == updated(listed, a1, delay_of(-5, 9)).flights
+  expect updated(late, a1, delay_of(0, 0)).flights == listed.flights
+}
+
+test "a delay and new space leave each other alone" {
+  (delay, space) = (delay_of(0, 25), Update { spare: 0 })
+  (first, second) = each((delay, space), (space, delay))
+  flight = updated(updated(with_flights(two_flights), a1, first), a1, second).flights[0]
+  expect flight.arrives == utc("2027-01-08T04:40") and flight.spare == 0
+}
+
+test "a delay is in elapsed minutes on the nights that the clocks change" {
+  (day, leaves, then_leaves) =
+    each(("2027-03-28", "01:30", "03:30"), ("2027-10-31", "02:30+02:00", "02:30"))
+  listed = with_flights("A1,FRA,DEL,{day} {leaves},{day} 20:00,4")
+  flight = updated(listed, "{day}-FRA-A1", delay_of(60, 60)).flights[0]
+  expect listed.airports[0].zone.format("%R", flight.departs) == then_leaves
+}
+
+test "a flight allows a delay only if it would still land after it leaves" {
+  flight = with_flights(two_flights).flights[0]
+  expect flight.allows(Delay { departure: 464 }) and not flight.allows(Delay { departure: 465 })
+}
