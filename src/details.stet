@@ -64,13 +64,14 @@ pub fn of_flight(app: App, id: FlightId) -> List<Run> {
     Run { text: "{wording.bags(app.plan.load(id))} booked, of space for {flight.spare}." }
   }
 
+  as_listed = wording.as_listed(schedule, id).map(text => Run { text, style: caution })
   [
     Run { text: wording.flight(schedule, id), style: heading },
     Run {
       text: "Closes {closes}, since handling at {airport.code} takes {wording.span(airport.handling)}.",
     },
     status,
-  ]
+  ] + as_listed
 }
 
 fn tag_line(group: Group) -> Run { Run { text: "Tags {group.tags.join(" ")}" } }

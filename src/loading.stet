@@ -60,7 +60,8 @@ pub fn list_of_removed(plan: Plan, key: Str) -> Text {
 pub fn list(plan: Plan, passengers: [Passenger], id: FlightId) -> Text {
   schedule = plan.schedule
   flight = schedule.flights[id]
-  title = "{heading}\n{wording.flight(schedule, id)}\n"
+  var title = "{heading}\n{wording.flight(schedule, id)}\n"
+  for line in wording.as_listed(schedule, id) { title.add("{line}\n") }
   if plan.canceled.has(id) { return title + canceled_line }
   bags = bags_to_load(plan, id)
   if bags.is_empty() { return title + empty_line }

@@ -1,3 +1,4 @@
+import ./schedule { Delay, Update }
 import ./world { ada, at, bo, flight, new_plan, route, stranded }
 
 fn by_london() -> Plan {
@@ -33,4 +34,28 @@ test "after a cancellation, the lists say what not to load and what to hold" {
 
   plan.cancel(flight("LH1"), at("17:30"))
   expect list(plan, stranded(), flight("BA2")).ends_with("\nNo bags to load.\n")
+}
+
+test "an updated flight's list has the new times and space, and says what flights.csv has" {
+  var plan =
+    world.new_plan_with("LH4", Update { delay: Delay { departure: 30, arrival: 5 }, spare: 2 })
+  plan.book(ada, route("LH4"), at("12:00"))
+  expect list(plan, stranded(), flight("LH4")).starts_with("""
+    LOADING LIST
+    LH4    FRA Fri 08 Jan 10:30 → JFK Fri 08 Jan 12:45
+    Was due to leave Fri 08 Jan 10:00.
+    Was due to arrive Fri 08 Jan 12:40.
+    Had space for 5.
+    2 bags, of space for 2. Closes Fri 08 Jan 09:45.
+    """)
+}
+
+test "it says so only for what has changed, and even with no bags" {
+  (update, line) = each(
+    (Update { delay: Delay { departure: 1 } }, "12:40\nWas due to leave Fri 08 Jan 10:00."),
+    (Update { delay: Delay { arrival: 1 } }, "12:41\nWas due to arrive Fri 08 Jan 12:40."),
+    (Update { spare: 0 }, "12:40\nHad space for 5."),
+  )
+  expect list(world.new_plan_with("LH4", update), stranded(), flight("LH4"))
+    .ends_with("{line}\nNo bags to load.\n")
 }

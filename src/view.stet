@@ -244,7 +244,10 @@ fn flight_cell(app: App, id: FlightId, column: Size, now: Moment) {
     3 => ui.label(wording.full_time(schedule, flight.from, flight.departs))
     4 => ui.label("{app.plan.load(id)}", align: :right)
     5 => ui.label("{flight.spare}", align: :right)
-    else => ui.label(if app.plan.canceled.has(id) { "canceled" } else { "" }, alarm)
+    else => ui.row(gap: 1, () => {
+      if app.plan.canceled.has(id) { ui.label("canceled", alarm) }
+      if flight.is_updated() { ui.label("updated", caution) }
+    })
   }
 }
 

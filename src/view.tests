@@ -3,6 +3,7 @@ import extra/tui { Frame }
 import ./app { Notice }
 import ./passengers { Passenger }
 import ./saved
+import ./schedule { Delay, Update }
 import ./world { ada, at, di, route }
 
 const down = "\x1b[B"
@@ -140,6 +141,18 @@ test "bags that a cancellation leaves at their destination aren't said to return
   desk.app = App.new(restored.plan, stranded, desk.now)
   expect desk.press("\t\t/BA1\rc").contains("0 bags will return to the queue.")
   expect desk.press("y").contains("0 bags returned to the queue.")
+}
+
+test "an updated flight is marked, even if it's canceled, and says what flights.csv has" {
+  var desk = Desk.new()
+  plan = world.new_plan_with("QR1", Update { delay: Delay { departure: 10 }, spare: 7 })
+  desk.app = App.new(plan, world.stranded(), desk.now)
+  screen = desk.press("\t\t")
+  expect screen.contains("3h25 QR1 FRA → DOH Thu 07 Jan 16:10 0 7 updated\n")
+  expect screen.count("updated") == 1
+  expect screen.contains("Was due to leave Thu 07 Jan 16:00.")
+    and screen.contains("Had space for 2.")
+  expect desk.press("cy").contains("16:10 0 7 canceled updated\n")
 }
 
 test "Enter shows a flight's loading list" {

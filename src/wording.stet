@@ -37,5 +37,21 @@ pub fn flight(schedule: Schedule, id: FlightId) -> Text {
   "{leg.number.pad_end(6)} {departs} → {arrives}"
 }
 
+// Says what flights.csv has, with a line for each thing that an update has changed.
+pub fn as_listed(schedule: Schedule, id: FlightId) -> List<Text> {
+  leg = schedule.flights[id]
+  var lines = List<Text>()
+  if leg.departs != leg.listed.departs {
+    lines.push("Was due to leave {full_time(schedule, leg.from, leg.listed.departs)}.")
+  }
+
+  if leg.arrives != leg.listed.arrives {
+    lines.push("Was due to arrive {full_time(schedule, leg.to, leg.listed.arrives)}.")
+  }
+
+  if leg.spare != leg.listed.spare { lines.push("Had space for {leg.listed.spare}.") }
+  lines
+}
+
 expect [-1s, 0s, 59s, 59m + 59s, 1h + 5m, 26h].map(time => span(time))
   == ["closed", "0m", "<1m", "59m", "1h05", "26h00"]

@@ -1,7 +1,7 @@
 // A small network that the tests share. The hub is FRA.
 import ./passengers { Passenger }
 import ./plan { Plan }
-import ./schedule { AirportId, FlightId, Schedule }
+import ./schedule { AirportId, FlightId, Schedule, Update }
 
 pub const airports_csv = """
   airport,time_zone,handling_minutes
@@ -71,4 +71,10 @@ pub fn route(numbers: Str) -> List<FlightId> { numbers.words().map(number => fli
 // Takes a time of day at the hub on January 7.
 pub fn at(time: Str) -> Moment {
   network().airports[0].parse_time("2027-01-07 {time}") catch e { panic("{e.message}") }
+}
+
+// Returns a plan with no picks, in which one flight has had this update.
+pub fn new_plan_with(number: Str, update: Update) -> Plan {
+  key = copy network().flights[flight(number)].key
+  Plan.new(network().updated(Map.of_pairs([(key, update)])), airport("FRA"), stranded())
 }
