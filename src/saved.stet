@@ -4,7 +4,7 @@ import json
 import ./passengers { Passenger, has_no_tag_twice }
 import ./plan { Group, Plan }
 import ./rebooking { Picks }
-import ./schedule { AirportId, Schedule }
+import ./schedule { AirportId, Delay, Flight, Schedule, Update }
 import ./sheet { BadInput }
 import ./wording
 
@@ -18,6 +18,10 @@ data SavedGroup {
   is_waiting: Bool = false,  // to tell when an edit moves the bags into or out of the queue
 } where picked_at is none or picked_at?.size == flights.size
 
+// An update is saved with what its row said, to tell when that has changed.
+data SavedDelay { departs: Text, arrives: Text, minutes: Delay }
+data SavedSpace { listed: Size, spare: Size }
+
 // A run with --at is practice, and a plan is of the same kind as the run that began it.
 pub type Kind = real | practice
 
@@ -26,11 +30,29 @@ data SavedPlan {
   canceled: List<Text>,
   groups: List<SavedGroup>,
   kind: Kind? = none,  // none in a plan from before this was saved, until a real run saves it
+  delays: Map<Text, SavedDelay> = Map(),  // by the flights' keys
+  spaces: Map<Text, SavedSpace> = Map(),
 }
 
 SavedPlan is json.Json { is_saved = true }
 
 pub fn encode(plan: Plan, kind: Kind? = none) -> Text {
+  var delays = Map<Text, SavedDelay>(), spaces = Map<Text, SavedSpace>()
+  for flight in plan.schedule.flights {
+    listed = flight.listed
+    if flight.delay() != Delay {} {
+      delays[flight.key] = SavedDelay {
+        departs: listed.departs_text,
+        arrives: listed.arrives_text,
+        minutes: flight.delay(),
+      }
+    }
+
+    if flight.spare != listed.spare {
+      spaces[flight.key] = SavedSpace { listed: listed.spare, spare: flight.spare }
+    }
+  }
+
   json.encode(SavedPlan {
     hub: plan.schedule.airports[plan.hub].code,
     canceled: plan.canceled.map(id => copy plan.schedule.flights[id].key) + plan.canceled_unlisted,
@@ -43,6 +65,8 @@ pub fn encode(plan: Plan, kind: Kind? = none) -> Text {
       is_waiting: plan.is_waiting(group),
     }),
     kind,
+    delays,
+    spaces,
   })
 }
 
@@ -57,7 +81,7 @@ pub data Restored { plan: Plan, changes: List<Text> = [] }
 
 pub fn restore(
   source: [u8],
-  schedule: Schedule,
+  from_files: Schedule,
   hub: AirportId,
   passengers: [Passenger],
   now: Moment,
@@ -65,11 +89,13 @@ pub fn restore(
   proved require has_no_tag_twice(passengers)
 
   saved = json.decode_saved<SavedPlan>(source) catch e { fail problem("can't be read: {e}") }
-  if saved.hub != schedule.airports[hub].code { fail problem("is for the hub {saved.hub}") }
+  if saved.hub != from_files.airports[hub].code { fail problem("is for the hub {saved.hub}") }
 
+  (updates, dropped) = saved.updates_for(from_files)
+  schedule = from_files.updated(updates)
   ids = schedule.ids_by_key()
   unlisted = saved.canceled.filter(key => not ids.has(key))
-  var restored = Restored { plan: Plan.new(schedule, hub, passengers, unlisted) }
+  var restored = Restored { plan: Plan.new(schedule, hub, passengers, unlisted), changes: dropped }
   for key in saved.canceled {
     if ids.get(key) is some(id) { restored.plan.cancel(id, now) }
   }
@@ -108,6 +134,50 @@ fn problem(message: Str) -> BadInput { BadInput { message: "plan.json {message}"
 // There's no telling whether the flight was canceled, or has left and been tidied away.
 fn missing_flight(key: Str) -> BadInput {
   problem("has bags on {key}, which isn't in flights.csv. Put it back, and cancel it if need be")
+}
+
+// Returns the updates that still stand, and a line for the report on each that doesn't.
+fn SavedPlan.updates_for(self, schedule: Schedule) -> (Map<Text, Update>, List<Text>) {
+  ids = schedule.ids_by_key()
+  var updates = Map<Text, Update>(), dropped = List<Text>()
+  for key, delay in @delays {
+    flight = ids.get(key).map(id => copy schedule.flights[id])
+    if delay.reason_to_drop(schedule, flight) is some(reason) {
+      dropped.push("{key}'s delay is dropped, since {reason}.")
+    } else {
+      updates[key] = Update { delay: delay.minutes }
+    }
+  }
+
+  for key, space in @spaces {
+    if space.reason_to_drop(ids.get(key).map(id => copy schedule.flights[id])) is some(reason) {
+      dropped.push("{key}'s space for {space.spare} is dropped, since {reason}.")
+    } else {
+      updates.get_or_insert(key, Update {}).spare = space.spare
+    }
+  }
+
+  (updates, dropped)
+}
+
+const row_has_gone = "it has left flights.csv"
+
+// The old times are read again as the row's are, so neither another way of writing them nor a
+// corrected time zone counts as a change.
+fn SavedDelay.reason_to_drop(self, schedule: Schedule, row: Flight?) -> Text? {
+  flight = row else return row_has_gone
+  is_unchanged = (schedule.airports[flight.from].parse_time(@departs) == flight.listed.departs
+      and schedule.airports[flight.to].parse_time(@arrives) == flight.listed.arrives) catch _ {
+    false
+  }
+
+  if not is_unchanged { return "its times have changed in flights.csv" }
+  if flight.allows(@minutes) { none } else { "it would no longer land after it leaves" }
+}
+
+fn SavedSpace.reason_to_drop(self, row: Flight?) -> Text? {
+  flight = row else return row_has_gone
+  if flight.listed.spare == @listed { none } else { "its spare has changed in flights.csv" }
 }
 
 // What had been done with a bag. `group` and `owner` are positions in the saved plan.

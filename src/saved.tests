@@ -187,6 +187,60 @@ test "a new passenger or a new spelling disturbs nothing, and a removed bag is r
   expect restored.plan.load(flight("LH1")) == 1
 }
 
+const lh4_row = "LH4,FRA,JFK,2027-01-08 10:00,2027-01-08 12:40,5"
+
+// LH4 leaves an hour late and lands on time, with space for 7.
+fn with_updates() -> Plan {
+  world.new_plan_with("LH4", Update { delay: Delay { departure: 60 }, spare: 7 })
+}
+
+test "updates come back, and are in force when the picks are checked" {
+  var plan = world.new_plan_with("LH1", Update { delay: Delay { arrival: -1 }, spare: 4 })
+  for group in [ada, bo] { plan.book(group, route("LH1 BA0"), at("12:00")) }
+  restored = restore_edited(encode(plan), "nothing", "", "13:00")
+  expect restored.changes == [] and restored.plan.groups == plan.groups
+  expect restored.plan.schedule.flights == plan.schedule.flights
+}
+
+test "an edit drops just the update whose part of the row it changes" {
+  times = "2027-01-08-FRA-LH4's delay is dropped, since its times have changed in flights.csv."
+  space = "2027-01-08-FRA-LH4's space for 7 is dropped, since its spare has changed in flights.csv."
+  (before, after, changes, minutes, spare): (Str, Str, List<Text>, Int, Int) = each(
+    ("08 10:00", "08 10:01", [times], 0, 7),
+    ("08 10:00", "08 11:00", [times], 0, 7),
+    ("08 10:00", "08 10:00Z", [times], 0, 7),
+    ("12:40,5", "12:39,5", [times], 0, 7),
+    ("12:40,5", "12:40,6", [space], 60, 6),
+    ("12:40,5", "12:41,7", [times, space], 0, 7),
+    ("08 10:00", "08T10:00:00+01:00", [], 60, 7),
+    ("12:40,5", "12:40,05", [], 60, 7),
+    ("America/New_York", "America/Chicago", [], 60, 7),
+    ("14:00,2", "14:05,3", [], 60, 7),
+  )
+  restored = restore_edited(encode(with_updates()), before, after, "13:00")
+  lh4 = restored.plan.schedule.flights.first_where(each => each.number == "LH4") else panic("gone")
+  expect restored.changes == changes
+  expect lh4.delay() == Delay { departure: minutes } and lh4.spare == spare
+  expect restore_edited(encode(restored.plan), before, after, "13:00").changes == []
+}
+
+test "a row that has gone drops both, and they don't come back with it" {
+  without = restore_edited(encode(with_updates()), lh4_row, "", "13:00")
+  expect without.changes == [
+    "2027-01-08-FRA-LH4's delay is dropped, since it has left flights.csv.",
+    "2027-01-08-FRA-LH4's space for 7 is dropped, since it has left flights.csv.",
+  ]
+
+  put_back = restore_edited(encode(without.plan), "nothing", "", "13:00")
+  expect put_back.changes == [] and put_back.plan.schedule.flights == world.network().flights
+}
+
+test "a corrected time zone drops a delay that would land the flight before it leaves" {
+  plan = world.new_plan_with("LH4", Update { delay: Delay { departure: 460 } })
+  expect restore_edited(encode(plan), "America/New_York", "America/Halifax", "13:00").changes
+    == ["2027-01-08-FRA-LH4's delay is dropped, since it would no longer land after it leaves."]
+}
+
 fn refusal(source: Str) -> Text {
   _ = restore(
     source,
@@ -206,6 +260,8 @@ test "a plan that can't be trusted is refused" {
   expect refusal(text[..text.size - 1]).starts_with("plan.json can't be read: ")
   expect refusal(text.replace("\"FRA\"", "\"LHR\"")) == "plan.json is for the hub LHR"
   expect refusal(text.replace(`"picked_at":[]`, `"picked_at":["2027-01-07T11:00:00Z"]`))
+    .starts_with("plan.json can't be read: ")
+  expect refusal(encode(with_updates()).replace(":60", ":2881"))
     .starts_with("plan.json can't be read: ")
   expect refusal(text.replace("B1", "A1")) == "plan.json lists A1 twice"
   expect refusal(text.replace("LH4", "LH5")).contains("bags on 2027-01-08-FRA-LH5, which isn't in")

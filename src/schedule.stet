@@ -166,6 +166,10 @@ pub fn Flight.allows(self, delay: Delay) -> Bool {
   @listed.departs + 1m * delay.departure < @listed.arrives + 1m * delay.arrival
 }
 
+pub fn Flight.delay(self) -> Delay {
+  Delay { departure: (@departs - @listed.departs) / 1m, arrival: (@arrives - @listed.arrives) / 1m }
+}
+
 pub fn Flight.is_updated(self) -> Bool {
   @departs != @listed.departs or @arrives != @listed.arrives or @spare != @listed.spare
 }
