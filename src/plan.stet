@@ -150,6 +150,16 @@ pub fn Plan.new(
   Plan { schedule: Frozen.of(schedule), hub, groups, canceled_unlisted }
 }
 
+// Returns a plan for another schedule, with the same groups but no picks or cancellations.
+pub fn Plan.start_over(self, take schedule: Schedule) -> Plan {
+  Plan {
+    schedule: Frozen.of(schedule),
+    hub: @hub,
+    groups: @groups.map(group => Group { ..group, legs: [], picked_at: [] }),
+    canceled_unlisted: @canceled_unlisted,
+  }
+}
+
 // Returns the airport at which a group's flights leave it.
 pub fn Plan.reaches(self, group: Group) -> AirportId {
   if group.legs.last() is some(leg) { @schedule.flights[leg].to } else { @hub }

@@ -11,6 +11,20 @@ pub fn Picks.has_left(self, schedule: Schedule, now: Moment) -> Bool {
   @legs.any(leg => not schedule.is_open(leg, now))
 }
 
+// Returns the plan as a start would leave it, if its flights had this schedule's times and space.
+pub fn move_to(schedule: Schedule, plan: Plan, passengers: [Passenger], now: Moment) -> Plan {
+  ids = schedule.ids_for(plan.schedule)
+  var moved = plan.start_over(schedule)
+  for id in plan.canceled { moved.cancel(ids[Int(id)], now) }
+
+  picks = plan.groups.map(group => {
+    Picks { legs: group.legs.map(leg => ids[Int(leg)]), picked_at: group.picked_at }
+  })
+
+  _ = rebook(edit moved, picks, passengers, now)
+  moved
+}
+
 // Puts each group of a plan that has no picks back on its flights. Space goes first to bags that
 // have a closed flight, then to the earlier last pick, and then by the order of bags.csv. Returns
 // the reason for each group that comes off any flight.

@@ -204,6 +204,12 @@ pub fn Schedule.ids_by_key(self) -> Map<Text, FlightId> {
   ids
 }
 
+// Returns the id in this schedule of each flight in an earlier one, which has no others.
+pub fn Schedule.ids_for(self, earlier: Schedule) -> List<FlightId> {
+  ids = @ids_by_key()
+  earlier.flights.map(flight => ids.get(flight.key) else panic("an update removes no flight"))
+}
+
 pub fn Schedule.read_airport(self, row: Row, column: Str) -> AirportId {
   claim if succeeds {
     Int(result) < @airports.size and has_code(row, column, @airports[result].code)

@@ -1,0 +1,40 @@
+// What an update would do, for the agent to see before she applies it.
+import ./passengers { Passenger }
+import ./plan { Plan }
+import ./rebooking
+import ./schedule { AirportId, FlightId, Update }
+
+// A group's bags come off these flights, and get only as far as `place`.
+pub data Loss { group: Size, flights: List<FlightId>, place: AirportId }
+
+// A group has the same position in `after` as in the plan, but a flight may have another id. The
+// ids here are the plan's.
+pub type Preview {
+  pub readonly flight: FlightId,
+  pub readonly after: Frozen<Plan>,
+  pub readonly losses: List<Loss>,
+}
+
+pub fn Preview.new(
+  plan: Plan,
+  passengers: [Passenger],
+  flight: FlightId,
+  update: Update,
+  now: Moment,
+) -> Preview {
+  updates = Map.of_pairs([(copy plan.schedule.flights[flight].key, update)])
+  after = rebooking.move_to(plan.schedule.updated(updates), plan, passengers, now)
+  Preview { flight, losses: losses(plan, after), after: Frozen.of(after) }
+}
+
+fn losses(before: Plan, after: Plan) -> List<Loss> {
+  var found = List<Loss>()
+  for at, group in after.groups {
+    flights = before.groups[at].legs[group.legs.size..]
+    if not flights.is_empty() {
+      found.push(Loss { group: at, flights, place: after.reaches(group) })
+    }
+  }
+
+  found
+}
