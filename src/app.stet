@@ -3,6 +3,8 @@
 import ./loading
 import ./passengers { Passenger, name_key }
 import ./plan { Group, Plan, Refusal }
+import ./preview { Preview }
+import ./prompt { Field, Prompt, read_update }
 import ./queue { Entry }
 import ./schedule { FlightId }
 import ./wording
@@ -48,6 +50,8 @@ pub type App {
   pub notice: Notice = Notice {},
   pub split: Split? = none,
   pub canceling: FlightId? = none,
+  pub prompt: Prompt? = none,
+  pub readonly preview: Preview? = none,
   pub reading: List<Text>? = none,  // the lines of a loading list that she has open
   // The start-up report, until she accepts it.
   pub readonly unaccepted: List<Text>,
@@ -345,7 +349,6 @@ pub fn App.returned_by_cancel(self, id: FlightId, now: Moment) -> Int {
   bags
 }
 
-// Says which other flights lose bags too, since their lists may already have gone out.
 pub fn App.cancel(edit self, id: FlightId, now: Moment) {
   @tick(now)
   returned = @returned_by_cancel(id, now)
@@ -359,19 +362,67 @@ pub fn App.cancel(edit self, id: FlightId, now: Moment) {
     if room[Int(other)] > room_before[Int(other)] { lightened.push(other) }
   }
 
-  var text =
-    "Canceled {@plan.schedule.flights[id].number}. {wording.bags(returned)} returned to the queue."
+  @report("Canceled {@plan.schedule.flights[id].number}. {@effects(returned, lightened)}", now)
+}
+
+// Says which other flights lose bags too, since their lists may already have gone out.
+fn App.effects(self, returned: Int, lightened: [FlightId]) -> Text {
+  var text = "{wording.bags(returned)} returned to the queue."
   if not lightened.is_empty() {
     text.add(" That also changes the load on {wording.numbers(@plan.schedule, lightened)}.")
   }
 
-  @report(text, now)
+  text
 }
 
 pub fn App.reinstate(edit self, id: FlightId, now: Moment) {
   @tick(now)
   @plan.reinstate(id)
   @report("Reinstated {@plan.schedule.flights[id].number}, with no bags on it.", now)
+}
+
+pub fn App.begin_update(edit self, id: FlightId, field: Field) {
+  if @plan.canceled.has(id) {
+    return @warn("{@plan.schedule.flights[id].number} is canceled, so reinstate it first.")
+  }
+
+  @prompt = Prompt { flight: id, field }
+  @notice = Notice {}
+}
+
+// Goes on from the prompt to the preview, unless what she typed is refused.
+pub fn App.preview_update(edit self, now: Moment) {
+  asked = copy (@prompt else return)
+  update = read_update(
+    asked.field,
+    asked.text,
+    @plan.schedule.flights[asked.flight],
+  ) catch problem {
+    @prompt = Prompt { ..asked, text: "", problem }
+    return
+  }
+
+  @prompt = none
+  @preview = Preview.new(@plan, @passengers, asked.flight, update, now)
+}
+
+pub fn App.decline_update(edit self) { (@prompt, @preview) = (none, none) }
+
+pub fn App.apply_update(edit self, now: Moment) {
+  preview = copy (@preview else return)
+  @tick(now)
+  number = copy @plan.schedule.flights[preview.flight].number
+  effects = @effects(preview.returned(), preview.lightened())
+
+  ids = preview.after.schedule.ids_for(@plan.schedule)
+  @plan = preview.after
+  @preview = none
+  @replaced_at = Map.of_pairs(@replaced_at.map((offer, at) => {
+    (Offer { ..offer, legs: offer.legs.map(leg => ids[Int(leg)]) }, at)
+  }))
+
+  @report("Updated {number}. {effects}", now)
+  if @rows.find(:flight(preview.flight_after)) is some(row) { @selected = row }
 }
 
 pub fn App.show_list(edit self, id: FlightId) {

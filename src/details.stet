@@ -1,7 +1,8 @@
-// The lines of the panel below each list, which describe the selected row.
+// The lines of the panel below each list, which describe the selected row, and of a preview.
 import extra/tui { Run, Style }
 import ./app { App }
 import ./plan { Group, Plan }
+import ./preview { Loss, Preview }
 import ./queue { Entry }
 import ./routes { Route }
 import ./schedule { FlightId }
@@ -72,6 +73,51 @@ pub fn of_flight(app: App, id: FlightId) -> List<Run> {
     },
     status,
   ] + as_listed
+}
+
+pub fn of_preview(app: App, preview: Preview) -> List<Text> {
+  (before, after) = (app.plan.schedule, preview.after.schedule)
+  id = preview.flight_after
+  flight = after.flights[id]
+  closing = match (
+    before.is_open(preview.flight, preview.made_at),
+    after.is_open(id, preview.made_at),
+  ) {
+    (true, false) => "closes"
+    (false, true) => "reopens"
+    (true, true) => "stays open"
+    (false, false) => "stays closed"
+  }
+
+  var lines: List<Text> = [
+    "WITH THIS UPDATE",
+    wording.flight(after, id),
+    "It has space for {flight.spare}.",
+    "{flight.number} {closing}.",
+    "",
+  ]
+  if preview.losses.is_empty() { lines.push("Nobody comes off.") }
+  lines + preview.losses.map(loss => loss_line(app, loss))
+}
+
+fn loss_line(app: App, loss: Loss) -> Text {
+  group = app.plan.groups[loss.group]
+  (come, wait, stay) = if group.tags.size == 1 {
+    ("comes", "waits", "stays")
+  } else {
+    ("come", "wait", "stay")
+  }
+
+  bags = "{app.owner(group).name}'s {wording.bags(group.tags.size)}"
+  flights = wording.numbers(app.plan.schedule, loss.flights)
+  code = app.plan.schedule.airports[loss.place].code
+  place = if loss.place == group.destination {
+    "{stay} at the destination, {code}"
+  } else {
+    "{wait} at {code}"
+  }
+
+  "{bags} {come} off {flights} and {place}. {tag_line(group).text}"
 }
 
 fn tag_line(group: Group) -> Run { Run { text: "Tags {group.tags.join(" ")}" } }

@@ -8,9 +8,11 @@ import ./schedule { AirportId, FlightId, Update }
 pub data Loss { group: Size, flights: List<FlightId>, place: AirportId }
 
 // A group has the same position in `after` as in the plan, but a flight may have another id. The
-// ids here are the plan's.
+// ids here are the plan's, except for `flight_after`.
 pub type Preview {
   pub readonly flight: FlightId,
+  pub readonly flight_after: FlightId,
+  pub readonly made_at: Moment,
   pub readonly after: Frozen<Plan>,
   pub readonly losses: List<Loss>,
 }
@@ -24,7 +26,14 @@ pub fn Preview.new(
 ) -> Preview {
   updates = Map.of_pairs([(copy plan.schedule.flights[flight].key, update)])
   after = rebooking.move_to(plan.schedule.updated(updates), plan, passengers, now)
-  Preview { flight, losses: losses(plan, after), after: Frozen.of(after) }
+  flight_after = after.schedule.ids_for(plan.schedule)[Int(flight)]
+  Preview {
+    flight,
+    flight_after,
+    made_at: now,
+    losses: losses(plan, after),
+    after: Frozen.of(after),
+  }
 }
 
 fn losses(before: Plan, after: Plan) -> List<Loss> {
@@ -37,4 +46,17 @@ fn losses(before: Plan, after: Plan) -> List<Loss> {
   }
 
   found
+}
+
+// Counts the bags that come off, but for any that this leaves at their destination.
+pub fn Preview.returned(self) -> Int {
+  @losses.sum(loss => {
+    group = @after.groups[loss.group]
+    if @after.is_waiting(group) { group.tags.size } else { 0 }
+  })
+}
+
+// Returns the other flights that lose bags, in order of departure.
+pub fn Preview.lightened(self) -> List<FlightId> {
+  Set.of(@losses.flat_map(loss => copy loss.flights)).keys().filter(id => id != @flight).sorted()
 }

@@ -60,6 +60,8 @@ pub fn show(edit app: App, now: Moment) {
   ui.key_help()
   split_dialog(edit app, now)
   cancel_dialog(edit app, now)
+  prompt_dialog(edit app, now)
+  preview_dialog(edit app, now)
   reading_dialog(edit app)
   report_dialog(edit app)
 }
@@ -227,6 +229,8 @@ fn flights_page(edit app: App, now: Moment) {
   id = app.selected_flight() else return empty_panel(app, "There are no flights.")
   detail_panel("", details.of_flight(app, id))
   if ui.is_pressed(:enter, help: "loading list") { app.show_list(id) }
+  if ui.is_pressed(:char('d'), help: "delay") { app.begin_update(id, :delay) }
+  if ui.is_pressed(:char('s'), help: "space") { app.begin_update(id, :space) }
   if app.plan.canceled.has(id) {
     if ui.is_pressed(:char('r'), help: "reinstate") { app.reinstate(id, now) }
   } else if ui.is_pressed(:char('c'), help: "cancel flight") {
@@ -263,6 +267,31 @@ fn cancel_dialog(edit app: App, now: Moment) {
     if ui.is_pressed(:char('y'), help: "yes, it's canceled") { app.cancel(id, now) }
     if ui.is_pressed(:char('n'), help: "no") or ui.is_pressed(:escape) { app.canceling = none }
     ui.key_help()
+  })
+}
+
+fn prompt_dialog(edit app: App, now: Moment) {
+  var prompt = copy (app.prompt else return)
+  ui.dialog("prompt", prompt.field.title, width: :fixed(70), () => {
+    ui.text(wording.flight(app.plan.schedule, prompt.flight), heading)
+    for line in wording.as_listed(app.plan.schedule, prompt.flight) { ui.text(line, caution) }
+    ui.text(prompt.field.hint)
+    is_entered = ui.text_input("entry", edit prompt.text, "Type it, and press Enter for a preview")
+    if prompt.problem is some(problem) { ui.text(problem.message, alarm) }
+    app.prompt = prompt
+    if is_entered { app.preview_update(now) }
+    if ui.is_pressed(:escape, help: "close") { app.decline_update() }
+    ui.key_help()
+  })
+}
+
+fn preview_dialog(edit app: App, now: Moment) {
+  lines = details.of_preview(app, app.preview else return)
+  text_dialog("preview", lines, () => {
+    if ui.is_pressed(:char('y'), help: "apply") { app.apply_update(now) }
+    if ui.is_pressed(:char('n'), help: "change nothing") or ui.is_pressed(:escape) {
+      app.decline_update()
+    }
   })
 }
 

@@ -129,7 +129,7 @@ test "canceling a later flight leaves bags on the one that has closed" {
   expect desk.app.plan.groups[ada].legs == route("LH1")
 }
 
-test "bags that a cancellation leaves at their destination aren't said to return" {
+test "bags that a cancellation or an update leaves at their destination aren't said to return" {
   var desk = Desk.new()
   _ = desk.press("{down}{down}1")
   desk.wait_until("23:00")
@@ -139,7 +139,11 @@ test "bags that a cancellation leaves at their destination aren't said to return
   stranded = passengers.read(world.bags_csv.replace("Ada,JFK", "Ada,LHR"), schedule, hub)
   restored = saved.restore(saved.encode(desk.app.plan), schedule, hub, stranded, desk.now)
   desk.app = App.new(restored.plan, stranded, desk.now)
-  expect desk.press("\t\t/BA1\rc").contains("0 bags will return to the queue.")
+  (keys, warning) = each(
+    ("c", "0 bags will return to the queue."),
+    ("s0\r", "Ada's 2 bags come off BA1 and stay at the destination, LHR."),
+  )
+  expect desk.press("\t\t/BA1\r{keys}").contains(warning)
   expect desk.press("y").contains("0 bags returned to the queue.")
 }
 
@@ -206,4 +210,24 @@ test "no keys, clicks or waits break a screen of any size" (
     desk.now += 1m * (Int(choice) / 4)
     _ = desk.render()
   }
+}
+
+test "the Flights page has room to name its keys" {
+  var desk = Desk.new()
+  expect desk.press("\t\t").ends_with("d delay s space c cancel flight q quit")
+}
+
+test "an update keeps the selection on its flight, even among those that were found" {
+  var desk = Desk.new()
+  _ = desk.press("\t\t{each("{down}{down}", "/JFK\r")}d2880\ry")
+  expect desk.app.selected == desk.app.rows.size - 1
+  expect desk.press("").contains("│BA0 LHR Sat 09 Jan 19:39 → JFK Sat 09 Jan 22:00")
+}
+
+test "a long preview scrolls" {
+  var desk = Desk.new((80, 9))
+  screen = desk.press("/Ada\r2/Bo\r2\t\t/LH4\rs0\r")
+  expect screen.contains("It has space for 0.") and not screen.contains("Bo's")
+  expect desk.press("\x1b[F").contains("Bo's 2 bags come off LH4 and wait at FRA. Tags B1 B2")
+  expect desk.press("y").contains("8 bags waiting")
 }
