@@ -14,7 +14,7 @@ pub type Choice = earliest | fewer_transfers
 // What one bag is offered. It goes by the tag, which outlasts a split or a join.
 data Offer { tag: Text, choice: Choice, legs: List<FlightId> }
 
-// How long an offer can't be picked, after the clock has put it in another's place.
+// How long an offer can't be picked or an update applied, after the clock has changed it.
 const time_to_read = 3s
 
 // The clock can be set back, which mustn't hold an offer up until it has caught up again.
@@ -52,6 +52,7 @@ pub type App {
   pub canceling: FlightId? = none,
   pub prompt: Prompt? = none,
   pub readonly preview: Preview? = none,
+  pub readonly was_preview_refused: Bool = false,
   pub reading: List<Text>? = none,  // the lines of a loading list that she has open
   // The start-up report, until she accepts it.
   pub readonly unaccepted: List<Text>,
@@ -208,9 +209,14 @@ spec fn App.has_ticked(self, now: Moment) -> Bool {
   @queued_at == now or every entry in @queue { queue.is_open_until(entry, now) }
 }
 
-// Replaces the routes that have closed. The selection stays with its bags, wherever they move.
+// Renews the preview, and replaces the routes that have closed. The selection stays with its bags,
+// wherever they move.
 pub fn App.tick(edit self, now: Moment) {
   claim @has_ticked(now)
+
+  if @preview is some(shown) and shown.is_out_of_date(@plan, now) {
+    @preview = shown.renewed(@plan, @passengers, now)
+  }
 
   has_expired = queue.good_until(@queue) is some(last) and now > last
   if not has_expired and now >= @queued_at { return }
@@ -404,19 +410,26 @@ pub fn App.preview_update(edit self, now: Moment) {
 
   @prompt = none
   @preview = Preview.new(@plan, @passengers, asked.flight, update, now)
+  @was_preview_refused = false
 }
 
 pub fn App.decline_update(edit self) { (@prompt, @preview) = (none, none) }
 
+// The preview is worked out again, since a flight may have closed since the last tick.
 pub fn App.apply_update(edit self, now: Moment) {
-  preview = copy (@preview else return)
+  preview = (@preview else return).renewed(@plan, @passengers, now)
+  if preview.changed_at is some(at) and is_recent(at, now) {
+    (@preview, @was_preview_refused) = (preview, true)
+    return
+  }
+
+  @preview = none
   @tick(now)
   number = copy @plan.schedule.flights[preview.flight].number
   effects = @effects(preview.returned(), preview.lightened())
 
   ids = preview.after.schedule.ids_for(@plan.schedule)
   @plan = preview.after
-  @preview = none
   @replaced_at = Map.of_pairs(@replaced_at.map((offer, at) => {
     (Offer { ..offer, legs: offer.legs.map(leg => ids[Int(leg)]) }, at)
   }))

@@ -161,3 +161,50 @@ test "setting the clock back doesn't hold an offer up" {
   app.pick(:earliest, at("16:00"))
   expect app.plan.groups[ada].legs == route("LH1 BA1")
 }
+
+fn type_update(edit app: App, id: FlightId, field: Field, text: Str, now: Moment) {
+  app.begin_update(id, field)
+  if edit app.prompt is some(asked) { asked.text = text }
+  app.preview_update(now)
+}
+
+// LH1 is to land too late for Ada's BA1. It closes at 17:15, and then she'd stay on it.
+fn previewing_at(time: Str) -> App {
+  var app = at_noon()
+  app.select_group(ada)
+  app.pick(:earliest, at("12:00"))
+  type_update(edit app, world.flight("LH1"), :delay, "0 1", at(time))
+  app
+}
+
+test "y is refused for three seconds from a change, even one that no tick has shown" {
+  var app = previewing_at("17:15")
+  if each(false, true) { app.tick(at("17:15:01")) }
+  for time in [at("17:15:01"), at("17:15:04") - 1us] {
+    app.apply_update(time)
+    expect app.was_preview_refused and app.plan.groups[ada].legs == route("LH1 BA1")
+    expect app.preview?.losses.map(loss => copy loss.flights) == [route("BA1")]
+  }
+
+  app.apply_update(at("17:15:04"))
+  expect app.plan.groups[ada].legs == route("LH1")
+}
+
+test "y isn't refused when a flight closes that changes nothing of who comes off" {
+  var app = previewing_at("15:15")
+  app.tick(at("15:15:01"))
+  expect app.preview?.made_at == at("15:15:01")
+  app.apply_update(at("15:15:01"))
+  expect app.plan.groups[ada].legs == []
+}
+
+test "the clock's new offer stays unread through an update that gives its flights other ids" {
+  var app = at_closing_time()
+  now = at("17:15:01")
+  app.tick(now)
+  type_update(edit app, flight_of(app, 0), :delay, "900", now)
+  app.apply_update(now)
+  app.select_group(ada)
+  app.pick(:earliest, now)
+  expect app.notice.text == "That offer has just changed. Check it, and pick again."
+}

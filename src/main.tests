@@ -789,6 +789,30 @@ test "a flight that's brought forward closes with the bags that were picked in t
   })
 }
 
+test "the preview follows the clock, and y is refused for a moment after it changes"
+    with scenarios {
+  with_oslo(() => {
+    book_ann_and_bob()
+    program = start_on_flights("13:14:50")
+    expect enter(program, "SK3", "s1").contains("Bob's 1 bag comes off SK1 SK3")
+    scenarios.wait(9s)
+    press(program, "", "Ann's 1 bag comes off SK2 SK3")
+    expect not screen(program).contains("Bob's")
+
+    before = written()
+    scenarios.wait(1s)
+    expect after(program, "y").contains("That has just changed. Check it, and press y again.")
+    expect written() == before
+    scenarios.wait(2s)
+    press(
+      program,
+      "y",
+      "Updated SK3. 1 bag returned to the queue. That also changes the load on SK2.",
+    )
+    expect tags_on(sk3) == ["T2"] and list_of(sk3).contains("1 bag, of space for 1.")
+  })
+}
+
 test "a changed row of flights.csv wins, once the agent accepts the report" with scenarios {
   with_oslo(() => {
     book_ann_and_bob()

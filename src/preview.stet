@@ -12,9 +12,11 @@ pub data Loss { group: Size, flights: List<FlightId>, place: AirportId }
 pub type Preview {
   pub readonly flight: FlightId,
   pub readonly flight_after: FlightId,
+  pub readonly update: Update,
   pub readonly made_at: Moment,
   pub readonly after: Frozen<Plan>,
   pub readonly losses: List<Loss>,
+  pub readonly changed_at: Moment? = none,  // when the clock last changed those
 }
 
 pub fn Preview.new(
@@ -30,10 +32,25 @@ pub fn Preview.new(
   Preview {
     flight,
     flight_after,
+    update,
     made_at: now,
     losses: losses(plan, after),
     after: Frozen.of(after),
   }
+}
+
+// The time only counts by which flights have closed.
+pub fn Preview.is_out_of_date(self, plan: Plan, now: Moment) -> Bool {
+  for id: FlightId, _ in @after.schedule.flights {
+    if @after.schedule.is_open(id, now) != @after.schedule.is_open(id, @made_at) { return true }
+  }
+
+  plan.schedule.is_open(@flight, now) != plan.schedule.is_open(@flight, @made_at)
+}
+
+pub fn Preview.renewed(self, plan: Plan, passengers: [Passenger], now: Moment) -> Preview {
+  fresh = Preview.new(plan, passengers, @flight, @update, now)
+  Preview { ..fresh, changed_at: if fresh.losses == @losses { @changed_at } else { now } }
 }
 
 fn losses(before: Plan, after: Plan) -> List<Loss> {

@@ -288,6 +288,10 @@ fn prompt_dialog(edit app: App, now: Moment) {
 fn preview_dialog(edit app: App, now: Moment) {
   lines = details.of_preview(app, app.preview else return)
   text_dialog("preview", lines, () => {
+    if app.was_preview_refused {
+      ui.text("That has just changed. Check it, and press y again.", alarm)
+    }
+
     if ui.is_pressed(:char('y'), help: "apply") { app.apply_update(now) }
     if ui.is_pressed(:char('n'), help: "change nothing") or ui.is_pressed(:escape) {
       app.decline_update()
@@ -310,10 +314,10 @@ fn report_dialog(edit app: App) {
   })
 }
 
-fn text_dialog(name: Str, lines: [Text], handle_keys: fn()) {
+fn text_dialog(name: Str, lines: [Text], footer: fn()) {
   ui.dialog(name, "", width: :percent(95), height: :percent(90), () => {
     ui.scroll_list("lines", lines.size, at => ui.text(lines[at]))
-    handle_keys()
+    footer()
     ui.key_help()
   })
 }
