@@ -2,7 +2,7 @@
 import extra/tui { Run, Style }
 import ./app { App }
 import ./plan { Group, Plan }
-import ./preview { Loss, Preview }
+import ./preview { Loss, Preview, Sooner }
 import ./queue { Entry }
 import ./routes { Route }
 import ./schedule { FlightId }
@@ -97,7 +97,15 @@ pub fn of_preview(app: App, preview: Preview) -> List<Text> {
     "",
   ]
   if preview.losses.is_empty() { lines.push("Nobody comes off.") }
-  lines + preview.losses.map(loss => loss_line(app, loss))
+  lines.append(preview.losses.map(loss => loss_line(app, loss)))
+  if not preview.sooner.is_empty() { lines.push("") }
+  lines + preview.sooner.map(sooner => sooner_line(app, sooner))
+}
+
+fn sooner_line(app: App, sooner: Sooner) -> Text {
+  group = app.plan.groups[sooner.group]
+  arrives = wording.full_time(app.plan.schedule, group.destination, sooner.arrives)
+  "{app.owner(group).name} stays booked, but could arrive {arrives} if taken back. {tag_line(group).text}"
 }
 
 fn loss_line(app: App, loss: Loss) -> Text {

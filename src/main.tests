@@ -761,6 +761,29 @@ test "an hour's delay spans two on the night that the clocks go forward" with sc
   })
 }
 
+test "the preview names those who could arrive sooner, and doesn't move them" with scenarios {
+  with_oslo(() => {
+    book_ann_and_bob()
+    program = start_on_flights("12:01")
+    tie = enter(program, "SK3", "d750")
+    expect tie.contains("TOS Fri 08 Jan 11:30")
+      and not tie.contains("Ann")
+      and not tie.contains("Bob")
+    both = after(program, "nd751\r")
+    sooner = "stays booked, but could arrive Fri 08 Jan 11:30 if taken back."
+    expect both.contains("Ann {sooner}") and both.contains("Bob {sooner}")
+    press(program, "n", "d delay")
+    quit(program)
+
+    later = start_on_flights("15:00")
+    one = after(later, "\x1b[B\x1b[Bd751\r")
+    expect one.contains("Ann {sooner}") and not one.contains("Bob")
+    shown = after(later, "y")
+    expect shown.contains("Fri 08 Jan 08:00 0 6\n18h30 SK3") and shown.contains("│SK3 OSL Fri")
+    expect tags_on(sk1) == ["T2"] and tags_on(sk2) == ["T1"] and tags_on(sk3) == ["T1", "T2"]
+  })
+}
+
 test "a delay reopens a flight, and removing it undoes a pick that's then too late" with scenarios {
   with_oslo(() => {
     program = start_on_flights("18:30")

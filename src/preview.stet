@@ -1,11 +1,15 @@
 // What an update would do, for the agent to see before she applies it.
 import ./passengers { Passenger }
 import ./plan { Plan }
+import ./queue
 import ./rebooking
 import ./schedule { AirportId, FlightId, Update }
 
 // A group's bags come off these flights, and get only as far as `place`.
 pub data Loss { group: Size, flights: List<FlightId>, place: AirportId }
+
+// A group stays booked on the flight, but would be offered this earlier arrival if taken back.
+pub data Sooner { group: Size, arrives: Moment }
 
 // A group has the same position in `after` as in the plan, but a flight may have another id. The
 // ids here are the plan's, except for `flight_after`.
@@ -17,6 +21,7 @@ pub type Preview {
   pub readonly after: Frozen<Plan>,
   pub readonly losses: List<Loss>,
   pub readonly changed_at: Moment? = none,  // when the clock last changed those
+  pub readonly sooner: List<Sooner>,
 }
 
 pub fn Preview.new(
@@ -35,6 +40,7 @@ pub fn Preview.new(
     update,
     made_at: now,
     losses: losses(plan, after),
+    sooner: sooner(after, flight_after, now),
     after: Frozen.of(after),
   }
 }
@@ -63,6 +69,26 @@ fn losses(before: Plan, after: Plan) -> List<Loss> {
   }
 
   found
+}
+
+fn sooner(plan: Plan, id: FlightId, now: Moment) -> List<Sooner> {
+  var found = List<Sooner>()
+  for at, group in plan.groups {
+    if not group.legs.has(id) or plan.is_waiting(group) { continue }
+    arrives = arrival_if_taken_back(plan, at, now) else continue
+    if arrives < plan.schedule.flights[group.legs[group.legs.size - 1]].arrives {
+      found.push(Sooner { group: at, arrives })
+    }
+  }
+
+  found
+}
+
+fn arrival_if_taken_back(plan: Plan, at: Size, now: Moment) -> Moment? {
+  var trial = copy plan
+  trial.take_back(at, now) catch _ { return none }  // All of their flights have closed.
+  if not trial.is_waiting(trial.groups[at]) { return none }
+  queue.first_offer(trial, trial.groups[at], now)?.arrives
 }
 
 // Counts the bags that come off, but for any that this leaves at their destination.

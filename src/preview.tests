@@ -52,3 +52,15 @@ test "in a tie for space, joined bags go by the first of them in bags.csv" {
   expect Preview.new(plan, mixed, flight("LH4"), Update { spare: 2 }, at("12:00")).losses
     == [Loss { group: bo, flights: route("LH4"), place: airport("FRA") }]
 }
+
+test "an earlier arrival counts the space that the bags would free, and needs room for them all" {
+  var plan = new_plan()
+  plan.book(ada, route("LH1 BA2"), at("12:00"))
+  expect preview_of(plan, "LH1", Update { spare: 2 }, each("12:00", "18:00")).sooner
+    == [Sooner { group: ada, arrives: world.network().flights[flight("BA1")].arrives }]
+
+  plan.cancel(flight("LH4"), at("12:00"))
+  tight = preview_of(plan, "BA1", Update { spare: 1 }, "12:00")
+  expect tight.sooner == []
+    and preview_of(tight.after, "LH1", Update { spare: 2 }, "12:00").sooner == []
+}

@@ -65,6 +65,12 @@ pub fn entries(plan: Plan, now: Moment) -> List<Entry> {
   found
 }
 
+// Returns the first offer that `entries` would make to one waiting group.
+pub fn first_offer(plan: Plan, group: Group, now: Moment) -> Route? {
+  var finder = Finder { room: plan.room(), now }
+  finder.routes(plan, group, group.tags.size).earliest_to(group.destination)
+}
+
 // Deferred bags come last. Apart from that, no chance closes sooner than one that's ahead of it.
 spec fn may_precede(first: Entry, second: Entry) -> Bool {
   if first.is_deferred != second.is_deferred { return second.is_deferred }
