@@ -155,3 +155,37 @@ shutil.rmtree("rerouted/lists")
 desk.quit("y")
 kept = audit()
 assert kept and all(routes[tag] == route for tag, route in kept.items())
+
+# At the desk, she delays the hub's ten busiest flights, and leaves no space on the next.
+load = Counter(number for route in kept.values() for number in route)
+*late, full = [number for number, _ in load.most_common() if flights[number].origin == HUB][:11]
+listed = Path("flights.csv").read_bytes()
+desk = open_desk()
+desk.press("\t\t", "Departs")
+began = time.monotonic()
+for number in late:
+    desk.press(f"/{number}\rd200 240\ry", f"Updated {number}.")
+    flight = flights[number]
+    flights[number] = flight._replace(
+        departs=flight.departs + timedelta(minutes=200),
+        arrives=flight.arrives + timedelta(minutes=240),
+    )
+desk.press(f"/{full}\rs0\ry", f"Updated {full}. {load[full]} bags returned")
+flights[full] = flights[full]._replace(spare=0)
+print(f"11 updates took {time.monotonic() - began:.1f} s")
+desk.quit()
+
+
+def still_holds(route):
+    legs = [flights[number] for number in route]
+    return full not in route and all(can_board(b, a.arrives) for a, b in zip(legs, legs[1:]))
+
+
+assert audit() == {tag: route for tag, route in kept.items() if still_holds(route)}
+
+# The next start asks nothing, and changes nothing.
+before = written()
+desk = open_desk()
+desk.press(f"\t\t/{full}\r", "updated")
+desk.quit()
+assert written() == before and Path("flights.csv").read_bytes() == listed
