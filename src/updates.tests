@@ -39,7 +39,7 @@ fn Shift.new() -> Shift {
     )
   })
 
-  now = world.at("12:00")
+  now = world.at("12:00:30")
   Shift { app: App.new(world.new_plan(), world.stranded(), now), now, entered }
 }
 
@@ -47,10 +47,10 @@ fn Shift.flight(self, choice: u8) -> FlightId {
   FlightId.at(@app.plan.schedule.flights, choice % @app.plan.schedule.flights.size)
 }
 
-// She has time to read whatever the clock has changed.
+// Flights close on the minute and she acts on the half, so she has read whatever has changed.
 fn Shift.wait(edit self, time: Duration) {
-  @app.tick(@now + time)
-  @now += time + 3s
+  @app.tick(max(@now, @now + time - 3s))
+  @now += time
   @app.tick(@now)
 }
 
@@ -101,22 +101,22 @@ fn Shift.update(edit self, id: FlightId, field: Field, text: Str, wanted: Entere
   lines = details.of_preview(@app, @app.preview else panic("it's still open"))
   before = copy @app.plan
   @app.apply_update(@now)
-
-  // The last three seconds may have changed it, and then she reads it again.
-  if @app.preview is not none {
-    expect saved.encode(@app.plan) == saved.encode(before)
-    return @app.decline_update()
-  }
+  expect @app.preview is none
 
   number = copy before.schedule.flights[id].number
   @entered[number] = wanted
   expect routes_by_tag(@app.plan) == routes_by_tag(@start_on_edited_file(before))
+  expect canceled(@app.plan) == canceled(before)
   @check_losses(before, lines, number)
   @check_sooner(lines, number)
 }
 
 fn numbers(plan: Plan, group: Group) -> List<Text> {
   group.legs.map(leg => copy plan.schedule.flights[leg].number)
+}
+
+fn canceled(plan: Plan) -> Set<Text> {
+  Set.of(plan.canceled.map(id => copy plan.schedule.flights[id].number))
 }
 
 // Gives each bag's flights and their pick times, its companions and whether it's deferred.
