@@ -3,7 +3,7 @@
 import ./loading
 import ./passengers { Passenger, name_key }
 import ./plan { Group, Plan, Refusal }
-import ./preview { Preview }
+import ./preview { Preview, is_carried_out }
 import ./prompt { Field, Prompt, read_update }
 import ./queue { Entry }
 import ./schedule { FlightId }
@@ -417,6 +417,13 @@ pub fn App.decline_update(edit self) { (@prompt, @preview) = (none, none) }
 
 // The preview is worked out again, since a flight may have closed since the last tick.
 pub fn App.apply_update(edit self, now: Moment) {
+  // Either the preview that was open is carried out exactly, or it stays open and nothing changes.
+  claim if old @preview is some(shown) and @preview is none {
+    is_carried_out(shown, old @plan, @plan)
+  } else {
+    identical(@plan, old @plan)
+  }
+
   preview = (@preview else return).renewed(@plan, @passengers, now)
   if preview.changed_at is some(at) and is_recent(at, now) {
     (@preview, @was_preview_refused) = (preview, true)

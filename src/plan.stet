@@ -94,6 +94,15 @@ spec fn keeps_closed_start(schedule: Schedule, before: Group, after: Group, now:
     and every leg in after.legs { not is_in_time(schedule, leg, now) }
 }
 
+// The groups differ at most in their picks.
+pub spec fn have_same_bags(before: [Group], after: [Group]) -> Bool {
+  after.size == before.size and every at, group in after {
+    is_same_party(before[at], group)
+      and group.tags == before[at].tags
+      and group.is_deferred == before[at].is_deferred
+  }
+}
+
 spec fn is_same_party(a: Group, b: Group) -> Bool {
   a.passenger == b.passenger and a.destination == b.destination
 }
@@ -152,6 +161,11 @@ pub fn Plan.new(
 
 // Returns a plan for another schedule, with the same groups but no picks or cancellations.
 pub fn Plan.start_over(self, take schedule: Schedule) -> Plan {
+  claim identical(result.schedule, Frozen.of(schedule)) and result.hub == @hub
+  claim result.canceled.is_empty() and result.canceled_unlisted == @canceled_unlisted
+  claim have_same_bags(@groups, result.groups)
+  claim every group in result.groups { group.legs.is_empty() }
+
   Plan {
     schedule: Frozen.of(schedule),
     hub: @hub,
@@ -241,6 +255,8 @@ pub fn Plan.extend(edit self, at: Size, route: [FlightId], picked_at: [Moment]) 
     @groups[at].legs == before.legs + route
       and @groups[at].picked_at == before.picked_at + picked_at
   }
+
+  claim @groups[at].is_deferred == before.is_deferred
 
   claim succeeds
     == (is_workable(@schedule, @hub, before.legs + route) and every position, leg in route {

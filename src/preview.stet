@@ -2,8 +2,8 @@
 import ./passengers { Passenger }
 import ./plan { Plan }
 import ./queue
-import ./rebooking
-import ./schedule { AirportId, FlightId, Update }
+import ./rebooking { only_comes_off }
+import ./schedule { AirportId, FlightId, Update, has_update_alone }
 
 // A group's bags come off these flights, and get only as far as `place`.
 pub data Loss { group: Size, flights: List<FlightId>, place: AirportId }
@@ -31,6 +31,9 @@ pub fn Preview.new(
   update: Update,
   now: Moment,
 ) -> Preview {
+  claim result.flight == flight and result.update == update and result.changed_at is none
+  claim is_carried_out(result, plan, result.after)
+
   updates = Map.of_pairs([(copy plan.schedule.flights[flight].key, update)])
   after = rebooking.move_to(plan.schedule.updated(updates), plan, passengers, now)
   flight_after = after.schedule.ids_for(plan.schedule)[Int(flight)]
@@ -45,6 +48,30 @@ pub fn Preview.new(
   }
 }
 
+// The flight has its update and the others are as they were, and bags have come off just as the
+// preview says.
+pub spec fn is_carried_out(preview: Preview, before: Plan, after: Plan) -> Bool {
+  flight = before.schedule.flights.get(Int(preview.flight)) else return false
+  has_update_alone(before.schedule, flight.key, preview.update, after.schedule)
+    and only_comes_off(before, after)
+    and are_losses(preview.losses, before, after)
+}
+
+// Each group that loses a flight is named, with just the flights that it loses, and no other is.
+spec fn are_losses(losses: [Loss], before: Plan, after: Plan) -> Bool {
+  (every loss in losses { is_loss(loss, before, after) }) and every at, group in after.groups {
+    before.groups.get(at)?.legs.size == group.legs.size or losses.any(loss => loss.group == at)
+  }
+}
+
+spec fn is_loss(loss: Loss, before: Plan, after: Plan) -> Bool {
+  was = before.groups.get(loss.group) else return false
+  group = after.groups.get(loss.group) else return false
+  group.legs.size < was.legs.size
+    and loss.flights == was.legs[group.legs.size..]
+    and loss.place == after.reaches(group)
+}
+
 // The time only counts by which flights have closed.
 pub fn Preview.is_out_of_date(self, plan: Plan, now: Moment) -> Bool {
   for id: FlightId, _ in @after.schedule.flights {
@@ -55,13 +82,25 @@ pub fn Preview.is_out_of_date(self, plan: Plan, now: Moment) -> Bool {
 }
 
 pub fn Preview.renewed(self, plan: Plan, passengers: [Passenger], now: Moment) -> Preview {
+  claim result.flight == @flight and result.update == @update
+  claim is_carried_out(result, plan, result.after)
+  claim result.changed_at == if result.losses == @losses { @changed_at } else { now }
+
   fresh = Preview.new(plan, passengers, @flight, @update, now)
   Preview { ..fresh, changed_at: if fresh.losses == @losses { @changed_at } else { now } }
 }
 
 fn losses(before: Plan, after: Plan) -> List<Loss> {
+  claim are_losses(result, before, after)
+
   var found = List<Loss>()
   for at, group in after.groups {
+    invariant every loss in found { is_loss(loss, before, after) }
+    invariant every done in 0..at {
+      before.groups.get(done)?.legs.size == after.groups[done].legs.size
+        or found.any(loss => loss.group == done)
+    }
+
     flights = before.groups[at].legs[group.legs.size..]
     if not flights.is_empty() {
       found.push(Loss { group: at, flights, place: after.reaches(group) })

@@ -1,7 +1,7 @@
 // Which picks still stand, once the flights or the bags have changed under them.
 import ./passengers { Passenger }
-import ./plan { Plan, Refusal }
-import ./schedule { FlightId, Schedule }
+import ./plan { Group, Plan, Refusal, have_same_bags }
+import ./schedule { FlightId, Schedule, is_same_flight }
 
 // The flights that were picked for a group, and when each was.
 pub data Picks { legs: List<FlightId> = [], picked_at: List<Moment> = [] }
@@ -13,6 +13,9 @@ pub fn Picks.has_left(self, schedule: Schedule, now: Moment) -> Bool {
 
 // Returns the plan as a start would leave it, if its flights had this schedule's times and space.
 pub fn move_to(schedule: Schedule, plan: Plan, passengers: [Passenger], now: Moment) -> Plan {
+  claim identical(result.schedule, Frozen.of(schedule)) and result.hub == plan.hub
+  claim only_comes_off(plan, result)
+
   ids = schedule.ids_for(plan.schedule)
   var moved = plan.start_over(schedule)
   for id in plan.canceled { moved.cancel(ids[Int(id)], now) }
@@ -25,6 +28,28 @@ pub fn move_to(schedule: Schedule, plan: Plan, passengers: [Passenger], now: Mom
   moved
 }
 
+// The bags are grouped and deferred as they were, and each keeps the start of its route, if any.
+pub spec fn only_comes_off(before: Plan, after: Plan) -> Bool {
+  have_same_bags(before.groups, after.groups) and every at, group in after.groups {
+    was = before.groups[at]
+    group.picked_at.is_prefix_of(was.picked_at) and every position, leg in group.legs {
+      was.legs.get(position) is some(had)
+        and is_same_flight(before.schedule, had, after.schedule, leg)
+    }
+  }
+}
+
+spec fn is_start_of(picks: Picks, group: Group) -> Bool {
+  group.legs.is_prefix_of(picks.legs) and group.picked_at.is_prefix_of(picks.picked_at)
+}
+
+spec fn differ_only_in_picks(before: Plan, after: Plan) -> Bool {
+  identical(after.schedule, before.schedule)
+    and after.hub == before.hub
+    and identical(after.canceled, before.canceled)
+    and have_same_bags(before.groups, after.groups)
+}
+
 // Puts each group of a plan that has no picks back on its flights. Space goes first to bags that
 // have a closed flight, then to the earlier last pick, and then by the order of bags.csv. Returns
 // the reason for each group that comes off any flight.
@@ -35,6 +60,9 @@ pub fn rebook(
   now: Moment,
 ) -> Map<Size, Refusal> {
   require picks.size == plan.groups.size
+  require every group in plan.groups { group.legs.is_empty() }
+  claim differ_only_in_picks(old plan, plan)
+  claim every at, group in plan.groups { is_start_of(picks[at], group) }
 
   booked = List.filled_by(picks.size, at => at).filter(at => not picks[at].legs.is_empty())
   in_turn = booked.sorted_by(at => {
@@ -46,6 +74,9 @@ pub fn rebook(
 
   var refusals = Map<Size, Refusal>()
   for at in in_turn {
+    invariant differ_only_in_picks(old plan, plan)
+    invariant every other, group in plan.groups { is_start_of(picks[other], group) }
+
     put_back(edit plan, at, picks[at], now) catch refusal { refusals[at] = refusal }
   }
 
@@ -55,7 +86,16 @@ pub fn rebook(
 // Flights that have closed are kept as far as they still hold. The rest of a route is kept only if
 // all of it does, and otherwise this fails.
 fn put_back(edit plan: Plan, at: Size, picks: Picks, now: Moment) {
-  for position, leg in picks.legs {
+  proved require at < plan.groups.size, is_start_of(picks, plan.groups[at])
+  claim differ_only_in_picks(old plan, plan) and is_start_of(picks, plan.groups[at])
+  claim every other, group in old plan.groups { other == at or plan.groups[other] == group }
+
+  for position in plan.groups[at].legs.size..picks.legs.size {
+    invariant differ_only_in_picks(old plan, plan) and is_start_of(picks, plan.groups[at])
+    invariant every other, group in old plan.groups { other == at or plan.groups[other] == group }
+    invariant plan.groups[at].legs.size == position
+
+    leg = picks.legs[position]
     if plan.schedule.is_open(leg, now) { break }
     plan.extend(at, [leg], [picks.picked_at[position]]) catch _ { break }
   }

@@ -185,9 +185,55 @@ fn Flight.updated(self, update: Update) -> Flight {
 // `updates` goes by the flights' keys, and each flight has to allow its delay. The flights are put
 // in order again, so an id in one schedule may mean another flight in the other.
 pub fn Schedule.updated(self, updates: Map<Text, Update>) -> Schedule {
+  claim identical(result.airports, @airports) and result.flights.size == @flights.size
+  claim every flight in result.flights {
+    any was in @flights { has_update(was, updates.get(was.key) else Update {}, flight) }
+  }
+
   var flights = @flights.map(flight => flight.updated(updates.get(flight.key) else Update {}))
+  prove every at, flight in flights { flight.key == @flights[at].key }
+  prove every key: Text {
+    flights.count(flight => flight.key == key) == @flights.count(flight => flight.key == key)
+  }
+
   flights.sort_by(flight => (flight.departs, flight.listed.row))
   Schedule { airports: @airports, flights }
+}
+
+// The schedules have the same airports and flights, and only the flight with this key has changed.
+pub spec fn has_update_alone(
+  earlier: Schedule,
+  key: Text,
+  update: Update,
+  later: Schedule,
+) -> Bool {
+  identical(later.airports, earlier.airports)
+    and later.flights.size == earlier.flights.size
+    and every flight in later.flights {
+      any was in earlier.flights {
+        has_update(was, if was.key == key { update } else { Update {} }, flight)
+      }
+    }
+}
+
+spec fn has_update(was: Flight, update: Update, flight: Flight) -> Bool {
+  has_times = if update.delay is some(delay) {
+    flight.departs == was.listed.departs + Duration.from_seconds(60 * delay.departure)
+      and flight.arrives == was.listed.arrives + Duration.from_seconds(60 * delay.arrival)
+  } else {
+    flight.departs == was.departs and flight.arrives == was.arrives
+  }
+
+  has_times
+    and flight.spare == (update.spare else was.spare)
+    and (flight.key, flight.number, flight.from, flight.to)
+      == (was.key, was.number, was.from, was.to)
+    and flight.listed == was.listed
+}
+
+// The two ids name one flight, each in its own schedule.
+pub spec fn is_same_flight(a: Schedule, in_a: FlightId, b: Schedule, in_b: FlightId) -> Bool {
+  a.flights.get(Int(in_a)) is some(flight) and b.flights.get(Int(in_b))?.key == flight.key
 }
 
 // Returns whether a flight could have this key.
@@ -199,6 +245,8 @@ pub fn is_flight_key(text: Str) -> Bool {
 }
 
 pub fn Schedule.ids_by_key(self) -> Map<Text, FlightId> {
+  claim every key, id in result { @flights.get(Int(id))?.key == key }
+
   var ids = Map<Text, FlightId>()
   for id: FlightId, flight in @flights { ids[flight.key] = id }
   ids
@@ -206,6 +254,11 @@ pub fn Schedule.ids_by_key(self) -> Map<Text, FlightId> {
 
 // Returns the id in this schedule of each flight in an earlier one, which has no others.
 pub fn Schedule.ids_for(self, earlier: Schedule) -> List<FlightId> {
+  claim result.size == earlier.flights.size
+  claim every id: FlightId {
+    if Int(id) < result.size { is_same_flight(earlier, id, self, result[Int(id)]) }
+  }
+
   ids = @ids_by_key()
   earlier.flights.map(flight => ids.get(flight.key) else panic("an update removes no flight"))
 }
