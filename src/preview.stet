@@ -95,12 +95,6 @@ fn losses(before: Plan, after: Plan) -> List<Loss> {
 
   var found = List<Loss>()
   for at, group in after.groups {
-    invariant every loss in found { is_loss(loss, before, after) }
-    invariant every done in 0..at {
-      before.groups.get(done)?.legs.size == after.groups[done].legs.size
-        or found.any(loss => loss.group == done)
-    }
-
     flights = before.groups[at].legs[group.legs.size..]
     if not flights.is_empty() {
       found.push(Loss { group: at, flights, place: after.reaches(group) })

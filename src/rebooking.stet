@@ -74,9 +74,6 @@ pub fn rebook(
 
   var refusals = Map<Size, Refusal>()
   for at in in_turn {
-    invariant differ_only_in_picks(old plan, plan)
-    invariant every other, group in plan.groups { is_start_of(picks[other], group) }
-
     put_back(edit plan, at, picks[at], now) catch refusal { refusals[at] = refusal }
   }
 

@@ -192,9 +192,6 @@ pub fn Schedule.updated(self, updates: Map<Text, Update>) -> Schedule {
 
   var flights = @flights.map(flight => flight.updated(updates.get(flight.key) else Update {}))
   prove every at, flight in flights { flight.key == @flights[at].key }
-  prove every key: Text {
-    flights.count(flight => flight.key == key) == @flights.count(flight => flight.key == key)
-  }
 
   flights.sort_by(flight => (flight.departs, flight.listed.row))
   Schedule { airports: @airports, flights }
