@@ -25,11 +25,16 @@ before any that this program books.
 | Any | `↑` `↓` select, `Tab` next page, `/` find, `q` quit |
 | Queue | `1` earliest arrival, `2` fewer transfers, `d` defer or recall, `s` split, `j` join, `u` undo the last pick |
 | Booked | `u` take the bags back into the queue |
-| Flights | `Enter` loading list, `c` cancel, `r` reinstate |
+| Flights | `Enter` loading list, `d` delay, `s` spare space, `c` cancel, `r` reinstate |
+
+A delay is in minutes from the times in flights.csv: `40` moves departure and arrival, `0 25` gives
+each its own, and `0` removes it. `Enter` previews a delay or new space, with whose bags would come
+off and who could arrive sooner, and only `y` applies it. The flight is then marked "updated".
+flights.csv is never written. If you change that row's times or spare later, the file wins.
 
 Each change is saved at once in the folder's `rerouted/`, and `rerouted/lists/` has an up-to-date
 loading list for each departure that has been given bags. The next run carries on from there. To
-enter a delay, new space or more bags, quit, edit the files and start again: it reports which picks
+enter more bags or flights, quit, edit the files and start again: it reports which picks and updates
 no longer hold, and writes nothing until you press `y` to accept that. `q` leaves the plan and the
 lists as they were, so that you can put a mistaken edit right. To start over, delete `rerouted/`.
 
@@ -49,7 +54,7 @@ The proofs are about calls that finish. They don't rule out a crash.
   unless the row gives an offset, which is then used. So the rules below hold across midnight, time
   zones and clock changes. This leaves out the years 0 and 9999, and times finer than a millisecond.
 
-**Every plan,** whether it's new or restored
+**Every plan,** whether it's new, restored or updated, by its own times and space
 - Every route starts at the hub, and every connection allows that airport's handling time. So does
   the time between a flight's recorded pick and its departure.
 - No flight is booked beyond its spare space, and a canceled flight carries nothing.
@@ -66,7 +71,12 @@ The proofs are about calls that finish. They don't rule out a crash.
 - A cancellation cancels that flight alone. Its bags keep only the earlier flights that have closed.
   A take-back keeps only closed flights too, and is refused only if all have closed. Either way the
   bags are back in the queue, unless their route had already passed through their destination.
-- A reinstatement brings back that flight alone, and empty. No step touches any other bags.
+- A reinstatement brings back that flight alone, and empty. None of these steps touches any other
+  bags.
+- An update gives its flight the previewed delay or space, and changes no other flight's times or
+  space. It takes off exactly the bags and flights in the preview that was open, books none, and
+  keeps splits and deferrals. The preview's wording, and that it takes off no more than a start
+  would, are only tested.
 - Any change leaves the queue up to date and the plan marked as unsaved.
 
 **A start**
@@ -92,10 +102,15 @@ The proofs are about calls that finish. They don't rule out a crash.
   src/restart.tests tries generated edits to the files against its own record of the picks and
   cancellations.
 - Who keeps a place when space is cut, on generated bookings and cuts.
+- Reading a delay or new space as it's typed. That an update keeps the picks and cancellations that
+  a start would, that its preview and notice say so, who could arrive sooner, and that a restart
+  brings it back. src/updates.tests checks those on generated work.
+- Which updates a start drops, and that it reports them.
 - That practice and real work are kept apart.
-- The three seconds in which an offer that the clock has replaced can't be picked.
+- The three seconds in which an offer that the clock has replaced can't be picked. That a preview
+  follows the clock, and the three seconds in which `y` is then refused.
 - Writing the plan and the lists, through a kill, a power cut, a full disk and a second agent, and
   with lists that are blocked, deleted, out of date or for a flight that has left flights.csv.
 - That each key takes the right step, on the selected bags and at the current time.
 - The screen and the text of the lists. test/busy_day.py books 2,000 bags over 2,000 flights with
-  the built program, and checks the lists against the input on its own.
+  the built program, updates some, and checks the lists against the input on its own.

@@ -283,7 +283,7 @@ test "a start on an emptied bags.csv loses no pick unless the agent accepts it" 
   })
 }
 
-// There's one for each thing that a report can say.
+// There's one for each thing that a report can say about bags.
 const reported_edits: [(Str, Str)] = [
   ("T1,AAA,Ann,TOS\n", ""),
   ("T2,", "T3,AAA,Ann,TOS\nT2,"),
