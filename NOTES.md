@@ -20,6 +20,9 @@ None.
 12. After any update, rules 1 and 2 hold by the new times and space.
 13. With the files unchanged, a restart brings back the same times, space and picks, and asks
     nothing.
+14. Bags that a reinstatement puts back have exactly the route that they had before the cancellation.
+15. Reinstating a flight moves no other bags.
+16. With the files unchanged, a restart makes no difference to what `r` does at a given time.
 
 ## Other rules
 - A passenger is a booking and a name, in any case or spacing, but accents count. Her bags must
@@ -38,8 +41,8 @@ None.
   An offer that's unchanged, or that the agent's own step changed, can be picked at once.
 - Only waiting bags can be split, and split bags can be joined while they wait on the same route.
 - Bags can be taken back from a flight until it closes. A flight can be canceled even after it was
-  due to leave, and a reinstated one comes back empty. It stays canceled until it's reinstated, even
-  if its row leaves flights.csv and comes back.
+  due to leave. It stays canceled until it's reinstated, even if its row leaves flights.csv and
+  comes back.
 - If a later flight is canceled once bags are on their way, they stay on any earlier flight that has
   closed, and rejoin the queue where that lands.
 - Bags that have passed through their destination, as they can have if it's changed in bags.csv,
@@ -98,3 +101,21 @@ None.
   report names each, and the rest are in force when picks are checked.
 - A time that's only written another way hasn't changed, and nor has one whose airport's time zone
   is corrected. That drops a delay only if the flight would no longer land after it leaves.
+
+### Reinstating a flight
+- `r` puts back the bags that the flight's latest cancellation returned to the queue, each on the
+  whole route that it had, and ends their deferral. It leaves any that the agent has booked, split or
+  joined since, even if she undid that. A flight canceled before these routes were saved comes back
+  empty.
+- That's a pick made when she presses `r`, so rules 1 to 5 apply. Bags stay as they are if a flight
+  that they'd get back has closed, is canceled, has no room for them all or has left flights.csv, or
+  if the route doesn't connect or end at their destination. They aren't tried again later.
+- If not all fit, places go as when space is cut. These picks have one time, so bags that are on
+  their way come first, and then the order of bags.csv decides.
+- `u` in the queue undoes it as one pick, for all of its bags that can still be taken back. An `r`
+  that puts no bags back isn't a pick.
+- Bags that have since come off an earlier flight of the route, as when a delay reopens it, go back
+  on that one too.
+- If a start has put them together with a bag that didn't have that route, they all stay in the
+  queue. A bag that leaves bags.csv is forgotten, and its passenger's others still go back.
+- The notice counts the bags put back, and names the other flights that gain bags.
