@@ -12,6 +12,10 @@ pub data Group {
   is_deferred: Bool = false,
 } where tags.size > 0 and picked_at.size == legs.size
 
+// The routes that bags had when a cancellation returned them to the queue, by the canceled flight
+// and the tag. Flights go by their keys, which outlast an update or an edit to flights.csv.
+pub type LostRoutes = Map<(Text, Text), List<Text>>
+
 pub type Plan {
   pub readonly schedule: Frozen<Schedule>,
   pub readonly hub: AirportId,
@@ -19,6 +23,8 @@ pub type Plan {
   pub readonly canceled: Set<FlightId> = Set(),
   // The keys of canceled flights that have left flights.csv, in case their rows come back.
   pub readonly canceled_unlisted: List<Text>,
+  // Each is kept until its flight is reinstated, or its bag is booked, split or joined.
+  pub readonly lost_routes: LostRoutes = Map(),
 }
   // Every route starts at the hub, and every connection allows that airport's handling time.
   claim every group in @groups { is_workable(@schedule, @hub, group.legs) }
@@ -171,6 +177,7 @@ pub fn Plan.start_over(self, take schedule: Schedule) -> Plan {
     hub: @hub,
     groups: @groups.map(group => Group { ..group, legs: [], picked_at: [] }),
     canceled_unlisted: @canceled_unlisted,
+    lost_routes: @lost_routes,
   }
 }
 
@@ -225,6 +232,11 @@ pub fn Plan.book(edit self, at: Size, route: [FlightId], now: Moment) {
 
   // If these bags ever return to the queue, they should come back at their proper place.
   @groups[at].is_deferred = false
+  forget(edit @lost_routes, @groups[at].tags)
+}
+
+fn forget(edit routes: LostRoutes, tags: [Text]) {
+  routes.retain(((_, tag), _) => not tags.has(tag))
 }
 
 // The group is waiting, and these flights can take this many of its bags on to their destination,
@@ -321,10 +333,18 @@ pub fn Plan.cancel(edit self, id: FlightId, now: Moment) {
 
     position = @groups[at].legs.find(id) else continue
     first_open = @groups[at].legs[..position].find_where(leg => @schedule.is_open(leg, now))
+    route = @schedule.keys(@groups[at].legs)
     @cut_route(at, first_open else position)
+    if @is_waiting(@groups[at]) {
+      remember(edit @lost_routes, route[position], @groups[at].tags, route)
+    }
   }
 
   @canceled.add(id)
+}
+
+fn remember(edit routes: LostRoutes, canceled: Text, tags: [Text], route: [Text]) {
+  for tag in tags { routes[(canceled, tag)] = route }
 }
 
 spec fn is_after_cancel(
@@ -351,6 +371,8 @@ pub fn Plan.reinstate(edit self, id: FlightId) {
   claim @groups == old @groups
 
   _ = @canceled.swap_remove(id)
+  key = @schedule.flights[id].key
+  @lost_routes.retain(((flight, _), _) => flight != key)
 }
 
 fn Plan.cut_route(edit self, at: Size, kept: Size) {
@@ -397,6 +419,7 @@ pub fn Plan.split(edit self, at: Size, chosen: [Text]) {
   prove moved.size + rest.size == group.tags.size
   @groups[at].tags = rest
   @groups.push(Group { ..group, tags: moved })
+  forget(edit @lost_routes, group.tags)
 }
 
 // Undoes a split, by merging a waiting group with another of that passenger's. Returns the merged
@@ -433,6 +456,7 @@ pub fn Plan.join(edit self, at: Size) -> Size {
       @groups[kept].tags.append(removed.tags)
       @groups[kept].picked_at = later_of(@groups[kept].picked_at, removed.picked_at)
       @groups[kept].is_deferred = false
+      forget(edit @lost_routes, @groups[kept].tags)
       return kept
     }
   }

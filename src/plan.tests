@@ -121,3 +121,37 @@ test "booking ends a deferral" {
   plan.book(ada, route("LH4"), at("12:00"))
   expect not plan.groups[ada].is_deferred
 }
+
+fn remembered_tags(plan: Plan) -> List<Text> { plan.lost_routes.map(((_, tag), _) => copy tag) }
+
+test "a cancellation remembers its bags' whole routes, until the flight is reinstated" {
+  var plan = with_two_booked()
+  plan.cancel(flight("BA1"), at(each("13:00", "18:30")))
+  had: List<Text> = ["2027-01-07-FRA-LH1", "2027-01-07-LHR-BA1"]
+  expect remembered_tags(plan) == ["A1", "A2"] and plan.lost_routes.values() == [had, had]
+
+  plan.cancel(flight("LH4"), at("18:30"))
+  plan.reinstate(flight("BA1"))
+  expect remembered_tags(plan) == ["B1", "B2"]
+}
+
+test "a pick, a split or a join forgets just those bags' routes, unless it's refused" {
+  var plan = new_plan()
+  plan.split(bo, ["B2"])
+  for group in [ada, bo, 4] { plan.book(group, route("LH4"), at("12:00")) }
+  plan.cancel(flight("LH4"), at("12:00"))
+  expect plan.book(ada, route("LH4"), at("12:00")) fails :canceled
+  expect plan.split(ada, []) fails :one_part
+  expect plan.join(ada) fails :nothing_to_join
+  expect remembered_tags(plan) == ["A1", "A2", "B1", "B2"]
+
+  if each(true, false) {
+    plan.book(ada, route("LH1 BA1"), at("12:00"))
+  } else {
+    plan.split(ada, ["A2"])
+  }
+
+  expect remembered_tags(plan) == ["B1", "B2"]
+  _ = plan.join(each(bo, 4))
+  expect remembered_tags(plan) == []
+}

@@ -59,7 +59,7 @@ pub fn encode(plan: Plan, kind: Kind? = none) -> Text {
     groups: plan.groups.map(group => SavedGroup {
       passenger: group.passenger,
       tags: group.tags,
-      flights: group.legs.map(leg => copy plan.schedule.flights[leg].key),
+      flights: plan.schedule.keys(group.legs),
       picked_at: group.picked_at,
       is_deferred: group.is_deferred,
       is_waiting: plan.is_waiting(group),

@@ -241,6 +241,10 @@ pub fn is_flight_key(text: Str) -> Bool {
   })
 }
 
+pub fn Schedule.keys(self, legs: [FlightId]) -> List<Text> {
+  legs.map(leg => copy @flights[leg].key)
+}
+
 pub fn Schedule.ids_by_key(self) -> Map<Text, FlightId> {
   claim every key, id in result { @flights.get(Int(id))?.key == key }
 
