@@ -1,4 +1,5 @@
-// Which picks still stand, once the flights or the bags have changed under them.
+// Which picks still stand, once the flights or the bags have changed under them, and which come
+// back with a reinstated flight.
 import ./passengers { Passenger }
 import ./plan { Group, Plan, Refusal, have_same_bags }
 import ./schedule { FlightId, Schedule, is_same_flight }
@@ -50,9 +51,20 @@ spec fn differ_only_in_picks(before: Plan, after: Plan) -> Bool {
     and have_same_bags(before.groups, after.groups)
 }
 
-// Puts each group of a plan that has no picks back on its flights. Space goes first to bags that
-// have a closed flight, then to the earlier last pick, and then by the order of bags.csv. Returns
-// the reason for each group that comes off any flight.
+// Returns the groups that have picks, in the order that they're given space: first bags that have a
+// closed flight, then by the earlier last pick, and then by the order of bags.csv.
+fn in_turn(plan: Plan, picks: [Picks], passengers: [Passenger], now: Moment) -> List<Size> {
+  booked = List.filled_by(picks.size, at => Size(at)).filter(at => not picks[at].legs.is_empty())
+  booked.sorted_by(at => {
+    group = plan.groups[at]
+    last_pick = picks[at].picked_at[picks[at].picked_at.size - 1]
+    row = passengers[group.passenger].first_row_of(group.tags)
+    (not picks[at].has_left(plan.schedule, now), last_pick, row)
+  })
+}
+
+// Puts each group of a plan that has no picks back on its flights. Returns the reason for each
+// group that comes off any flight.
 pub fn rebook(
   edit plan: Plan,
   picks: [Picks],
@@ -64,16 +76,8 @@ pub fn rebook(
   claim differ_only_in_picks(old plan, plan)
   claim every at, group in plan.groups { is_start_of(picks[at], group) }
 
-  booked = List.filled_by(picks.size, at => at).filter(at => not picks[at].legs.is_empty())
-  in_turn = booked.sorted_by(at => {
-    group = plan.groups[at]
-    last_pick = picks[at].picked_at[picks[at].picked_at.size - 1]
-    row = passengers[group.passenger].first_row_of(group.tags)
-    (not picks[at].has_left(plan.schedule, now), last_pick, row)
-  })
-
   var refusals = Map<Size, Refusal>()
-  for at in in_turn {
+  for at in in_turn(plan, picks, passengers, now) {
     put_back(edit plan, at, picks[at], now) catch refusal { refusals[at] = refusal }
   }
 
@@ -101,4 +105,41 @@ fn put_back(edit plan: Plan, at: Size, picks: Picks, now: Moment) {
   last = picks.legs[kept..].last() else return
   if plan.schedule.flights[last].to != plan.groups[at].destination { fail Refusal.ends_elsewhere }
   plan.extend(at, picks.legs[kept..], picks.picked_at[kept..])
+}
+
+// Brings a canceled flight back, and books the bags that it lost on the routes that they had.
+// Returns the groups that are put back.
+pub fn reinstate(
+  edit plan: Plan,
+  id: FlightId,
+  passengers: [Passenger],
+  now: Moment,
+) -> List<Size> {
+  ids = plan.schedule.ids_by_key()
+  picks = plan.groups.map(group => {
+    legs = lost_route(plan, group, id, ids) else []
+    Picks { legs, picked_at: legs.map(_ => now) }
+  })
+
+  plan.reinstate(id)
+  var booked = List<Size>()
+  for at in in_turn(plan, picks, passengers, now) {
+    // It's a new pick, so bags whose route would now break a rule stay in the queue.
+    plan.book(at, picks[at].legs[plan.groups[at].legs.size..], now) catch _ { continue }
+    booked.push(at)
+  }
+
+  booked
+}
+
+// Returns the whole route that this flight's cancellation took from all of a group's bags. An edit
+// to the files may have put others with them since, or removed one of the flights.
+fn lost_route(plan: Plan, group: Group, id: FlightId, ids: Map<Text, FlightId>) -> List<FlightId>? {
+  canceled = plan.schedule.flights[id].key
+  keys = try plan.lost_routes.get((canceled, group.tags[0]))
+  if group.tags.any(tag => plan.lost_routes.get((canceled, tag)) != keys) { return none }
+
+  var legs = List<FlightId>()
+  for key in keys { legs.push(try ids.get(key)) }
+  if legs.first_items(group.legs.size) == group.legs { legs } else { none }
 }
