@@ -7,3 +7,5 @@ limits src/main.stet
   may run nothing
   // It takes pick times on trust, and needn't end at the destination. A new pick has to use `book`.
   only src/rebooking may use src/plan.Plan.extend
+  // It takes the routes on trust. In a run, only a cancellation records one.
+  only src/saved may use src/plan.Plan.restore_lost_routes

@@ -375,6 +375,8 @@ pub fn Plan.reinstate(edit self, id: FlightId) {
   @lost_routes.retain(((flight, _), _) => flight != key)
 }
 
+pub fn Plan.restore_lost_routes(edit self, take routes: LostRoutes) { @lost_routes = routes }
+
 fn Plan.cut_route(edit self, at: Size, kept: Size) {
   require at < @groups.size, kept <= @groups[at].legs.size
 

@@ -2,7 +2,7 @@
 // it's restored by taking her steps again, under Plan's own rules.
 import json
 import ./passengers { Passenger, has_no_tag_twice }
-import ./plan { Group, Plan }
+import ./plan { Group, LostRoutes, Plan }
 import ./rebooking { Picks }
 import ./schedule { AirportId, Delay, Flight, Schedule, Update }
 import ./sheet { BadInput }
@@ -22,6 +22,9 @@ data SavedGroup {
 data SavedDelay { departs: Text, arrives: Text, minutes: Delay }
 data SavedSpace { listed: Size, spare: Size }
 
+// The flights that a bag was on, until one was canceled.
+data SavedLostRoute { canceled: Text, tag: Text, flights: List<Text> }
+
 // A run with --at is practice, and a plan is of the same kind as the run that began it.
 pub type Kind = real | practice
 
@@ -32,6 +35,7 @@ data SavedPlan {
   kind: Kind? = none,  // none in a plan from before this was saved, until a real run saves it
   delays: Map<Text, SavedDelay> = Map(),  // by the flights' keys
   spaces: Map<Text, SavedSpace> = Map(),
+  lost_routes: List<SavedLostRoute> = [],
 }
 
 SavedPlan is json.Json { is_saved = true }
@@ -67,6 +71,9 @@ pub fn encode(plan: Plan, kind: Kind? = none) -> Text {
     kind,
     delays,
     spaces,
+    lost_routes: plan.lost_routes.map(((canceled, tag), flights) => {
+      SavedLostRoute { canceled, tag, flights }
+    }),
   })
 }
 
@@ -126,6 +133,9 @@ pub fn restore(
   restored.rebook(routes, passengers, now)
   restored.note_queue_changes(routes, passengers)
   for passenger in passengers { restored.gather(passenger, work) }
+
+  // This comes last, since a split or a join forgets them.
+  restored.plan.restore_lost_routes(saved.lost_routes_for(passengers))
   restored
 }
 
@@ -180,11 +190,23 @@ fn SavedSpace.reason_to_drop(self, row: Flight?) -> Text? {
   if flight.listed.spare == @listed { none } else { "its spare has changed in flights.csv" }
 }
 
+// Leaves out the bags that have left bags.csv.
+fn SavedPlan.lost_routes_for(self, passengers: [Passenger]) -> LostRoutes {
+  listed = all_tags(passengers)
+  Map.of(@lost_routes.filter(lost => listed.has(lost.tag)), lost => {
+    ((copy lost.canceled, copy lost.tag), copy lost.flights)
+  })
+}
+
+fn all_tags(passengers: [Passenger]) -> Set<Text> {
+  Set.of(passengers.flat_map(passenger => copy passenger.tags))
+}
+
 // What had been done with a bag. `group` and `owner` are positions in the saved plan.
 data Work { group: Size, owner: Size, picks: Picks, is_deferred: Bool, was_waiting: Bool }
 
 fn Restored.note_removed(edit self, work: Map<Text, Work>, passengers: [Passenger]) {
-  listed = Set.of(passengers.flat_map(passenger => copy passenger.tags))
+  listed = all_tags(passengers)
   for tag, _ in work {
     if not listed.has(tag) {
       @changes.push("{tag} has left bags.csv, so it's on no loading list.")

@@ -187,6 +187,61 @@ test "a new passenger or a new spelling disturbs nothing, and a removed bag is r
   expect restored.plan.load(flight("LH1")) == 1
 }
 
+// Ada's bags were on LH1 BA1, and Bo's are on LH4.
+fn with_ba1_canceled() -> Text {
+  var plan = worked_on()
+  plan.cancel(flight("BA1"), at("12:00"))
+  encode(plan)
+}
+
+const ba1_row = "BA1,LHR,JFK,2027-01-07 19:40,2027-01-07 22:40,3\n"
+const lh1_row = "LH1,FRA,LHR,2027-01-07 18:00,2027-01-07 18:40,3\n"
+
+// Starts on the edited files, reinstates BA1, and returns the tags that go back.
+fn put_back_after_edit(source: Str, before: Str, after: Str) -> List<Text> {
+  var plan = restore_edited(source, before, after, "13:00").plan
+  stranded = passengers.read(world.bags_csv.replace(before, after), plan.schedule, plan.hub)
+  id = plan.schedule.ids_by_key()["2027-01-07-LHR-BA1"]
+  put_back = rebooking.reinstate(edit plan, id, stranded, at("13:00"))
+  put_back.flat_map(group => copy plan.groups[group].tags)
+}
+
+test "bags go back after a restart, even if some of them have left bags.csv" {
+  (before, after) = each(("nothing", ""), ("Ada", "Ada King"), ("A2,AAA,Ada", "A2,EEE,Ed"))
+  expect put_back_after_edit(with_ba1_canceled(), before, after) == ["A1", "A2"]
+  expect put_back_after_edit(with_ba1_canceled(), "A1,AAA,Ada,JFK\n", "") == ["A2"]
+}
+
+test "they don't if an edit has broken their route, or given their passenger another bag" {
+  (before, after): (Str, Str) = each(
+    ("18:40", "18:41"),
+    ("18:40,3", "18:40,1"),
+    (lh1_row, ""),
+    ("Ada,JFK", "Ada,LHR"),
+    ("A1,A", "A3,AAA,Ada,JFK\nA1,A"),
+    ("B1,", "A3,AAA,Ada,JFK\nB1,"),
+  )
+  expect put_back_after_edit(with_ba1_canceled(), before, after) == []
+}
+
+test "a lost route outlasts a run without one of its flights, but not one without its bags" {
+  without_flight = restore_edited(with_ba1_canceled(), each(lh1_row, ba1_row), "", "13:00")
+  expect without_flight.changes == []
+  expect put_back_after_edit(encode(without_flight.plan), "nothing", "") == ["A1", "A2"]
+
+  without_bags =
+    restore_edited(with_ba1_canceled(), "A1,AAA,Ada,JFK\nA2,AAA,Ada,JFK\n", "", "13:00")
+  expect put_back_after_edit(encode(without_bags.plan), "nothing", "") == []
+}
+
+test "bags that were split before the cancellation go back after a restart too" {
+  var plan = new_plan()
+  plan.split(ada, ["A2"])
+  for part in [ada, 4] { plan.book(part, route("LH1 BA1"), at("12:00")) }
+  plan.cancel(flight("BA1"), at("12:00"))
+  expect put_back_after_edit(encode(plan), "nothing", "") == ["A1", "A2"]
+}
+
 const lh4_row = "LH4,FRA,JFK,2027-01-08 10:00,2027-01-08 12:40,5"
 
 // LH4 leaves an hour late and lands on time, with space for 7.
