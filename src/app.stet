@@ -6,6 +6,7 @@ import ./plan { Group, Plan, Refusal }
 import ./preview { Preview, is_carried_out }
 import ./prompt { Field, Prompt, read_update }
 import ./queue { Entry }
+import ./rebooking
 import ./schedule { FlightId }
 import ./wording
 
@@ -362,29 +363,43 @@ pub fn App.cancel(edit self, id: FlightId, now: Moment) {
   @plan.cancel(id, now)
   @canceling = none
 
-  room = @plan.room()
-  var lightened = List<FlightId>()
-  for other: FlightId, _ in @plan.schedule.flights {
-    if room[Int(other)] > room_before[Int(other)] { lightened.push(other) }
-  }
-
+  lightened = @with_more_room(@plan.room(), than: room_before)
   @report("Canceled {@plan.schedule.flights[id].number}. {@effects(returned, lightened)}", now)
 }
 
-// Says which other flights lose bags too, since their lists may already have gone out.
-fn App.effects(self, returned: Int, lightened: [FlightId]) -> Text {
-  var text = "{wording.bags(returned)} returned to the queue."
-  if not lightened.is_empty() {
-    text.add(" That also changes the load on {wording.numbers(@plan.schedule, lightened)}.")
+// A flight has no room while it's canceled, so the one that's canceled or reinstated isn't
+// returned.
+fn App.with_more_room(self, room: [Int], than: [Int]) -> List<FlightId> {
+  var found = List<FlightId>()
+  for id: FlightId, _ in @plan.schedule.flights {
+    if room[Int(id)] > than[Int(id)] { found.push(id) }
   }
 
-  text
+  found
+}
+
+fn App.effects(self, returned: Int, lightened: [FlightId]) -> Text {
+  "{wording.bags(returned)} returned to the queue.{@also_changes(lightened)}"
+}
+
+// Says which other flights lose or gain bags too, since their lists may already have gone out.
+fn App.also_changes(self, others: [FlightId]) -> Text {
+  if others.is_empty() { return "" }
+  " That also changes the load on {wording.numbers(@plan.schedule, others)}."
 }
 
 pub fn App.reinstate(edit self, id: FlightId, now: Moment) {
   @tick(now)
-  @plan.reinstate(id)
-  @report("Reinstated {@plan.schedule.flights[id].number}, with no bags on it.", now)
+  room_before = @plan.room()
+  put_back = rebooking.reinstate(edit @plan, id, @passengers, now)
+  number = @plan.schedule.flights[id].number
+  if put_back.is_empty() {
+    return @report("Reinstated {number}, with no bags on it.", now)
+  }
+
+  bags = wording.bags(put_back.sum(at => @plan.groups[at].tags.size))
+  fuller = @with_more_room(room_before, than: @plan.room())
+  @report("Reinstated {number}. {bags} put back.{@also_changes(fuller)}", now)
 }
 
 pub fn App.begin_update(edit self, id: FlightId, field: Field) {

@@ -118,7 +118,9 @@ test "a canceled flight returns its bags to the queue, once the agent confirms i
   expect screen.contains("- LH1 FRA → LHR Thu 07 Jan 18:00 0 3 canceled")
   expect screen.contains("2 bags returned to the queue. That also changes the load on BA1.")
   expect desk.press("\t").contains("21h15 Ada 2 JFK Fri 12:40 direct")
-  expect desk.press("\t\t{down}r\t").contains("5h15 Ada 2 JFK Thu 22:40 1 stop")
+  expect desk.press("\t\t{down}r").contains("5h15 LH1 FRA → LHR Thu 07 Jan 18:00 2 3")
+  expect desk.press("\t\t").contains("5h15 Ada 2 JFK Thu 22:40 LH1 BA1")
+  expect desk.press("u\t\t").contains("5h15 Ada 2 JFK Thu 22:40 1 stop")
 }
 
 test "canceling a later flight leaves bags on the one that has closed" {
