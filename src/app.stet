@@ -61,8 +61,8 @@ pub type App {
   pub save_problem: Text? = none,
   queued_at: Moment,
   replaced_at: Map<Offer, Moment> = Map(),  // for offers in the queue that the clock put there
-  // A tag from the last pick. A group's position wouldn't do, since a join can change it.
-  last_picked: Text? = none,
+  // A tag from each group in the last pick. Positions wouldn't do, since a join can change them.
+  last_picked: Set<Text> = Set(),
 }
   // The queue never lags behind the plan.
   claim every method {
@@ -268,7 +268,7 @@ pub fn App.pick(edit self, choice: Choice, now: Moment) {
   @tick(now)
   @plan.book(entry.group, route.legs, now) catch refusal { return @warn(refusal.message) }
   group = @plan.groups[entry.group]
-  @last_picked = group.tags[0]
+  @last_picked = Set.of([group.tags[0]])
   flights = wording.numbers(@plan.schedule, route.legs)
   @report("Booked {wording.bags(group.tags.size)} for {@owner(group).name} on {flights}.", now)
 }
@@ -285,14 +285,33 @@ spec fn has_booked(before: App, choice: Choice, now: Moment, after: Plan) -> Boo
 }
 
 pub fn App.undo_pick(edit self, now: Moment) {
-  picked = @plan.groups.find_where(group => {
-    @last_picked is some(tag) and group.tags.has(tag) and not @plan.is_waiting(group)
-  })
+  var picked = List<Size>()
+  for at, group in @plan.groups {
+    if group.tags.any(tag => @last_picked.has(tag)) and not @plan.is_waiting(group) {
+      picked.push(at)
+    }
+  }
 
-  @take_back(
-    picked else return @warn("There's no pick to undo. Earlier ones are under Booked."),
-    now,
-  )
+  match picked {
+    [] => @warn("There's no pick to undo. Earlier ones are under Booked.")
+    [at] => @take_back(at, now)
+    else => @take_back_several(picked, now)
+  }
+}
+
+// Bags whose flights have all closed stay booked.
+fn App.take_back_several(edit self, groups: [Size], now: Moment) {
+  @tick(now)
+  var returned = List<Size>()
+  for at in groups {
+    @plan.take_back(at, now) catch _ { continue }
+    returned.push(at)
+  }
+
+  first = returned.first() else return @warn(Refusal.loaded.message)
+  bags = wording.bags(returned.sum(at => @plan.groups[at].tags.size))
+  @report("Returned {bags} to the queue.", now)
+  @select_group(first)
 }
 
 pub fn App.take_back(edit self, at: Size, now: Moment) {
@@ -397,6 +416,7 @@ pub fn App.reinstate(edit self, id: FlightId, now: Moment) {
     return @report("Reinstated {number}, with no bags on it.", now)
   }
 
+  @last_picked = Set.of(put_back.map(at => copy @plan.groups[at].tags[0]))
   bags = wording.bags(put_back.sum(at => @plan.groups[at].tags.size))
   fuller = @with_more_room(room_before, than: @plan.room())
   @report("Reinstated {number}. {bags} put back.{@also_changes(fuller)}", now)

@@ -208,3 +208,49 @@ test "the clock's new offer stays unread through an update that gives its flight
   app.pick(:earliest, now)
   expect app.notice.text == "That offer has just changed. Check it, and pick again."
 }
+
+// LH1 is canceled with one of Ada's bags on the way to BA1, and one to BA2. Cy is picked last.
+fn with_lh1_canceled() -> App {
+  var plan = world.new_plan()
+  plan.split(ada, ["A2"])
+  plan.book(ada, route("LH1 BA1"), at("12:00"))
+  plan.book(4, route("LH1 BA2"), at("12:00"))
+  plan.cancel(world.flight("LH1"), at("12:00"))
+  var app = App.new(plan, world.stranded(), at("12:00"))
+  app.pick(:earliest, at("12:00"))
+  app
+}
+
+test "undo takes back all that a reinstatement put back, and no earlier pick" {
+  var app = with_lh1_canceled()
+  before = copy app.plan.groups
+  app.reinstate(world.flight("LH1"), at("12:00"))
+  app.undo_pick(at("12:00"))
+  expect app.notice.text == "Returned 2 bags to the queue." and app.plan.groups == before
+  expect app.plan.canceled.is_empty() and app.selected_entry()?.group == ada
+  app.undo_pick(at("12:00"))
+  expect app.notice.is_warning and app.plan.groups == before
+}
+
+test "undo leaves bags that were put back once their flights have all closed" {
+  var app = with_lh1_canceled()
+  app.reinstate(world.flight("LH1"), at("12:00"))
+  app.undo_pick(at("23:00"))
+  expect app.notice.text == "Returned 1 bag to the queue."
+  expect app.plan.groups[ada].legs == route("LH1 BA1") and app.plan.groups[4].legs == route("LH1")
+  app.undo_pick(at("23:00"))
+  expect app.notice.text == Refusal.loaded.message
+
+  var later = with_lh1_canceled()
+  later.reinstate(world.flight("LH1"), at("12:00"))
+  later.undo_pick(at("12:00") + 48h)
+  expect later.notice == Notice { text: Refusal.loaded.message, is_warning: true }
+}
+
+test "a reinstatement that puts no bags back leaves the last pick to be undone" {
+  var app = with_lh1_canceled()
+  app.cancel(world.flight("LH4"), at("12:00"))
+  app.reinstate(world.flight("LH4"), at("12:00"))
+  app.undo_pick(at("12:00"))
+  expect app.notice.text == "Returned 1 bag for Cy to the queue at FRA."
+}
