@@ -143,6 +143,16 @@ desk.press(f"\t\t/{busiest}\rcy", f"Canceled {busiest}. {load[busiest]} bags ret
 desk.quit()
 assert audit() == {tag: route for tag, route in routes.items() if busiest not in route}
 
+# The next run reinstates it, which puts all of its bags back. The one after cancels it for good.
+desk = open_desk()
+desk.press(f"\t\t/{busiest}\rr", f"Reinstated {busiest}. {load[busiest]} bags put back.")
+desk.quit()
+assert audit() == routes
+
+desk = open_desk()
+desk.press(f"\t\t/{busiest}\rcy", f"Canceled {busiest}. {load[busiest]} bags returned")
+desk.quit()
+
 # Then every flight's space is halved. She quits at the report once, and then accepts it.
 before = written()
 flights = {number: flight._replace(spare=flight.spare // 2) for number, flight in flights.items()}
