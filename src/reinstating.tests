@@ -184,15 +184,18 @@ fn Shift.check(self) {
 }
 
 test "r puts back just the bags that it should, with or without a restart" (steps: Steps) {
-  // Three bags fill LH1, and two fill QR1.
+  // Three bags fill LH1, and two of Di's fill QR1, one by one.
   now = world.at("12:00")
   var plan = world.new_plan()
-  for (passenger, tag) in [(world.bo, "B1"), (world.di, "D1")] { plan.split(passenger, [tag]) }
+  for (passenger, tag) in [(world.bo, "B1"), (world.di, "D1"), (world.di, "D2")] {
+    plan.split(passenger, [tag])
+  }
+
   picks: [(Size, Str)] = [
     (world.ada, "LH1 BA1"),
     (world.bo, "LH1 BA1"),
-    (world.cy, "QR1 QR2"),
     (5, "QR1 QR2"),
+    (6, "QR1 QR2"),
   ]
   for (group, route) in picks { plan.book(group, world.route(route), now) }
 
