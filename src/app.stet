@@ -6,7 +6,7 @@ import ./plan { Group, Plan, Refusal }
 import ./preview { Preview, is_carried_out }
 import ./prompt { Field, Prompt, read_update }
 import ./queue { Entry }
-import ./rebooking
+import ./rebooking { is_reinstated }
 import ./schedule { FlightId }
 import ./wording
 
@@ -408,6 +408,8 @@ fn App.also_changes(self, others: [FlightId]) -> Text {
 }
 
 pub fn App.reinstate(edit self, id: FlightId, now: Moment) {
+  claim is_reinstated(old @plan, @plan, id, now)
+
   @tick(now)
   room_before = @plan.room()
   put_back = rebooking.reinstate(edit @plan, id, @passengers, now)

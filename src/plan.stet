@@ -1,6 +1,8 @@
 // Which bags go on which flights. Every change to that is made here, under the claims on Plan.
 import ./passengers { Passenger, has_no_tag_twice }
-import ./schedule { AirportId, FlightId, Schedule, is_in_time, is_workable, leaves_after_landing }
+import ./schedule {
+  AirportId, FlightId, Schedule, are_keys_of, is_in_time, is_workable, leaves_after_landing,
+}
 
 // Bags of one passenger that travel together.
 pub data Group {
@@ -55,6 +57,11 @@ pub type Plan {
   // Nothing else cancels a flight or brings one back.
   claim every method except [cancel, reinstate] { identical(@canceled, old @canceled) }
   claim every method { @canceled_unlisted == old @canceled_unlisted }
+
+  // Nothing else remembers or forgets a route, so a take-back or a deferral doesn't.
+  claim every method except [cancel, reinstate, book, split, join, restore_lost_routes] {
+    identical(@lost_routes, old @lost_routes)
+  }
 
   // Only a split or a join changes which bags travel together.
   claim every method except [split, join] {
@@ -145,6 +152,7 @@ pub fn Plan.new(
   proved require has_no_tag_twice(passengers)
   claim identical(result.schedule, Frozen.of(schedule)) and result.hub == hub
   claim result.canceled.is_empty() and result.canceled_unlisted == canceled_unlisted
+  claim result.lost_routes.is_empty()
 
   // Each passenger starts with all of her bags in one group, which is hers and has her destination.
   claim result.groups.size == passengers.size
@@ -165,11 +173,13 @@ pub fn Plan.new(
   Plan { schedule: Frozen.of(schedule), hub, groups, canceled_unlisted }
 }
 
-// Returns a plan for another schedule, with the same groups but no picks or cancellations.
+// Returns a plan for another schedule, with the same groups and lost routes, but no picks or
+// cancellations.
 pub fn Plan.start_over(self, take schedule: Schedule) -> Plan {
   claim identical(result.schedule, Frozen.of(schedule)) and result.hub == @hub
   claim result.canceled.is_empty() and result.canceled_unlisted == @canceled_unlisted
   claim have_same_bags(@groups, result.groups)
+  claim identical(result.lost_routes, @lost_routes)
   claim every group in result.groups { group.legs.is_empty() }
 
   Plan {
@@ -217,6 +227,11 @@ pub fn Plan.book(edit self, at: Size, route: [FlightId], now: Moment) {
   }
 
   claim if succeeds { not @is_waiting(@groups[at]) }
+  claim if succeeds { not @groups[at].is_deferred }
+  claim every id: FlightId { free_space(self, id) <= free_space(old self, id) }
+  claim if succeeds {
+    has_forgotten(old @lost_routes, @lost_routes, @groups[at].tags)
+  }
 
   // The bags can be handled onto the first flight in the time that's left.
   claim if succeeds {
@@ -236,7 +251,16 @@ pub fn Plan.book(edit self, at: Size, route: [FlightId], now: Moment) {
 }
 
 fn forget(edit routes: LostRoutes, tags: [Text]) {
+  claim has_forgotten(old routes, routes, tags)
+
   routes.retain(((_, tag), _) => not tags.has(tag))
+}
+
+// These bags have no lost routes, and all others have the ones that they had.
+spec fn has_forgotten(before: LostRoutes, after: LostRoutes, tags: [Text]) -> Bool {
+  every flight: Text, tag: Text {
+    after.get((flight, tag)) == if tags.has(tag) { none } else { before.get((flight, tag)) }
+  }
 }
 
 // The group is waiting, and these flights can take this many of its bags on to their destination,
@@ -323,6 +347,18 @@ pub fn Plan.cancel(edit self, id: FlightId, now: Moment) {
     if group.legs.has(id) { @is_waiting(@groups[at]) or passes_destination(self, group) }
   }
 
+  // Each of those is remembered with the whole route that it had, and nothing else is.
+  claim every at, group in old @groups {
+    if group.legs.has(id) and @is_waiting(@groups[at]) { has_lost(self, group, id, group.legs) }
+  }
+
+  claim every flight: Text, tag: Text {
+    @lost_routes.get((flight, tag)) == (old @lost_routes).get((flight, tag))
+      or (@schedule.flights.get(Int(id))?.key == flight and any at, group in old @groups {
+        group.tags.has(tag) and group.legs.has(id) and @is_waiting(@groups[at])
+      })
+  }
+
   for at in 0..@groups.size {
     invariant every done in 0..at {
       is_after_cancel(@schedule, (old @groups)[done], @groups[done], id, now)
@@ -330,6 +366,25 @@ pub fn Plan.cancel(edit self, id: FlightId, now: Moment) {
 
     invariant every left in at..@groups.size { @groups[left] == (old @groups)[left] }
     invariant every done in 0..at { not @groups[done].legs.has(id) }
+    invariant every done in 0..at {
+      group = (old @groups)[done]
+      if group.legs.has(id) and @is_waiting(@groups[done]) { has_lost(self, group, id, group.legs) }
+    }
+
+    invariant every flight: Text, tag: Text {
+      @lost_routes.get((flight, tag)) == (old @lost_routes).get((flight, tag))
+        or (@schedule.flights.get(Int(id))?.key == flight and any done in 0..at {
+          group = (old @groups)[done]
+          group.tags.has(tag) and group.legs.has(id) and @is_waiting(@groups[done])
+        })
+    }
+
+    // No bag is in two groups, so no route that's remembered here replaces an earlier group's.
+    prove every done in 0..at {
+      every tag in @groups[done].tags { not @groups[at].tags.has(tag) }
+    } by {
+      is_in_one_group(@groups, tag, done, at)
+    }
 
     position = @groups[at].legs.find(id) else continue
     first_open = @groups[at].legs[..position].find_where(leg => @schedule.is_open(leg, now))
@@ -344,7 +399,33 @@ pub fn Plan.cancel(edit self, id: FlightId, now: Moment) {
 }
 
 fn remember(edit routes: LostRoutes, canceled: Text, tags: [Text], route: [Text]) {
+  claim every flight: Text, tag: Text {
+    if flight == canceled and tags.has(tag) {
+      routes.get((flight, tag)) == route
+    } else {
+      routes.get((flight, tag)) == (old routes).get((flight, tag))
+    }
+  }
+
   for tag in tags { routes[(canceled, tag)] = route }
+}
+
+proof fn is_in_one_group(groups: [Group], tag: Text, earlier: Int, later: Int) {
+  require 0 <= earlier < later < groups.size
+  require groups.sum(group => group.tags.count(each => each == tag)) <= 1
+  claim not (groups[earlier].tags.has(tag) and groups[later].tags.has(tag))
+
+  sum_without(groups, later, group => group.tags.count(each => each == tag))
+  sum_without(groups.without(later), earlier, group => group.tags.count(each => each == tag))
+}
+
+// The plan remembers that this flight's cancellation took this route from each of a group's bags.
+pub spec fn has_lost(plan: Plan, group: Group, id: FlightId, legs: [FlightId]) -> Bool {
+  canceled = plan.schedule.flights.get(Int(id)) else return false
+  every tag in group.tags {
+    plan.lost_routes.get((canceled.key, tag)) is some(keys)
+      and are_keys_of(plan.schedule, legs, keys)
+  }
 }
 
 spec fn is_after_cancel(
@@ -363,12 +444,19 @@ spec fn is_after_cancel(
 
 // Lets a flight that was canceled by mistake be picked again.
 pub fn Plan.reinstate(edit self, id: FlightId) {
-  // This flight comes back, and no other. No bags move, so it comes back empty.
+  // This flight comes back, and no other. No bags move here: rebooking.reinstate books them.
   claim every other: FlightId {
     @canceled.has(other) == (other != id and (old @canceled).has(other))
   }
 
   claim @groups == old @groups
+
+  // This cancellation is forgotten, so that only the next one counts.
+  claim every flight: Text, tag: Text {
+    is_this_flight = flight == @schedule.flights[id].key
+    @lost_routes.get((flight, tag))
+      == if is_this_flight { none } else { (old @lost_routes).get((flight, tag)) }
+  }
 
   _ = @canceled.swap_remove(id)
   key = @schedule.flights[id].key
@@ -412,6 +500,8 @@ pub fn Plan.split(edit self, at: Size, chosen: [Text]) {
       and Group { ..added, tags: before.tags } == before
   }
 
+  claim if succeeds { has_forgotten(old @lost_routes, @lost_routes, before.tags) }
+
   group = copy @groups[at]
   if not @is_waiting(group) { fail Refusal.already_booked }
   moved = group.tags.filter(tag => chosen.has(tag))
@@ -448,6 +538,10 @@ pub fn Plan.join(edit self, at: Size) -> Size {
         and changes_only(before.without(gone), @groups, result)
         and is_union(before[result], before[gone], @groups[result])
     }
+  }
+
+  claim if succeeds {
+    has_forgotten(old @lost_routes, @lost_routes, @groups[result].tags)
   }
 
   if not @is_waiting(@groups[at]) { fail Refusal.already_booked }

@@ -242,15 +242,29 @@ pub fn is_flight_key(text: Str) -> Bool {
 }
 
 pub fn Schedule.keys(self, legs: [FlightId]) -> List<Text> {
+  claim are_keys_of(self, legs, result)
+
   legs.map(leg => copy @flights[leg].key)
+}
+
+pub spec fn are_keys_of(schedule: Schedule, legs: [FlightId], keys: [Text]) -> Bool {
+  keys.size == legs.size
+    and every at, leg in legs { schedule.flights.get(Int(leg))?.key == keys[at] }
 }
 
 pub fn Schedule.ids_by_key(self) -> Map<Text, FlightId> {
   claim every key, id in result { @flights.get(Int(id))?.key == key }
+  claim are_ids_of(self, result)
 
   var ids = Map<Text, FlightId>()
   for id: FlightId, flight in @flights { ids[flight.key] = id }
   ids
+}
+
+pub spec fn are_ids_of(schedule: Schedule, ids: Map<Text, FlightId>) -> Bool {
+  every key: Text, id: FlightId {
+    (ids.get(key) == id) == (schedule.flights.get(Int(id))?.key == key)
+  }
 }
 
 // Returns the id in this schedule of each flight in an earlier one, which has no others.
