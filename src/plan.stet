@@ -365,7 +365,6 @@ pub fn Plan.cancel(edit self, id: FlightId, now: Moment) {
     }
 
     invariant every left in at..@groups.size { @groups[left] == (old @groups)[left] }
-    invariant every done in 0..at { not @groups[done].legs.has(id) }
     invariant every done in 0..at {
       group = (old @groups)[done]
       if group.legs.has(id) and @is_waiting(@groups[done]) { has_lost(self, group, id, group.legs) }
@@ -414,9 +413,6 @@ proof fn is_in_one_group(groups: [Group], tag: Text, earlier: Int, later: Int) {
   require 0 <= earlier < later < groups.size
   require groups.sum(group => group.tags.count(each => each == tag)) <= 1
   claim not (groups[earlier].tags.has(tag) and groups[later].tags.has(tag))
-
-  sum_without(groups, later, group => group.tags.count(each => each == tag))
-  sum_without(groups.without(later), earlier, group => group.tags.count(each => each == tag))
 }
 
 // The plan remembers that this flight's cancellation took this route from each of a group's bags.

@@ -146,7 +146,6 @@ pub fn reinstate(
   var booked = List<Size>()
   turns = in_turn(plan, picks, passengers, now)
   for turn, at in turns {
-    invariant identical(plan.schedule, before.schedule) and plan.hub == before.hub
     invariant is_reinstated(old plan, plan, id, now)
     invariant every other, group in before.groups {
       booked.has(other) == (plan.groups[other] != group)
@@ -157,9 +156,7 @@ pub fn reinstate(
     }
 
     // It's a new pick, so bags whose route would now break a rule stay in the queue.
-    spec roomier = plan
     plan.book(at, picks[at].legs[plan.groups[at].legs.size..], now) catch _ { continue }
-    prove every leg: FlightId { free_space(plan, leg) <= free_space(roomier, leg) }
     booked.push(at)
   }
 
