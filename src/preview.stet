@@ -2,7 +2,7 @@
 import ./passengers { Passenger }
 import ./plan { Plan }
 import ./queue
-import ./rebooking { only_comes_off }
+import ./rebooking { keeps_lost_routes, only_comes_off }
 import ./schedule { AirportId, FlightId, Update, has_update_alone }
 
 // A group's bags come off these flights, and get only as far as `place`.
@@ -55,6 +55,7 @@ pub spec fn is_carried_out(preview: Preview, before: Plan, after: Plan) -> Bool 
   has_update_alone(before.schedule, flight.key, preview.update, after.schedule)
     and only_comes_off(before, after)
     and are_losses(preview.losses, before, after)
+    and keeps_lost_routes(before, after)
 }
 
 // Each group that loses a flight is named, with just the flights that it loses, and no other is.

@@ -16,9 +16,7 @@ pub fn Picks.has_left(self, schedule: Schedule, now: Moment) -> Bool {
 pub fn move_to(schedule: Schedule, plan: Plan, passengers: [Passenger], now: Moment) -> Plan {
   claim identical(result.schedule, Frozen.of(schedule)) and result.hub == plan.hub
   claim only_comes_off(plan, result)
-  claim every flight: Text, tag: Text {
-    result.lost_routes.get((flight, tag)) == plan.lost_routes.get((flight, tag))
-  }
+  claim keeps_lost_routes(plan, result)
 
   ids = schedule.ids_for(plan.schedule)
   var moved = plan.start_over(schedule)
@@ -40,6 +38,12 @@ pub spec fn only_comes_off(before: Plan, after: Plan) -> Bool {
       was.legs.get(position) is some(had)
         and is_same_flight(before.schedule, had, after.schedule, leg)
     }
+  }
+}
+
+pub spec fn keeps_lost_routes(before: Plan, after: Plan) -> Bool {
+  every flight: Text, tag: Text {
+    after.lost_routes.get((flight, tag)) == before.lost_routes.get((flight, tag))
   }
 }
 
