@@ -32,6 +32,10 @@ each its own, and `0` removes it. `Enter` previews a delay or new space, with wh
 off and who could arrive sooner, and only `y` applies it. The flight is then marked "updated".
 flights.csv is never written. If you change that row's times or spare later, the file wins.
 
+`r` puts back the bags that the flight's cancellation returned to the queue, each on the whole route
+that it had, unless you've booked, split or joined them since. That's a pick made as you press it:
+bags stay in the queue if their route has closed, filled up or broken, and `u` in the queue undoes it.
+
 Each change is saved at once in the folder's `rerouted/`, and `rerouted/lists/` has an up-to-date
 loading list for each departure that has been given bags. The next run carries on from there. To
 enter more bags or flights, quit, edit the files and start again: it reports which picks and updates
@@ -71,8 +75,14 @@ The proofs are about calls that finish. They don't rule out a crash.
 - A cancellation cancels that flight alone. Its bags keep only the earlier flights that have closed.
   A take-back keeps only closed flights too, and is refused only if all have closed. Either way the
   bags are back in the queue, unless their route had already passed through their destination.
-- A reinstatement brings back that flight alone, and empty. None of these steps touches any other
-  bags.
+- A cancellation remembers the whole route of each bag that it returns to the queue, and of no
+  other. That's kept through a deferral, a take-back or an update, and forgotten when the bag is
+  booked, split or joined, or the flight is reinstated. Keeping it through a restart is only tested.
+- A reinstatement brings back that flight alone. Any bags that it moves get exactly the route that's
+  remembered for them and that flight, as picked at that moment, and are no longer deferred. Bags
+  that travel together, all lost one route and are still on the start of it are left only if the
+  rest can't be booked beside those that went back. Who goes first is only tested.
+- None of those steps touches any other bags.
 - An update gives its flight the previewed delay or space, and changes no other flight's times or
   space. It takes off exactly the bags and flights in the preview that was open, books none, and
   keeps splits and deferrals. The preview's wording, and that it takes off no more than a start
@@ -105,6 +115,9 @@ The proofs are about calls that finish. They don't rule out a crash.
 - Reading a delay or new space as it's typed. That an update keeps the picks and cancellations that
   a start would, that its preview and notice say so, who could arrive sooner, and that a restart
   brings it back. src/updates.tests checks those on generated work.
+- The notice after `r`, who goes back when not all fit, and that a restart makes no difference to
+  it. src/reinstating.tests checks those on generated work, against a slow model. Undoing it, and
+  `r` after an edit to the files or on an older plan, are tested by examples.
 - Which updates a start drops, and that it reports them.
 - That practice and real work are kept apart.
 - The three seconds in which an offer that the clock has replaced can't be picked. That a preview
@@ -113,4 +126,5 @@ The proofs are about calls that finish. They don't rule out a crash.
   with lists that are blocked, deleted, out of date or for a flight that has left flights.csv.
 - That each key takes the right step, on the selected bags and at the current time.
 - The screen and the text of the lists. test/busy_day.py books 2,000 bags over 2,000 flights with
-  the built program, updates some, and checks the lists against the input on its own.
+  the built program, cancels, reinstates and updates some, and checks the lists against the input
+  on its own.
