@@ -48,7 +48,8 @@ delete `rerouted/` afterward.
 
 ## What's proved
 
-The proofs are about calls that finish. They don't rule out a crash.
+The proofs are about the plan in memory, and don't rule out a crash or a hang. The keys, the screen,
+saving the plan and rebuilding it at a start are only tested.
 
 **The files,** once they've been cut into rows and cells and accepted
 - The airports, flights and bags are just those in the rows, with the rows' handling times and spare
@@ -58,35 +59,39 @@ The proofs are about calls that finish. They don't rule out a crash.
   unless the row gives an offset, which is then used. So the rules below hold across midnight, time
   zones and clock changes. This leaves out the years 0 and 9999, and times finer than a millisecond.
 
-**Every plan,** whether it's new, restored or updated, by its own times and space
+**Every plan,** even after a restart or an update
 - Every route starts at the hub, and every connection allows that airport's handling time. So does
-  the time between a flight's recorded pick and its departure.
+  the time between picking a flight and its departure.
 - No flight is booked beyond its spare space, and a canceled flight carries nothing.
-- Each passenger's bags start as one group, with her destination. No step loses or doubles a bag, or
-  gives it another owner or destination.
 
-**The agent's steps**
-- A pick books the chosen offer or nothing, records its time, and ends at the bags' destination. A
-  route for waiting bags is refused by the plan only if it would break a rule. Before that, the
-  screen refuses an offer that has just changed.
-- Only a split or a join regroups bags. A split moves just the chosen bags, and a join merges two
-  groups that are one passenger's and have one route. A refused join says that she has no other bags
-  waiting there just if she has none.
+Those go by the flight times, pick times, space and cancellations that the plan holds. That a start
+restores these correctly, and that an update keeps the cancellations, are only tested.
+
+**The agent's steps,** within one run
+- In a new plan, each passenger's bags are one group, with her destination. No step loses or doubles
+  a bag, or gives it another owner or destination.
+- A pick books the chosen offer or nothing, records its time, and ends at the bags' destination.
+  The plan refuses a route only if it would break a rule. The screen also refuses an offer that has
+  just changed, which is only tested.
+- Bags stay together until the agent splits them, and apart until she joins them. A start can regroup
+  them too, which is only tested.
+- A split moves just the chosen bags, and a join merges two groups that are one passenger's and have
+  one route. A refused join says that the passenger has no other bags waiting there exactly when
+  that's true.
 - A cancellation cancels that flight alone. Its bags keep only the earlier flights that have closed.
   A take-back keeps only closed flights too, and is refused only if all have closed. Either way the
   bags are back in the queue, unless their route had already passed through their destination.
 - A cancellation remembers the whole route of each bag that it returns to the queue, and of no
   other. That's kept through a deferral, a take-back or an update, and forgotten when the bag is
-  booked, split or joined, or the flight is reinstated. Keeping it through a restart is only tested.
-- A reinstatement brings back that flight alone. Any bags that it moves get exactly the route that's
-  remembered for them and that flight, as picked at that moment, and are no longer deferred. Bags
-  that travel together, all lost one route and are still on the start of it are left only if the
-  rest can't be booked beside those that went back. Who goes first is only tested.
+  booked, split or joined, or the flight is reinstated.
+- A reinstatement brings back that flight alone. Any bags that it moves get exactly the route that
+  its cancellation took from them, as a new pick, and are no longer deferred.
+- If all of a group's bags lost one route to that cancellation, they go back unless it can't be
+  booked now, as when it has closed or others got the space. Who gets the space is only tested.
 - None of those steps touches any other bags.
-- An update gives its flight the previewed delay or space, and changes no other flight's times or
-  space. It takes off exactly the bags and flights in the preview that was open, books none, and
-  keeps splits and deferrals. The preview's wording, and that it takes off no more than a start
-  would, are only tested.
+- An update that's applied gives its flight the previewed delay or space, and changes no other
+  flight's times or space. It takes off exactly the bags and flights in its preview, books none, and
+  keeps splits and deferrals. That no bags come off needlessly is only tested.
 - Any change leaves the queue up to date and the plan marked as unsaved.
 
 **A start**
@@ -99,9 +104,10 @@ The proofs are about calls that finish. They don't rule out a crash.
   come last, and otherwise they're in order of when their best chance closes.
 - When the queue is made, every offer can be booked, and arrives and closes when it says. No route
   that could be booked arrives before the first offer, or has fewer transfers than the second. An
-  offer is missing only if there's no such route. A split is suggested just if a bag could arrive
-  sooner alone. A tick of the clock makes the queue again if any offer has closed.
-- The bags picked out for a loading list are exactly those booked on that flight, each once.
+  offer is missing only if there's no such route. A split is suggested exactly when a bag could
+  arrive sooner alone. A tick of the clock makes the queue again if any offer has closed.
+- The bags picked out for a loading list are exactly those booked on that flight, each once. The
+  list's text and its file are only tested.
 
 ## What's only tested
 
