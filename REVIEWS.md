@@ -87,3 +87,95 @@ The first five follow NOTES.md, but could hurt.
   `/` while finding, a 40 by 10 terminal, and 30 bags for one long name.
 - 5,000 bags over 10,000 flights. 500 picks took 4 s in all. A start, and a preview, update,
   cancellation or reinstatement of a flight with 500 passengers, each took under half a second.
+
+## 2027-01-08, second review, at b38b23d
+
+Five more bugs, all outside what's proved. Each was seen in the built program, on a pseudo-terminal.
+The code hasn't changed since the review above, so its findings stand. Cases use its files and its
+start unless they say otherwise, and dates are in January 2027.
+
+### Bugs, worst first
+
+**1. Correcting an airport's time zone can bring a canceled flight back, with no warning.**
+- Input: FRA has Europe/London by mistake, and the only flight is
+  `SK9,FRA,TOS,2027-01-07 23:30Z,2027-01-08 03:00Z,2`. Book Ann, cancel SK9 and quit. Correct FRA to
+  Europe/Berlin, leave flights.csv alone, start at 13:10, and press `1`.
+- Right: SK9 is still canceled, and Ann has no route. NOTES.md says that a flight "stays canceled
+  until it's reinstated", and rule 5 that it carries nothing. Its row and its instants are the same.
+- Seen: the start asks nothing, and it says "Booked 1 bag for Ann on SK9." The flight now has two
+  lists. The 7th's says "CANCELED. Load nothing.", and the 8th's says to load T1.
+- If SK9 was delayed by `10` instead, its "delay is dropped, since it has left flights.csv", though
+  NOTES.md says that a corrected zone keeps such a delay. If Ann was just booked on it, the program
+  won't start, and says to put back a row that's still there.
+
+**2. After a name is corrected, bags on the same flights can go apart without a split.**
+- Input: give SK2 space for 2. bags.csv has `T1,A,Ann,TOS` and `T2,A,Anne,TOS`. Press `1` twice, which
+  puts both on SK2 SK3. Quit, correct Anne to Ann, start at 19:30, and accept. Give SK3 space for `1`.
+- Right: both come off SK3 and wait at OSL, as they do if the name was right from the start. By
+  SPEC.md, only the agent splits bags. NOTES.md's exception is for an added bag that waits apart,
+  and these two are booked on one route.
+- Seen: the report says "they're apart from the others", though they share every flight. T1 then flies
+  on, and T2 is left at OSL. If SK3 is canceled instead, they're two entries in the queue, and with
+  other flights from OSL, `1` twice can put them on different ones.
+
+**3. Correcting a name undoes a split, if the misspelled row comes first.**
+- Input: bags.csv has `T1,B,Bobb,TOS`, `T2,B,Bob,TOS` and `T4,B,Bob,TOS`. Split Bob's two bags, and
+  quit. Correct Bobb to Bob, start at 12:10, and accept.
+- Right: T1 joins one part, and T2 and T4 stay apart, since the agent never joined them (rule 7).
+  That's what happens if the corrected row comes last, or if T1 is a new bag in the first row.
+- Seen: "Bob has more bags now, and they all wait in the queue together." The split is gone, and the
+  earliest offer for the three is the next day's SK4.
+
+**4. `/` doesn't find a tag or a flight that's typed as the files have it, with a space.**
+- Input: bags.csv has `LH 482001,A,Ann,TOS`. Find `LH 482001`. Or write SK3 as `SK 3` in flights.csv,
+  and find `SK 3` on the Flights page.
+- Right: it finds the row, since the program accepted that spelling as the code.
+- Seen: "Nothing here matches.", as if the bag weren't waiting. `LH482001` finds it.
+
+**5. A practice start at an earlier time says that unchanged files have changed, and drops picks.**
+- Input: book both. Start at 19:30, cancel SK3, and quit. Start at 12:00 again. It also happens by
+  just repeating one command: start at 13:14:57, book both, wait four seconds, cancel SK3, and restart.
+- Right: rule 13 says that with the files unchanged, a restart brings back the same picks and asks
+  nothing. If an earlier clock is an exception, NOTES.md and the report should say so.
+- Seen: "THE FILES HAVE CHANGED SINCE THE LAST RUN", and "Bob is off SK1. It no longer ends at their
+  destination." She has to accept that or quit.
+
+### For the owner to decide
+
+- **Should a start report a booked flight whose times have moved?** SK9 leaves FRA for TOS at 00:05 on
+  the 8th and the 9th, and Ann is on the first. Bring both rows forward ten minutes, to 23:55 on the
+  7th and the 8th. The start asks nothing, and she's now on the second, arriving almost a day later.
+  That follows from knowing a flight by its date, but rule 8 promises that no pick changes unreported.
+- **How should a delay past midnight be entered in flights.csv?** Book Ann on a 23:50 flight, delay it
+  by `30`, and later put 00:20 in its row. README.md says that "the file wins", but the program won't
+  start: the flight "isn't in flights.csv".
+- **Should "Goes on" give the day?** With SK3 running daily and space for 1, Ann gets today's and Bob
+  tomorrow's. If both go on SK1, its list says just "SK3" for each, which could send two bags to one
+  space. SK3's own lists are right. Canceling SK1 says that it "changes the load on SK3 SK3".
+- **Should keys book bags while the Find line is still open?** With tags T11 and T22, press `/`, type
+  `T`, press Shift-Tab or click a row, and type `22`. Both are booked on the next day's SK4, under a
+  line that still reads "Find T". The notice names only Bob, and `u` undoes only his pick.
+- **Should the selection follow bags that the clock sends down the queue?** Ann is first, and her offer
+  closes, which leaves one for tomorrow. In a queue of 22 on 24 lines, the list scrolls to the bottom
+  with her. Bob, who's now first with under five minutes left, is off the screen.
+- **Should a tag keep its route under a new booking and name?** Book both, and next morning replace
+  Ann's row with `T1,C,Cy,TOS`. The start asks nothing, and Cy's bag never enters the queue, since it
+  counts as flown. That's right for a corrected owner, and strands the bag if a tag was used again.
+- **Should invisible characters count in a name?** `Ann` with a zero-width space after it and `Ann` are
+  two passengers on one booking. A Hebrew name with a right-to-left mark stops the program.
+- **Should a `y` that's typed before the start-up report appears accept it?** It does. With an emptied
+  bags.csv, every pick is then gone before she has read anything.
+
+### Tried, with nothing found
+- SIGTERM, SIGHUP and a closed terminal each keep the pick and free the lock. Renaming the folder in
+  use shows NOT SAVED, and exits with 1. That line fits under an eight-flight offer on 24 lines, though
+  a 12-line terminal has no room for it.
+- Putting back an older plan.json mends the lists. Putting back the newer one brings back its
+  cancellation, and `r` still returns its bags.
+- Folders named with spaces, `..`, `*`, `:` or a trailing slash, and one named `rerouted`. Times with
+  `24:00`, `+1` or a zone's name, and columns `spare` and `Spare`, are read rightly or refused.
+- A pasted tag books nothing. Tab, a click on the pages and other pages' keys do nothing under a preview.
+- 9,000 random keys, clicks and wheel turns on `sample`, in 12 runs, with resizes to as little as one
+  line or column. None panicked, and no restart asked anything or changed a list. Few keys were picks.
+- 3,000 airports and 50,000 flights, with 200 bags that wait along the way off 200 different flights.
+  A start took 0.7 s, and a preview, update, cancellation, pick or deferral 1.1 to 1.5 s.
