@@ -430,6 +430,51 @@ test "a practice run that's left open doesn't save over real work begun after it
   })
 }
 
+const taken_over = "NOT SAVED: another screen has taken over"
+
+fn quit_unsaved(program: HostProcess) {
+  program.type_text("q")
+  expect program.wait_for_exit(5s) == 1
+}
+
+test "a screen that's left open doesn't save over one that started over" with scenarios {
+  with_oslo(() => {
+    forgotten = start()
+    remove_folder("day/rerouted")
+    newer = start()
+    press(newer, "11", "Booked 1 bag for Bob on SK1 SK3.")
+    has_quit = each(false, true)
+    if has_quit { quit(newer) }
+
+    before = written()
+    press(forgotten, "d", "Deferred Ann.")
+    expect written() == before
+    expect screen(forgotten).contains(taken_over)
+    quit_unsaved(forgotten)
+    if not has_quit { quit(newer) }
+    expect written() == before
+  })
+}
+
+test "nor does one that keeps trying to save" with scenarios {
+  with_oslo(() => {
+    forgotten = start()
+    press(forgotten, "1", "Booked 1 bag for Ann")
+    remove_folder("day/rerouted")
+    press(forgotten, "1", "NOT SAVED")
+    newer = start()
+    press(newer, "2", "Booked 1 bag for Ann on SK4.")
+    scenarios.wait(5s)
+    expect oslo_keys.flat_map(key => planned_on(key)) == ["T1"] and planned_on(sk4) == ["T1"]
+    expect oslo_keys.all(key => tags_on(key) == planned_on(key))
+
+    before = written()
+    quit(newer)
+    quit_unsaved(forgotten)
+    expect written() == before
+  })
+}
+
 // Leaves room for one bag on SK3, and accepts a report that has this line alone.
 fn cut_space(time: Str, change: Str) -> HostProcess {
   write_file("day/flights.csv", oslo.flights_csv.replace("23:00,2", "23:00,1"))
