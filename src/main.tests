@@ -475,6 +475,50 @@ test "nor does one that keeps trying to save" with scenarios {
   })
 }
 
+// Each number chooses among the open screens.
+type Turn = open | start_over | defer(u8) | leave(u8) | wait
+type Turns = List<Turn> where it.size <= 8
+
+test "whatever several screens do, just the last to start can save" (is_real: Bool, turns: Turns)
+    with scenarios {
+  with_oslo(() => {
+    arguments = if is_real { for_real } else { at_noon }
+    var screens = List<HostProcess>(), unsaved = List<HostProcess>(), saver: HostProcess? = none
+    for turn in List.filled(1, Turn.open) + [Turn.start_over, Turn.open] + turns {
+      before = written()
+      match turn {
+        :open if saver is none => {
+          screens.push(start(arguments))
+          saver = screens[screens.size - 1]
+        }
+        :open => expect refusal(arguments).contains("already open") and written() == before
+        :start_over => {
+          remove_folder("day/rerouted")
+          saver = none
+        }
+        :defer(which) if not screens.is_empty() => {
+          program = screens[which % screens.size]
+          shown = after(program, "d")
+          expect (written() != before) == (program == saver)
+          expect shown.contains("NOT SAVED") == (program != saver)
+          expect shown.contains(taken_over) == (program != saver and not before.is_empty())
+          if program != saver { unsaved.push(program) }
+        }
+        :leave(which) if not screens.is_empty() => {
+          program = screens.remove(which % screens.size)
+          if unsaved.has(program) { quit_unsaved(program) } else { quit(program) }
+          if program == saver { saver = none }
+          expect written() == before
+        }
+        else => {
+          scenarios.wait(3s)
+          expect written() == before
+        }
+      }
+    }
+  })
+}
+
 // Leaves room for one bag on SK3, and accepts a report that has this line alone.
 fn cut_space(time: Str, change: Str) -> HostProcess {
   write_file("day/flights.csv", oslo.flights_csv.replace("23:00,2", "23:00,1"))
