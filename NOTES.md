@@ -23,6 +23,7 @@ None.
 14. Bags that a reinstatement puts back have exactly the route that they had before the cancellation.
 15. Reinstating a flight moves no other bags.
 16. With the files unchanged, a restart makes no difference to what `r` does at a given time.
+17. No screen saves over another screen's work.
 
 ## Other rules
 - A passenger is a booking and a name, in any case or spacing, but accents count. Her bags must
@@ -76,6 +77,9 @@ None.
 - Until the plan and every list are written, the screen says NOT SAVED, and the save is tried again
   at each change and every two seconds. If the work is still unsaved when she quits, the exit code
   is 1.
+- A screen whose rerouted/ has been deleted saves nothing until there's a new one. It carries on there
+  only if that has no plan and isn't open on another screen. Otherwise it says that another screen has
+  taken over, even if the plan was only copied there.
 
 ### Updates at the desk
 - A delay is one or two whole numbers of elapsed minutes, from -180 to 2880, counted from the times

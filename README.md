@@ -41,6 +41,8 @@ loading list for each departure that has been given bags. The next run carries o
 enter more bags or flights, quit, edit the files and start again: it reports which picks and updates
 no longer hold, and writes nothing until you press `y` to accept that. `q` leaves the plan and the
 lists as they were, so that you can put a mistaken edit right. To start over, delete `rerouted/`.
+A screen that was left open can't save over the new plan. It shows NOT SAVED, says that another
+screen has taken over, and exits with code 1.
 
 A plan that's begun with `--at` is practice, and one that's begun without it is real. Opening either
 the other way changes nothing, and exits with code 1. So practice on a copy of the three files, or

@@ -8,7 +8,7 @@ import system
 import terminal
 import extra/term_ui as ui
 import ./app { App }
-import ./output { Output }
+import ./output { Hold, Output }
 import ./passengers
 import ./plan { Plan }
 import ./saved { Restored }
@@ -29,7 +29,14 @@ Options is cli.Cli { folder as "FOLDER", hub as "--hub CODE", at as "--at TIME" 
 const time_to_stop = 5s
 
 // Files are written only through Desk.save, which waits for any start-up report to be accepted.
-claim never uses files except [files.read, io.make_folders, io.lock, Output.write]
+claim never uses files except [
+  files.read,
+  io.make_folders,
+  io.Folder.open_to_edit,
+  io.Folder.lock,
+  Output.write,
+]
+
 claim never uses Output.write except [Desk.save]
 
 fn run(options: Options) -> ui.Ending {
@@ -50,7 +57,7 @@ fn run(options: Options) -> ui.Ending {
   }
 
   var output = Output.new(folder, if options.at is none { :real } else { :practice })
-  _lock = output.lock()
+  hold = output.lock()
   now = Clock.now() + clock_shift
   restored = match output.open_plan() {
     some(source) => saved.restore(source, schedule, hub, stranded, now)
@@ -58,8 +65,8 @@ fn run(options: Options) -> ui.Ending {
   }
 
   var desk = Desk { app: App.new(restored.plan, stranded, now, restored.changes), output }
-  ending = run_on_screen(edit desk, clock_shift)
-  desk.save()
+  ending = run_on_screen(edit desk, hold, clock_shift)
+  desk.save(hold)
   if desk.app.save_problem is some(problem) {
     fail BadInput { message: "the last changes aren't saved: {problem}" }
   }
@@ -69,12 +76,12 @@ fn run(options: Options) -> ui.Ending {
 
 type Desk { app: App, output: Output }
 
-fn Desk.save(edit self) {
+fn Desk.save(edit self, hold: Hold) {
   claim before App.mark_saved(_) { Output.write returned _ }
   claim if not (old @app.unaccepted).is_empty() { Output.write never called }
 
   if @app.is_saved or not @app.unaccepted.is_empty() { return }
-  @output.write(@app.plan, @app.passengers) catch e {
+  @output.write(hold, @app.plan, @app.passengers) catch e {
     @app.save_problem = match e {
       BadInput(bad) => bad.message
       io.Error(error) => "{error}"
@@ -87,16 +94,16 @@ fn Desk.save(edit self) {
 }
 
 // A change is saved before the screen that confirms it is painted.
-fn Desk.show(edit self, now: Moment) {
+fn Desk.show(edit self, hold: Hold, now: Moment) {
   view.show(edit @app, now)
-  if ui.every("retry", 2s) or @app.save_problem is none { @save() }
+  if ui.every("retry", 2s) or @app.save_problem is none { @save(hold) }
 }
 
 // Takes over the terminal, runs the view until it ends, and then puts the terminal back.
-fn run_on_screen(edit desk: Desk, clock_shift: Duration) -> ui.Ending {
+fn run_on_screen(edit desk: Desk, hold: Hold, clock_shift: Duration) -> ui.Ending {
   (ending, received) = terminal.full_screen(time_to_stop, screen => with ScreenIo = screen.io() {
     ui.run(edit desk, (edit draft, edit provider) => with ui.View = edit provider {
-      draft.show(Clock.now() + clock_shift)
+      draft.show(hold, Clock.now() + clock_shift)
     })
   }) catch e {
     fail BadInput { message: "can't use the terminal: {e}" }

@@ -415,7 +415,6 @@ fn remove_folder(path: Str) {
   })
 }
 
-// The lock goes with the folder, so it doesn't keep these two apart.
 test "a practice run that's left open doesn't save over real work begun after it" with scenarios {
   with_oslo(() => {
     practice = start()
@@ -424,7 +423,7 @@ test "a practice run that's left open doesn't save over real work begun after it
     before = written()
     press(practice, "1", "Booked 1 bag for Ann")
     expect written() == before
-    expect screen(practice).contains("NOT SAVED: this plan is real")
+    expect screen(practice).contains(taken_over)
     practice.type_text("q")
     expect practice.wait_for_exit(5s) == 1 and written() == before
   })
@@ -471,6 +470,50 @@ test "nor does one that keeps trying to save" with scenarios {
     before = written()
     quit(newer)
     quit_unsaved(forgotten)
+    expect written() == before
+  })
+}
+
+test "nor does one that's in the middle of a save" with scenarios {
+  with_oslo(() => {
+    forgotten = start()
+    scenarios.set_disk_fault(:slow(10s))
+    forgotten.type_text("1")
+    scenarios.wait(1s + 10s * each(0..5))
+    scenarios.set_disk_fault(:ok)
+    remove_folder("day/rerouted")
+    press(start(), "2", "Booked 1 bag for Ann on SK4.")
+    before = written()
+    scenarios.wait(15s)
+    expect written() == before and screen(forgotten).contains(taken_over)
+  })
+}
+
+test "a screen carries on in a new, empty folder, until another starts there" with scenarios {
+  with_oslo(() => {
+    program = start()
+    remove_folder("day/rerouted")
+    press(program, "1", "NOT SAVED")
+    scenarios.main_host().edit_disk(disk => { disk.folders["day/rerouted"] = true })
+    expect becomes_true(3s, () => not screen(program).contains("NOT SAVED"))
+    press(program, "1", "Booked 1 bag for Bob")
+    expect tags_on(sk3) == ["T1", "T2"]
+
+    newer = start()
+    if each(false, true) { quit(newer) }
+    before = written()
+    press(program, "u", taken_over)
+    expect written() == before
+  })
+}
+
+test "a practice run doesn't save over a real plan that's copied in" with scenarios {
+  with_oslo(() => {
+    practice = start()
+    write_file(plan_file, written()[plan_file].replace("practice", "real"))
+    before = written()
+    press(practice, "1", "NOT SAVED: this plan is real")
+    quit_unsaved(practice)
     expect written() == before
   })
 }

@@ -8,10 +8,16 @@ import ./saved { Kind }
 import ./schedule { is_flight_key }
 import ./sheet { BadInput }
 
+// Two programs on one plan would each give away the same space, so only one may hold its folder.
+// Files are saved through an open folder and never by a path, which may lead to another screen's
+// once the agent has deleted this one to start over.
+pub type Hold { folder: io.Folder, _lock: io.Lock }
+
 pub type Output {
   folder: Path,
   run_kind: Kind,
   plan_kind: Kind?,
+  own_plan: io.Stat? = none,  // plan.json, as this screen's last save left it
   listed: Set<Text> = Set(),  // the keys of the flights that have had a loading list
   unsure: Set<Text> = Set(),  // those whose last save failed, even if it replaced the file
 }
@@ -20,12 +26,20 @@ pub fn Output.new(input_folder: Path, run_kind: Kind) -> Output {
   Output { folder: "{input_folder}/rerouted", run_kind, plan_kind: run_kind }
 }
 
-// Two programs on one plan would each give away the same space, so only one may hold this lock.
-pub fn Output.lock(self) -> io.Lock {
+pub fn Output.lock(self) -> Hold {
   io.make_folders(@folder)
-  io.lock("{@folder}/", 0s) catch io.Error { reason: :busy, .. } {
-    fail BadInput { message: "these bags are already open on another screen" }
-  }
+  @try_lock() else fail BadInput { message: "these bags are already open on another screen" }
+}
+
+// Returns none if another screen has the folder.
+fn Output.try_lock(self) -> Hold? {
+  folder = io.Folder.open_to_edit(@folder)
+  lock = folder.lock(0s) catch io.Error { reason: :busy, .. } { return none }
+  Hold { folder, _lock: lock }
+}
+
+fn Output.leads_to(self, hold: Hold) -> Bool {
+  io.stat(@folder) is some(named) and hold.folder.stat() is some(held) and named.is_same_file(held)
 }
 
 // Returns the plan to carry on from, or none before the first save.
@@ -52,28 +66,43 @@ table advice(plan_kind: Kind) -> Str {
   :practice => "this plan is practice, since it was begun with --at. To begin real work, delete rerouted/"
 }
 
+// If the folder has been replaced, this saves in the new one, unless another screen has that open
+// or has left a plan there.
+pub fn Output.write(edit self, hold: Hold, plan: Plan, passengers: [Passenger]) {
+  if @leads_to(hold) { return @write_in(hold, plan, passengers) }
+
+  taken_over = BadInput { message: "another screen has taken over" }
+  replacement = @try_lock() else fail taken_over
+  if replacement.folder.stat("plan.json") is some(found) and found != @own_plan { fail taken_over }
+  @write_in(replacement, plan, passengers)
+}
+
 // The plan goes first, since the lists can be made again from it.
-pub fn Output.write(edit self, plan: Plan, passengers: [Passenger]) {
-  // If the folder was deleted, its lock went too, and another run may have begun a plan there.
-  _ = @read_plan()
-  io.save("{@folder}/plan.json", saved.encode(plan, @plan_kind))
-  @write_lists(plan, passengers)
+fn Output.write_in(edit self, hold: Hold, plan: Plan, passengers: [Passenger]) {
+  _ = @read_plan()  // A plan of the other kind may have been copied in.
+  hold.folder.save("plan.json", saved.encode(plan, @plan_kind)) catch e {
+    @own_plan = hold.folder.stat("plan.json")  // It may have been replaced all the same.
+    fail e
+  }
+
+  @own_plan = hold.folder.stat("plan.json")
+  @write_lists(@open_lists(hold), plan, passengers)
 }
 
 // A flight gets a list with its first bag. If it loses them all, the list stays and says so, as a
 // copy may have gone to the ramp. This fails only after it has tried every list.
-fn Output.write_lists(edit self, plan: Plan, passengers: [Passenger]) {
+fn Output.write_lists(edit self, lists: io.Folder, plan: Plan, passengers: [Passenger]) {
   for group in plan.groups {
     for leg in group.legs { @listed.add(plan.schedule.flights[leg].key) }
   }
 
   ids = plan.schedule.ids_by_key()
   var problem: io.Error? = none
-  for key in @listed.union(@text_files()) {
+  for key in @listed.union(text_files(lists)) {
     {
       if not @listed.has(key) and not @is_list(key, ids.has(key)) { continue }
       @listed.add(key)
-      @write_list(key, match ids.get(key) {
+      @write_list(lists, key, match ids.get(key) {
         some(id) => loading.list(plan, passengers, id)
         none => loading.list_of_removed(plan, key)
       })
@@ -85,14 +114,18 @@ fn Output.write_lists(edit self, plan: Plan, passengers: [Passenger]) {
   if problem is some(first) { fail first }
 }
 
-// Returns the names in the lists' folder that end in .txt, without it. Makes the folder if need be.
-fn Output.text_files(self) -> Set<Text> {
-  names = io.list_names("{@folder}/lists") catch io.Error { reason: :missing, .. } {
-    io.make_folders("{@folder}/lists")
-    return Set()
-  }
+// Makes the lists' folder if need be. It may be a link, so it's opened by its path, which is then
+// checked to have led through the folder that's held.
+fn Output.open_lists(self, hold: Hold) -> io.Folder {
+  if not hold.folder.exists("lists") { hold.folder.make_folders("lists") }
+  lists = io.Folder.open_to_edit("{@folder}/lists")
+  if not @leads_to(hold) { fail io.error(@folder, :changed) }
+  lists
+}
 
-  Set.of(names.filter_map(name => name.strip_suffix(".txt").map(stem => Text(stem))))
+// Returns the names in a folder that end in .txt, without it.
+fn text_files(folder: io.Folder) -> Set<Text> {
+  Set.of(folder.list_names().filter_map(name => name.strip_suffix(".txt").map(stem => Text(stem))))
 }
 
 fn Output.list_file(self, key: Str) -> Path { "{@folder}/lists/{key}.txt" }
@@ -108,14 +141,12 @@ fn Output.is_list(self, key: Str, is_scheduled: Bool) -> Bool {
   is_scheduled or text.starts_with(loading.heading)
 }
 
-fn Output.write_list(edit self, key: Str, list: Str) {
-  file = @list_file(key)
-
+fn Output.write_list(edit self, lists: io.Folder, key: Str, list: Str) {
   // A list that can't be read is written again, whatever the reason.
-  is_current = (io.read_text(file) == list) catch _ { false }
+  is_current = (io.read_text(@list_file(key)) == list) catch _ { false }
   if is_current and not @unsure.has(key) { return }
 
   @unsure.add(key)
-  io.save(file, list)
+  lists.save("{key}.txt", list)
   _ = @unsure.swap_remove(key)
 }

@@ -39,11 +39,11 @@ class Desk:
         os.write(self.keyboard, keys.encode() + b"\x0c")
         self.wait_for(expected)
 
-    def quit(self, keys=""):
+    def quit(self, keys="", exit_code=0):
         os.write(self.keyboard, keys.encode() + b"q")
         try:
             while os.read(self.keyboard, 65536):
                 pass
         except OSError:
             pass  # On Linux, this is how a read says that the program has closed the terminal.
-        assert self.program.wait() == 0
+        assert self.program.wait() == exit_code

@@ -1,5 +1,6 @@
 #!/usr/bin/env python3
-"""Books one bag with the built program."""
+"""Books one bag with the built program, while a screen from before starting over is still open."""
+import shutil
 from pathlib import Path
 
 from desk import Desk
@@ -12,9 +13,16 @@ Path("flights.csv").write_text(
 )
 Path("bags.csv").write_text("tag,booking,passenger,destination\nA1,AAA,Ada,OSL\n")
 
-desk = Desk(".", "--hub", "FRA", "--at", "2027-01-07 12:00")
+arguments = [".", "--hub", "FRA", "--at", "2027-01-07 12:00"]
+forgotten = Desk(*arguments)
+shutil.rmtree("rerouted")
+
+desk = Desk(*arguments)
 desk.press("1", "Booked 1 bag for Ada on SK1.")
 desk.quit()
+
+forgotten.press("d", "NOT SAVED: another screen has taken over")
+forgotten.quit(exit_code=1)
 
 assert Path("rerouted/lists/2027-01-07-FRA-SK1.txt").read_text() == """\
 LOADING LIST
