@@ -24,6 +24,7 @@ None.
 15. Reinstating a flight moves no other bags.
 16. With the files unchanged, a restart makes no difference to what `r` does at a given time.
 17. No screen saves over another screen's work.
+18. While its row is unchanged, a canceled flight stays canceled until the agent reinstates it.
 
 ## Other rules
 - A passenger is a booking and a name, in any case or spacing, but accents count. Her bags must
@@ -68,6 +69,11 @@ None.
 - A flight is known by its number, airport and local date of departure in flights.csv, so one that's
   delayed past midnight at the desk keeps its bags and its list's file. The program won't start if
   one with bags on it has left flights.csv.
+- A row whose departure is unchanged is the same flight, even if a corrected time zone moves its date.
+  It keeps its cancellation, updates, bags and lost routes, and its list takes the new date. If the
+  departure is edited too, the row goes by the date that it would have in the old zone. A plan from
+  before departures were saved goes by the dates alone, until it's next saved.
+- A corrected zone that puts two rows of one flight on one day is a mistake in the files.
 - It also won't start on a saved plan that's damaged, is for another hub or has fields from a newer
   version, or on a folder that's open on another screen.
 - A plan from before practice was kept apart opens either way, with no warning, and becomes real

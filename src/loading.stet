@@ -53,7 +53,7 @@ const empty_line = "No bags to load.\n"
 
 // The list of a flight that has left flights.csv, and so has no bags.
 pub fn list_of_removed(plan: Plan, key: Str) -> Text {
-  last_line = if plan.canceled_unlisted.has(key) { canceled_line } else { empty_line }
+  last_line = if plan.leftovers.canceled.has(key) { canceled_line } else { empty_line }
   "{heading}\n{key} is no longer in flights.csv.\n{last_line}"
 }
 

@@ -64,6 +64,7 @@ fn run(options: Options) -> ui.Ending {
     none => Restored { plan: Plan.new(schedule, hub, stranded) }
   }
 
+  output.carry_lists(restored.new_keys)
   var desk = Desk { app: App.new(restored.plan, stranded, now, restored.changes), output }
   ending = run_on_screen(edit desk, hold, clock_shift)
   desk.save(hold)

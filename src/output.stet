@@ -51,6 +51,15 @@ pub fn Output.open_plan(edit self) -> List<u8>? {
   source
 }
 
+// A flight that has a list under its saved key gets one under its new key. It's for a save to say
+// if a list can't be read.
+pub fn Output.carry_lists(edit self, new_keys: Map<Text, Text>) {
+  for saved_key, key in new_keys {
+    has_list = @is_list(saved_key, is_scheduled: true) catch _ { false }
+    if has_list { @listed.add(key) }
+  }
+}
+
 // Fails if the plan is for the other kind of run.
 fn Output.read_plan(self) -> List<u8>? {
   source = io.read("{@folder}/plan.json") catch io.Error { reason: :missing, .. } { return none }
@@ -80,7 +89,7 @@ pub fn Output.write(edit self, hold: Hold, plan: Plan, passengers: [Passenger]) 
 // The plan goes first, since the lists can be made again from it.
 fn Output.write_in(edit self, hold: Hold, plan: Plan, passengers: [Passenger]) {
   _ = @read_plan()  // A plan of the other kind may have been copied in.
-  hold.folder.save("plan.json", saved.encode(plan, @plan_kind)) catch e {
+  hold.folder.save("plan.json", saved.encode(plan, @plan_kind, @listed)) catch e {
     @own_plan = hold.folder.stat("plan.json")  // It may have been replaced all the same.
     fail e
   }

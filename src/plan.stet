@@ -1,4 +1,5 @@
 // Which bags go on which flights. Every change to that is made here, under the claims on Plan.
+import ./departures { Departures }
 import ./passengers { Passenger, has_no_tag_twice }
 import ./schedule {
   AirportId, FlightId, Schedule, are_keys_of, is_in_time, is_workable, leaves_after_landing,
@@ -18,13 +19,18 @@ pub data Group {
 // and the tag. Flights go by their keys, which outlast an update or an edit to flights.csv.
 pub type LostRoutes = Map<(Text, Text), List<Text>>
 
+// What a start leaves for later ones, in case the agent takes back an edit to her files.
+pub data Leftovers {
+  canceled: List<Text> = [],       // the keys of canceled flights that have left flights.csv
+  departures: Departures = Map(),  // of those, and of any in a lost route that have
+}
+
 pub type Plan {
   pub readonly schedule: Frozen<Schedule>,
   pub readonly hub: AirportId,
   pub readonly groups: List<Group>,
   pub readonly canceled: Set<FlightId> = Set(),
-  // The keys of canceled flights that have left flights.csv, in case their rows come back.
-  pub readonly canceled_unlisted: List<Text>,
+  pub readonly leftovers: Frozen<Leftovers>,
   // Each is kept until its flight is reinstated, or its bag is booked, split or joined.
   pub readonly lost_routes: LostRoutes = Map(),
 }
@@ -56,7 +62,7 @@ pub type Plan {
 
   // Nothing else cancels a flight or brings one back.
   claim every method except [cancel, reinstate] { identical(@canceled, old @canceled) }
-  claim every method { @canceled_unlisted == old @canceled_unlisted }
+  claim every method { identical(@leftovers, old @leftovers) }
 
   // Nothing else remembers or forgets a route, so a take-back or a deferral doesn't.
   claim every method except [cancel, reinstate, book, split, join, restore_lost_routes] {
@@ -147,11 +153,11 @@ pub fn Plan.new(
   take schedule: Schedule,
   hub: AirportId,
   passengers: [Passenger],
-  take canceled_unlisted: List<Text> = [],
+  take leftovers: Leftovers = Leftovers {},
 ) -> Plan {
   proved require has_no_tag_twice(passengers)
   claim identical(result.schedule, Frozen.of(schedule)) and result.hub == hub
-  claim result.canceled.is_empty() and result.canceled_unlisted == canceled_unlisted
+  claim result.canceled.is_empty() and identical(result.leftovers, Frozen.of(leftovers))
   claim result.lost_routes.is_empty()
 
   // Each passenger starts with all of her bags in one group, which is hers and has her destination.
@@ -170,14 +176,14 @@ pub fn Plan.new(
     tags: passengers[at].tags,
   })
 
-  Plan { schedule: Frozen.of(schedule), hub, groups, canceled_unlisted }
+  Plan { schedule: Frozen.of(schedule), hub, groups, leftovers: Frozen.of(leftovers) }
 }
 
 // Returns a plan for another schedule, with the same groups and lost routes, but no picks or
 // cancellations.
 pub fn Plan.start_over(self, take schedule: Schedule) -> Plan {
   claim identical(result.schedule, Frozen.of(schedule)) and result.hub == @hub
-  claim result.canceled.is_empty() and result.canceled_unlisted == @canceled_unlisted
+  claim result.canceled.is_empty() and identical(result.leftovers, @leftovers)
   claim have_same_bags(@groups, result.groups)
   claim identical(result.lost_routes, @lost_routes)
   claim every group in result.groups { group.legs.is_empty() }
@@ -186,7 +192,7 @@ pub fn Plan.start_over(self, take schedule: Schedule) -> Plan {
     schedule: Frozen.of(schedule),
     hub: @hub,
     groups: @groups.map(group => Group { ..group, legs: [], picked_at: [] }),
-    canceled_unlisted: @canceled_unlisted,
+    leftovers: @leftovers,
     lost_routes: @lost_routes,
   }
 }

@@ -1,8 +1,9 @@
 // The plan as it's kept between runs. The agent may have edited her files since it was saved, so
 // it's restored by taking her steps again, under Plan's own rules.
 import json
+import ./departures { Departures }
 import ./passengers { Passenger, has_no_tag_twice }
-import ./plan { Group, LostRoutes, Plan }
+import ./plan { Group, Leftovers, LostRoutes, Plan }
 import ./rebooking { Picks }
 import ./schedule { AirportId, Delay, Flight, Schedule, Update }
 import ./sheet { BadInput }
@@ -36,11 +37,12 @@ data SavedPlan {
   delays: Map<Text, SavedDelay> = Map(),  // by the flights' keys
   spaces: Map<Text, SavedSpace> = Map(),
   lost_routes: List<SavedLostRoute> = [],
+  departures: Departures = Map(),  // of each flight that's named above, or has a loading list
 }
 
 SavedPlan is json.Json { is_saved = true }
 
-pub fn encode(plan: Plan, kind: Kind? = none) -> Text {
+pub fn encode(plan: Plan, kind: Kind? = none, with_lists: Set<Text> = Set()) -> Text {
   var delays = Map<Text, SavedDelay>(), spaces = Map<Text, SavedSpace>()
   for flight in plan.schedule.flights {
     listed = flight.listed
@@ -57,9 +59,9 @@ pub fn encode(plan: Plan, kind: Kind? = none) -> Text {
     }
   }
 
-  json.encode(SavedPlan {
+  var saved = SavedPlan {
     hub: plan.schedule.airports[plan.hub].code,
-    canceled: plan.canceled.map(id => copy plan.schedule.flights[id].key) + plan.canceled_unlisted,
+    canceled: plan.canceled.map(id => copy plan.schedule.flights[id].key) + plan.leftovers.canceled,
     groups: plan.groups.map(group => SavedGroup {
       passenger: group.passenger,
       tags: group.tags,
@@ -74,8 +76,36 @@ pub fn encode(plan: Plan, kind: Kind? = none) -> Text {
     lost_routes: plan.lost_routes.map(((canceled, tag), flights) => {
       SavedLostRoute { canceled, tag, flights }
     }),
-  })
+  }
+
+  keys = saved.flight_keys().union(with_lists)
+  saved.departures = departures.describe(keys, plan.schedule, plan.leftovers.departures)
+  json.encode(saved)
 }
+
+fn SavedPlan.flight_keys(self) -> Set<Text> {
+  var keys = Set.of(@canceled + @delays.keys() + @spaces.keys())
+  for group in @groups { keys.extend(group.flights) }
+  for lost in @lost_routes { keys.extend(lost.flights) }
+  keys
+}
+
+// A plan from before departures were saved has no new keys, and goes by its old ones.
+fn SavedPlan.rename_flights(edit self, new_keys: Map<Text, Text>) {
+  @canceled = @canceled.map(key => renamed(key, new_keys))
+  @delays = Map.of_pairs(@delays.map((key, delay) => (renamed(key, new_keys), copy delay)))
+  @spaces = Map.of_pairs(@spaces.map((key, space) => (renamed(key, new_keys), space)))
+  for edit group in @groups {
+    group.flights = group.flights.map(key => renamed(key, new_keys))
+  }
+
+  for edit lost in @lost_routes {
+    lost.canceled = renamed(lost.canceled, new_keys)
+    lost.flights = lost.flights.map(key => renamed(key, new_keys))
+  }
+}
+
+fn renamed(key: Str, new_keys: Map<Text, Text>) -> Text { new_keys.get(key) else key }
 
 // Returns none for a plan that can't be read, too. It's for `restore` to say what's wrong with
 // that.
@@ -83,8 +113,9 @@ pub fn kind_of(source: [u8]) -> Kind? {
   json.decode<SavedPlan>(source).kind catch _ { none }
 }
 
-// `changes` tells the agent what couldn't be put back as she left it.
-pub data Restored { plan: Plan, changes: List<Text> = [] }
+// `changes` tells the agent what couldn't be put back as she left it. `new_keys` goes from each
+// saved flight's key to the one that it has now, if it's still in flights.csv.
+pub data Restored { plan: Plan, changes: List<Text> = [], new_keys: Map<Text, Text> = Map() }
 
 pub fn restore(
   source: [u8],
@@ -95,14 +126,27 @@ pub fn restore(
 ) -> Restored {
   proved require has_no_tag_twice(passengers)
 
-  saved = json.decode_saved<SavedPlan>(source) catch e { fail problem("can't be read: {e}") }
+  var saved = json.decode_saved<SavedPlan>(source) catch e { fail problem("can't be read: {e}") }
   if saved.hub != from_files.airports[hub].code { fail problem("is for the hub {saved.hub}") }
+
+  var found = departures.find(saved.departures, from_files)
+  saved.rename_flights(found.keys)
 
   (updates, dropped) = saved.updates_for(from_files)
   schedule = from_files.updated(updates)
   ids = schedule.ids_by_key()
-  unlisted = saved.canceled.filter(key => not ids.has(key))
-  var restored = Restored { plan: Plan.new(schedule, hub, passengers, unlisted), changes: dropped }
+  found.keys.retain((_, key) => ids.has(key))
+  leftovers = Leftovers {
+    canceled: saved.canceled.filter(key => not ids.has(key)),
+    departures: found.unlisted,
+  }
+
+  var restored = Restored {
+    plan: Plan.new(schedule, hub, passengers, leftovers),
+    changes: dropped,
+    new_keys: found.keys,
+  }
+
   for key in saved.canceled {
     if ids.get(key) is some(id) { restored.plan.cancel(id, now) }
   }

@@ -296,6 +296,11 @@ test "a corrected time zone drops a delay that would land the flight before it l
     == ["2027-01-08-FRA-LH4's delay is dropped, since it would no longer land after it leaves."]
 }
 
+test "picks are checked against the times that a corrected time zone gives" {
+  expect after_edit("Europe/Berlin", "Asia/Karachi").changes
+    == ["Di is off QR1 QR2. That route had closed before it was picked."]
+}
+
 fn refusal(source: Str) -> Text {
   _ = restore(
     source,

@@ -147,7 +147,7 @@ fn Schedule.read_flight(self, row: Row, position: Size) -> Flight {
     fail row.problem("{number} must arrive after it departs, with each time local to its airport")
   }
 
-  key = "{@airports[from].zone.format("%F", departs)}-{@airports[from].code}-{number}"
+  key = @airports[from].flight_key(number, departs)
   spare = row.count("spare")
   listed = Listing {
     row: position,
@@ -231,6 +231,10 @@ spec fn has_update(was: Flight, update: Update, flight: Flight) -> Bool {
 // The two ids name one flight, each in its own schedule.
 pub spec fn is_same_flight(a: Schedule, in_a: FlightId, b: Schedule, in_b: FlightId) -> Bool {
   a.flights.get(Int(in_a)) is some(flight) and b.flights.get(Int(in_b))?.key == flight.key
+}
+
+pub fn Airport.flight_key(self, number: Str, departs: Moment) -> Text {
+  "{@zone.format("%F", departs)}-{@code}-{number}"
 }
 
 // Returns whether a flight could have this key.

@@ -123,3 +123,42 @@ test "whatever the time zones, an unchanged row is the same flight" (rounds: Rou
     check_same(plan, model)
   }
 }
+
+fn sk9_schedule(time_zone: Str, departures: [Str]) -> Schedule {
+  flights = departures.map(time => "SK9,FRA,TOS,2027-01-{time},2027-01-11 09:00,1\n")
+  Schedule.read(
+    oslo.airports_csv.replace("Berlin", time_zone),
+    "flight,from,to,departs,arrives,spare\n{flights.join("")}",
+  )
+}
+
+// Starts on each schedule in turn, and returns the departures that are canceled in the last.
+fn canceled_after(source: Str, schedules: [Schedule]) -> List<Text> {
+  hub = schedules[0].find_airport("FRA") else panic("no hub")
+  plan = saved.restore(source, schedules[0], hub, [], world.at("12:00")).plan
+  if schedules.size > 1 { return canceled_after(saved.encode(plan), schedules[1..]) }
+  plan.canceled.map(id => copy plan.schedule.flights[id].listed.departs_text[8..])
+}
+
+// A plan from before departures were saved.
+const sk9_canceled = `{"hub":"FRA","canceled":["2027-01-07-FRA-SK9"],"groups":[]}`
+
+test "a row that's edited along with its zone goes by the date that it has in the old zone" {
+  (departures, canceled): (List<Str>, List<Text>) = each(
+    (["07 00:30", "08 00:30"], ["08 00:30"]),
+    (["06 23:40Z", "07 23:40Z"], ["07 23:40Z"]),
+    (["07 23:30", "08 23:30"], ["07 23:30"]),
+    (["07 10:00Z", "08 10:00Z"], ["07 10:00Z"]),
+    (["06 23:30Z", "08 10:00Z"], []),
+  )
+  wrong = sk9_schedule("London", ["07 23:30Z"])
+  right = sk9_schedule("Berlin", departures)
+  expect canceled_after(sk9_canceled, [wrong, right]) == canceled
+  expect canceled_after(sk9_canceled, [wrong, right, right]) == canceled
+  expect canceled_after(sk9_canceled, [wrong, right, sk9_schedule("Berlin", []), right]) == canceled
+}
+
+test "an older plan's cancellation of a row that has left outlasts a zone, once it's saved" {
+  back = sk9_schedule("Berlin", ["06 23:30Z", "07 23:30Z"])
+  expect canceled_after(sk9_canceled, [sk9_schedule("London", []), back]) == ["07 23:30Z"]
+}
