@@ -1253,3 +1253,86 @@ test "a flight's list takes its new date, even if it has lost its bags" with sce
     expect tags_on(sk9_on_8th).is_empty() == is_undone and tags_on(sk9_on_7th) == []
   })
 }
+
+// Takes rows such as "T1,Ann T2,Bob", which are all on one booking to TOS.
+fn write_bags(rows: Str) {
+  lines = rows.words().map(row => "{row.replace(",", ",A,")},TOS\n")
+  write_file("day/bags.csv", oslo.no_bags_csv + lines.join(""))
+}
+
+// Quits, and starts on these bags. Returns the new run, and the report that it has accepted.
+fn correct_bags(program: HostProcess, rows: Str, time: Str = "12:10") -> (HostProcess, Text) {
+  quit(program)
+  write_bags(rows)
+  again = start_command(at_time(time), has_terminal: true)
+  press(again, "", "y accept")
+  report = screen(again)
+  press(again, "y", "Passenger")
+  (again, report)
+}
+
+fn split_and_book_t1(rows: Str) -> HostProcess {
+  write_bags(rows)
+  program = start()
+  press(program, "/Ann\rs\r1", "Booked 1 bag for Ann on SK2 SK3.")
+  expect tags_on(sk2) == ["T1"]
+  program
+}
+
+test "a split passenger's pick stands when her other bag's tag is corrected" with scenarios {
+  with_oslo(() => {
+    first = split_and_book_t1("T1,Ann T3,Ann")
+    (second, report) = correct_bags(first, "T1,Ann T4,Ann")
+    expect tags_on(sk2) == ["T1"] and tags_on(sk3) == ["T1"]
+    expect report.contains("T3 has left") and report.contains("apart from the others")
+    expect after(second, "").contains("Ann 1 TOS") and screen(second).contains("1 bag waiting")
+  })
+}
+
+test "a split stays with its passenger when she trades a bag with another" with scenarios {
+  with_oslo(() => {
+    first = split_and_book_t1("T1,Ann T3,Ann T2,Bob T4,Bob")
+    press(first, "/Bob\r1", "Booked 2 bags for Bob on SK4.")
+    (second, _) = correct_bags(first, "T1,Ann T4,Ann T2,Bob T3,Bob")
+    expect tags_on(sk2) == ["T1"] and tags_on(sk4) == []
+    expect after(second, "").contains("Bob 2 TOS")
+  })
+}
+
+test "the report names the flights that a gained bag takes the others off" with scenarios {
+  with_oslo(() => {
+    write_bags("T1,Ann")
+    first = start()
+    press(first, "1", "Booked 1 bag for Ann on SK2 SK3.")
+    (second, report) = correct_bags(first, "T1,Ann T4,Ann")
+    expect report.contains("Ann is off SK2 SK3.")
+    expect after(second, "").contains("Ann 2 TOS") and tags_on(sk2) == []
+  })
+}
+
+fn saved_groups() -> List<Text> {
+  on_disk = json.try_decode<PlanOnDisk>(read_file(plan_file) else "") else panic("no plan")
+  on_disk.groups.map(group => group.tags.sorted().join(" ")).sorted()
+}
+
+test "a corrected name doesn't undo a split, wherever its row is" with scenarios {
+  with_oslo(() => {
+    rows = each("T1,Bobb T2,Bob T4,Bob", "T2,Bob T1,Bobb T4,Bob", "T2,Bob T4,Bob T1,Bobb")
+    write_bags(rows)
+    first = start()
+    press(first, "/T2\rs\r", "Split off 1 bag for Bob.")
+    (_, report) = correct_bags(first, rows.replace("Bobb", "Bob"))
+    expect saved_groups() == ["T1 T2", "T4"] and report.contains("they've joined others")
+  })
+}
+
+test "a split outlasts a run in which one part is misspelled or left out" with scenarios {
+  with_oslo(() => {
+    write_bags("T1,Ann T3,Ann")
+    first = start()
+    press(first, "s\r", "Split off 1 bag for Ann.")
+    (second, _) = correct_bags(first, each("T1,Ann", "T1,Ann T3,Anne T5,Anne"))
+    _ = correct_bags(second, "T1,Ann T3,Ann")
+    expect saved_groups() == ["T1", "T3"]
+  })
+}
