@@ -19,6 +19,8 @@ type Edit =
   | diversion(u8, airport: u8)
   | destination(u8, airport: u8)  // of a passenger
   | late_bag(u8)
+  | tag(u8)              // is corrected, or put back as it was
+  | row(u8, to: u8)      // moves within bags.csv
   | owner(u8, like: u8)  // a bag turns out to be another bag's passenger's
   | leave_out(u8)        // a flight that has no bags, for one run
 
@@ -36,6 +38,7 @@ type Day {
   bags: List<BagRow> = first_bags(),
   picks: Map<Text, List<Pick>> = Map(),  // by tag
   canceled: Set<Text> = Set(),           // the flights' keys
+  apart: Set<(Text, Text)> = Set(),      // bags that were split when they last had one owner
 }
 
 fn first_bags() -> List<BagRow> {
@@ -100,6 +103,16 @@ fn Day.record(edit self) {
       expect picks.map(pick => copy pick.flight) == keys
     }
   }
+
+  @picks.retain((tag, _) => @bags.any(bag => bag.tag == tag))
+  var apart = Set.of(@apart.keys().filter(((a, b)) => @owner_of(a) != @owner_of(b)))
+  for a in @bags {
+    for b in @bags {
+      if a.owner == b.owner and not @group_of(a.tag).tags.has(b.tag) { apart.add((a.tag, b.tag)) }
+    }
+  }
+
+  @apart = apart
 }
 
 // Writes the files out again with one change, and reads them. A departure keeps its date.
@@ -151,6 +164,14 @@ fn Day.edit_bags(edit self, change: Edit) {
     :late_bag(like) => {
       bag = BagRow { ..@bags[like % @bags.size], tag: "N{@bags.size}" }
       @bags.insert(like % (@bags.size + 1), bag)
+    }
+    :tag(which) => {
+      edit bag = @bags[which % @bags.size]
+      bag.tag = if bag.tag.ends_with("X") { Text(bag.tag.trim_suffix("X")) } else { "{bag.tag}X" }
+    }
+    :row(which, to) => {
+      bag = @bags.remove(which % @bags.size)
+      @bags.insert(to % (@bags.size + 1), bag)
     }
     :owner(which, like) => {
       at = which % @bags.size
@@ -215,7 +236,15 @@ fn Day.restart(edit self, changes: [Edit]) {
     expect @app.plan.canceled.has(id) == @canceled.has(flight.key)
   }
 
-  for bag in before.bags { @check_bag(before, bag.tag, restored.changes) }
+  for bag in before.bags {
+    if @owner_of(bag.tag) is not none { @check_bag(before, bag.tag, restored.changes) }
+  }
+
+  // A restart never undoes a split.
+  for (a, b) in before.apart {
+    expect not @app.plan.groups.any(group => group.tags.has(a) and group.tags.has(b))
+  }
+
   @check_together(before)
 }
 
@@ -240,12 +269,14 @@ fn Day.check_bag(self, before: Day, tag: Str, report: [Text]) {
     expect report.any(line => line.starts_with("{owner.name} "))
   }
 
-  // It only comes off flights, the agent is told, and a whole route that holds is never lost,
-  // except to bring a passenger's bags together.
+  // It only comes off flights, the agent is told which, and a whole route that holds is never lost,
+  // except to bring together the bags of a passenger who wasn't split.
   if @picks[tag] == before.picks[tag] { return }
   expect @picks[tag].size < before.picks[tag].size
-  if has_gained and group.tags.size == owner.tags.size { return }
-  expect report.any(line => line.starts_with("{owner.name} is off"))
+  lost = wording.numbers(before.app.plan.schedule, was.legs[group.legs.size..])
+  expect report.any(line => line.starts_with("{owner.name} is off {lost}. "))
+  was_split = before.app.plan.groups.count(each => before.app.owner(each).name == owner.name) > 1
+  if has_gained and not was_split and group.tags.size == owner.tags.size { return }
   last = before.picks[tag].last()?.flight
   ends_at = schedule.flights.first_where(flight => flight.key == last)?.to
   expect ends_at != group.destination or not before.holds(schedule, tag)
@@ -291,6 +322,9 @@ test "after any edits, a pick is kept if it still holds, and is reported if not"
   // Cy and Ada are booked first, so that most edits have a pick to disturb.
   day.act(:pick(0, :earliest))
   day.act(:pick(1, :earliest))
+
+  // Di's bags may be split, so that they have a split to disturb too.
+  if each(false, true) { day.act(:split(0)) }
 
   // Then none of their flights has closed, or the first ones have, or all.
   day.wait(each(0h, 5h + 30m, 11h))
