@@ -25,6 +25,7 @@ None.
 16. With the files unchanged, a restart makes no difference to what `r` does at a given time.
 17. No screen saves over another screen's work.
 18. While its row is unchanged, a canceled flight stays canceled until the agent reinstates it.
+19. A start never joins bags that the agent split.
 
 ## Other rules
 - A passenger is a booking and a name, in any case or spacing, but accents count. Her bags must
@@ -61,9 +62,14 @@ None.
   Within those, and within the rest, the earlier last pick wins, and then the group whose first bag
   comes first in bags.csv. Bags that don't fit together come off together, and later ones that do
   fit keep their places.
-- A bag that's added to bags.csv returns its passenger's others to the queue with it. But if she was
-  split, or one of her flights has closed, her picks stand, and it joins any of her bags that wait
-  at the hub. If none do, it waits apart until the agent joins them, and the agent is told.
+- A bag that a passenger gains, by a new row or a corrected name, returns her others to the queue with
+  it, and the report names the flights that they come off. But if she was split, or one of her flights
+  has closed, her picks stand, and it joins any of her bags that wait on the same route. If none do,
+  it stays apart until the agent joins them, and the agent is told.
+- A passenger was split if she had several groups when the plan was saved, even if just one has bags
+  left. If her name has gone, that passes to whoever has her bags with the fewest of anyone else's.
+- Two bags that were split stay split through runs in which one has another owner, or is out of
+  bags.csv. They're forgotten once a start without either has been accepted.
 - Joined bags count as picked when the later of them were. In a plan from before pick times were
   saved, a flight counts as picked when the plan is next opened, or when it closed if that's sooner.
 - A flight is known by its number, airport and local date of departure in flights.csv, so one that's

@@ -9,3 +9,5 @@ limits src/main.stet
   only src/rebooking may use src/plan.Plan.extend
   // It takes the routes on trust. In a run, only a cancellation records one.
   only src/saved may use src/plan.Plan.restore_lost_routes
+  // It joins even booked bags. In a run, only waiting ones can be joined.
+  only src/saved may use src/plan.Plan.merge

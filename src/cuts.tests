@@ -54,7 +54,7 @@ fn check_cut(bags: [Bag], spare: [Int; 3], now: Moment) {
   var before = Plan.new(roomy, hub, stranded)
   book_all(edit before, bags)
 
-  after = saved.restore(saved.encode(before), cut, hub, stranded, now).plan
+  after = saved.restore(saved.encode(before, stranded), cut, hub, stranded, now).plan
   kept = Map.of(after.groups, group => (copy group.tags, copy group.legs))
   for group in before.groups {
     ahead = before.groups.filter(other => is_ahead(other, group, cut, now))

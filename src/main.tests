@@ -1294,7 +1294,7 @@ test "a split stays with its passenger when she trades a bag with another" with 
     first = split_and_book_t1("T1,Ann T3,Ann T2,Bob T4,Bob")
     press(first, "/Bob\r1", "Booked 2 bags for Bob on SK4.")
     (second, _) = correct_bags(first, "T1,Ann T4,Ann T2,Bob T3,Bob")
-    expect tags_on(sk2) == ["T1"] and tags_on(sk4) == []
+    expect tags_on(sk2) == ["T1"] and tags_on(sk4) == ["T4"]
     expect after(second, "").contains("Bob 2 TOS")
   })
 }

@@ -89,7 +89,7 @@ pub fn Output.write(edit self, hold: Hold, plan: Plan, passengers: [Passenger]) 
 // The plan goes first, since the lists can be made again from it.
 fn Output.write_in(edit self, hold: Hold, plan: Plan, passengers: [Passenger]) {
   _ = @read_plan()  // A plan of the other kind may have been copied in.
-  hold.folder.save("plan.json", saved.encode(plan, @plan_kind, @listed)) catch e {
+  hold.folder.save("plan.json", saved.encode(plan, passengers, @plan_kind, @listed)) catch e {
     @own_plan = hold.folder.stat("plan.json")  // It may have been replaced all the same.
     fail e
   }

@@ -4,6 +4,7 @@ import ./passengers { Passenger, has_no_tag_twice }
 import ./schedule {
   AirportId, FlightId, Schedule, are_keys_of, is_in_time, is_workable, leaves_after_landing,
 }
+import ./splits { Divide }
 
 // Bags of one passenger that travel together.
 pub data Group {
@@ -23,6 +24,7 @@ pub type LostRoutes = Map<(Text, Text), List<Text>>
 pub data Leftovers {
   canceled: List<Text> = [],       // the keys of canceled flights that have left flights.csv
   departures: Departures = Map(),  // of those, and of any in a lost route that have
+  splits: List<Divide> = [],       // between bags that no longer have one owner
 }
 
 pub type Plan {
@@ -65,12 +67,12 @@ pub type Plan {
   claim every method { identical(@leftovers, old @leftovers) }
 
   // Nothing else remembers or forgets a route, so a take-back or a deferral doesn't.
-  claim every method except [cancel, reinstate, book, split, join, restore_lost_routes] {
+  claim every method except [cancel, reinstate, book, split, join, merge, restore_lost_routes] {
     identical(@lost_routes, old @lost_routes)
   }
 
   // Only a split or a join changes which bags travel together.
-  claim every method except [split, join] {
+  claim every method except [split, join, merge] {
     @groups.size == (old @groups).size and every at, group in @groups {
       group.tags == (old @groups)[at].tags and is_same_party(group, (old @groups)[at])
     }
@@ -549,13 +551,8 @@ pub fn Plan.join(edit self, at: Size) -> Size {
   if not @is_waiting(@groups[at]) { fail Refusal.already_booked }
   for other in 0..@groups.size {
     if other != at and can_join(@groups[at], @groups[other]) {
-      (kept, merged) = (min(at, other), max(at, other))
-      removed = @groups.remove(merged)
-      @groups[kept].tags.append(removed.tags)
-      @groups[kept].picked_at = later_of(@groups[kept].picked_at, removed.picked_at)
-      @groups[kept].is_deferred = false
-      forget(edit @lost_routes, @groups[kept].tags)
-      return kept
+      @merge(min(at, other), max(at, other))
+      return min(at, other)
     }
   }
 
@@ -568,6 +565,21 @@ pub fn Plan.join(edit self, at: Size) -> Size {
   }
 
   fail Refusal.nothing_to_join
+}
+
+// Joins a group to an earlier one, whether or not they're waiting.
+pub fn Plan.merge(edit self, kept: Size, gone: Size) {
+  require kept < gone < @groups.size, can_join(@groups[kept], @groups[gone])
+  spec before = old @groups
+  claim changes_only(before.without(gone), @groups, kept)
+  claim is_union(before[kept], before[gone], @groups[kept])
+  claim has_forgotten(old @lost_routes, @lost_routes, @groups[kept].tags)
+
+  removed = @groups.remove(gone)
+  @groups[kept].tags.append(removed.tags)
+  @groups[kept].picked_at = later_of(@groups[kept].picked_at, removed.picked_at)
+  @groups[kept].is_deferred = false
+  forget(edit @lost_routes, @groups[kept].tags)
 }
 
 // Both groups were one passenger's and had one route, and neither's pick time has been forgotten.

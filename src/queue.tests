@@ -99,7 +99,13 @@ test "every offer can be booked, and the room that's offered is what's left" (st
 test "whatever the agent has done is restored as it was" (steps: List<Step>) {
   var plan = new_plan(), now = at("12:00")
   for step in steps { take_step(edit plan, edit now, step) }
-  restored = saved.restore(saved.encode(plan), plan.schedule, plan.hub, world.stranded(), now)
+  restored = saved.restore(
+    saved.encode(plan, world.stranded()),
+    plan.schedule,
+    plan.hub,
+    world.stranded(),
+    now,
+  )
   expect restored.changes == [] and restored.plan.canceled == plan.canceled
   expect in_order(restored.plan) == in_order(plan)
 }

@@ -59,7 +59,7 @@ fn Shift.numbered(self, number: Str) -> read Flight {
 }
 
 fn Shift.restarted(self) -> App {
-  source = saved.encode(@app.plan)
+  source = saved.encode(@app.plan, @app.passengers)
   restored = saved.restore(source, world.network(), @app.plan.hub, world.stranded(), @now)
   expect restored.changes == []
   App.new(restored.plan, world.stranded(), @now)

@@ -228,7 +228,7 @@ fn Day.restart(edit self, changes: [Edit]) {
   hub = @app.plan.hub
   rows = @bags.map(bag => "{bag.tag},PNR,{bag.owner},{bag.destination}\n")
   stranded = passengers.read("tag,booking,passenger,destination\n{rows.join("")}", schedule, hub)
-  restored = saved.restore(saved.encode(@app.plan), schedule, hub, stranded, @now)
+  restored = saved.restore(saved.encode(@app.plan, @app.passengers), schedule, hub, stranded, @now)
   @app = App.new(restored.plan, stranded, @now)
   @record()
 
@@ -287,9 +287,8 @@ fn Day.check_together(self, before: Day) {
   for at, group in @app.plan.groups {
     for other in @app.plan.groups[..at] {
       if other.passenger != group.passenger or other.legs != group.legs { continue }
-      expect not @app.plan.is_waiting(group) or group.tags.any(a => other.tags.any(b => {
-        before.owner_of(a) is not none and before.owner_of(a) == before.owner_of(b)
-      }))
+      expect not @app.plan.is_waiting(group)
+        or group.tags.any(a => other.tags.any(b => { before.apart.has((a, b)) }))
     }
   }
 }

@@ -5,8 +5,9 @@ import ./departures { Departures }
 import ./passengers { Passenger, has_no_tag_twice }
 import ./plan { Group, Leftovers, LostRoutes, Plan }
 import ./rebooking { Picks }
-import ./schedule { AirportId, Delay, Flight, Schedule, Update }
+import ./schedule { AirportId, Delay, Flight, FlightId, Schedule, Update }
 import ./sheet { BadInput }
+import ./splits { Divide, Owner, Party, Splits }
 import ./wording
 
 // Flights are named by their keys. `passenger` only tells which groups came from one split.
@@ -38,11 +39,18 @@ data SavedPlan {
   spaces: Map<Text, SavedSpace> = Map(),
   lost_routes: List<SavedLostRoute> = [],
   departures: Departures = Map(),  // of each flight that's named above, or has a loading list
+  split_owners: Map<Size, Owner> = Map(),  // for each `passenger` that has several groups
+  scattered_splits: List<Divide> = [],
 }
 
 SavedPlan is json.Json { is_saved = true }
 
-pub fn encode(plan: Plan, kind: Kind? = none, with_lists: Set<Text> = Set()) -> Text {
+pub fn encode(
+  plan: Plan,
+  passengers: [Passenger],
+  kind: Kind? = none,
+  with_lists: Set<Text> = Set(),
+) -> Text {
   var delays = Map<Text, SavedDelay>(), spaces = Map<Text, SavedSpace>()
   for flight in plan.schedule.flights {
     listed = flight.listed
@@ -76,11 +84,30 @@ pub fn encode(plan: Plan, kind: Kind? = none, with_lists: Set<Text> = Set()) -> 
     lost_routes: plan.lost_routes.map(((canceled, tag), flights) => {
       SavedLostRoute { canceled, tag, flights }
     }),
+    split_owners: split_owners(plan, passengers),
+    scattered_splits: plan.leftovers.splits,
   }
 
   keys = saved.flight_keys().union(with_lists)
   saved.departures = departures.describe(keys, plan.schedule, plan.leftovers.departures)
   json.encode(saved)
+}
+
+fn split_owners(plan: Plan, passengers: [Passenger]) -> Map<Size, Owner> {
+  var owners = Map<Size, Owner>(), seen = Set<Size>()
+  for group in plan.groups {
+    if seen.add(group.passenger) { continue }
+    passenger = passengers[group.passenger]
+    owners[group.passenger] = Owner { booking: passenger.booking, name: passenger.name }
+  }
+
+  owners
+}
+
+fn SavedPlan.parties(self) -> List<Party> {
+  @groups.group_by(group => group.passenger).map((passenger, groups) => {
+    Party { owner: @split_owners.get(passenger), groups: groups.map(group => copy group.tags) }
+  })
 }
 
 fn SavedPlan.flight_keys(self) -> Set<Text> {
@@ -136,9 +163,11 @@ pub fn restore(
   schedule = from_files.updated(updates)
   ids = schedule.ids_by_key()
   found.keys.retain((_, key) => ids.has(key))
+  splits = Splits.new(saved.parties(), saved.scattered_splits, passengers)
   leftovers = Leftovers {
     canceled: saved.canceled.filter(key => not ids.has(key)),
     departures: found.unlisted,
+    splits: splits.scattered,
   }
 
   var restored = Restored {
@@ -173,10 +202,16 @@ pub fn restore(
 
   restored.note_removed(work, passengers)
   var routes = List<(Size, Work)>()
-  for at, passenger in passengers { routes.append(restored.regroup(at, passenger, work, now)) }
+  for at, passenger in passengers {
+    routes.append(restored.regroup(at, passenger, work, splits, now))
+  }
+
   restored.rebook(routes, passengers, now)
   restored.note_queue_changes(routes, passengers)
-  for passenger in passengers { restored.gather(passenger, work) }
+
+  // A pick that's undone can bring a passenger's bags back to where others of hers wait.
+  gather(edit restored.plan, splits)
+  restored.note_gains(work, passengers)
 
   // This comes last, since a split or a join forgets them.
   restored.plan.restore_lost_routes(saved.lost_routes_for(passengers))
@@ -264,16 +299,23 @@ fn Restored.regroup(
   at: Size,
   passenger: Passenger,
   work: Map<Text, Work>,
+  splits: Splits,
   now: Moment,
 ) -> List<(Size, Work)> {
   parts = passenger.tags.group_by(tag => work.get(tag)?.group).values()
   done = parts.filter_map(tags => work.get(tags[0]).map(found => copy found))
 
   // If she has new bags, they all start again together, unless she was split or it's too late.
-  owners = Set.of(done.map(part => part.owner))
-  was_split = owners.size < done.size
   has_left = done.any(part => part.picks.has_left(@plan.schedule, now))
-  if parts.size > 1 and not was_split and not has_left { return [] }
+  if parts.size > 1 and not has_left and not splits.was_split(at, parts) {
+    for legs in Set.of(done.map(part => copy part.picks.legs)) {
+      if not legs.is_empty() {
+        @note_off(passenger, legs, "A passenger's bags stay together.")
+      }
+    }
+
+    return []
+  }
 
   var routes = List<(Size, Work)>()
   for number, tags in parts {
@@ -298,9 +340,12 @@ fn Restored.rebook(edit self, routes: [(Size, Work)], passengers: [Passenger], n
   for (at, part) in routes {
     refusal = refusals.get(at) else continue
     group = @plan.groups[at]
-    flights = wording.numbers(@plan.schedule, part.picks.legs[group.legs.size..])
-    @changes.push("{passengers[group.passenger].name} is off {flights}. {refusal.message}")
+    @note_off(passengers[group.passenger], part.picks.legs[group.legs.size..], refusal.message)
   }
+}
+
+fn Restored.note_off(edit self, passenger: Passenger, legs: [FlightId], reason: Str) {
+  @changes.push("{passenger.name} is off {wording.numbers(@plan.schedule, legs)}. {reason}")
 }
 
 // Bags can keep all of their flights, and still enter or leave the queue, if a flight is diverted
@@ -325,28 +370,42 @@ fn Restored.note_queue_changes(edit self, routes: [(Size, Work)], passengers: [P
   }
 }
 
-// Joins the bags that are new to a passenger to any of her others that wait on the same route. This
-// comes last, since a pick that's undone can bring her others back to the hub.
-fn Restored.gather(edit self, passenger: Passenger, work: Map<Text, Work>) {
-  owner = passenger.tags.filter_map(tag => work.get(tag)?.owner).first() else return
-  gained = passenger.tags.filter(tag => work.get(tag)?.owner != owner)
-  if gained.is_empty() { return }
-
-  for tag in gained {
-    at = @plan.groups.find_where(group => group.tags.has(tag) and has_only(group, gained))
-      else continue
-    _ = @plan.join(at) catch _ {}  // They're booked, or there's nothing to join.
+// Joins each waiting group to the first of its passenger's that has the same flights, and that it
+// wasn't split from. Her groups are in the order of bags.csv.
+fn gather(edit plan: Plan, splits: Splits) {
+  var earlier = Map<(Size, List<FlightId>), List<Size>>(), at = 0
+  while at < plan.groups.size {
+    group = copy plan.groups[at]
+    edit alike = earlier.get_or_insert((group.passenger, group.legs), [])
+    if plan.is_waiting(group)
+        and alike.first_where(other => not splits.divides(plan.groups[other].tags, group.tags))
+          is some(other) {
+      plan.merge(other, at)
+    } else {
+      alike.push(at)
+      at += 1
+    }
   }
-
-  outcome = if @plan.groups.any(group => has_only(group, gained)) {
-    "they're apart from the others"
-  } else if @plan.groups.any(group => passenger.tags.all(tag => group.tags.has(tag))) {
-    "they all wait in the queue together"
-  } else {
-    "they've joined others that wait in the queue"
-  }
-
-  @changes.push("{passenger.name} has more bags now, and {outcome}.")
 }
 
-fn has_only(group: Group, tags: [Text]) -> Bool { group.tags.all(tag => tags.has(tag)) }
+// Says where the bags that each passenger has gained have ended up.
+fn Restored.note_gains(edit self, work: Map<Text, Work>, passengers: [Passenger]) {
+  for at, groups in @plan.groups.group_by(group => group.passenger) {
+    owners = Set.of(passengers[at].tags.map(tag => work.get(tag)?.owner))
+    if owners.size == 1 { continue }
+
+    has_no_new_group = owners.any(owner => {
+      groups.all(group => group.tags.any(tag => work.get(tag)?.owner == owner))
+    })
+
+    outcome = if not has_no_new_group {
+      "they're apart from the others"
+    } else if groups.size == 1 {
+      "they all wait in the queue together"
+    } else {
+      "they've joined others that wait in the queue"
+    }
+
+    @changes.push("{passengers[at].name} has more bags now, and {outcome}.")
+  }
+}

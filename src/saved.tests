@@ -13,9 +13,11 @@ fn worked_on() -> Plan {
   plan
 }
 
+fn source_of(plan: Plan) -> Text { encode(plan, world.stranded()) }
+
 // Restores that plan, after one text has replaced another in the agent's files.
 fn after_edit(before: Str, after: Str, time: Str = "13:00") -> Restored {
-  restore_edited(encode(worked_on()), before, after, time)
+  restore_edited(source_of(worked_on()), before, after, time)
 }
 
 fn restore_edited(source: Str, before: Str, after: Str, time: Str) -> Restored {
@@ -41,7 +43,7 @@ test "picks, splits, deferrals and cancellations come back, even once the flight
 
 test "a flight stays canceled while its row is out of flights.csv" {
   without = after_edit("QR0,DOH,SYD,2027-01-08 00:14,2027-01-08 22:00,9\n", "")
-  put_back = restore_edited(encode(without.plan), "nothing", "", "13:00")
+  put_back = restore_edited(source_of(without.plan), "nothing", "", "13:00")
   expect put_back.plan.canceled.has(flight("QR0"))
 }
 
@@ -77,10 +79,10 @@ test "a second pick, from where the bags landed, is held to its own time" {
   var plan = worked_on()
   plan.cancel(flight("BA1"), at("23:00"))
   plan.book(ada, route("BA2"), at("23:00") + 1us)
-  expect restore_edited(encode(plan), "nothing", "", "23:05").plan.groups == plan.groups
+  expect restore_edited(source_of(plan), "nothing", "", "23:05").plan.groups == plan.groups
 
   // 23:00 in London is an hour after the pick, less a microsecond. The flight needs a new key.
-  source = encode(plan).replace("2027-01-08-LHR-BA2", "2027-01-07-LHR-BA2")
+  source = source_of(plan).replace("2027-01-08-LHR-BA2", "2027-01-07-LHR-BA2")
   restored = restore_edited(source, "2027-01-08 11:00", "2027-01-07 23:00", "23:05")
   expect restored.changes == ["Ada is off BA2. That route had closed before it was picked."]
   expect flights_of(restored, "A1") == "LH1"
@@ -119,13 +121,13 @@ test "the agent is told of bags whose flights have all closed, but now end in th
   )
   restored = after_edit(before, after, "23:00")
   expect restored.changes == [line]
-  expect restore_edited(encode(restored.plan), before, after, "23:00").changes == []
+  expect restore_edited(source_of(restored.plan), before, after, "23:00").changes == []
 }
 
 test "the agent is told of waiting bags that now count as delivered" {
   var plan = worked_on()
   plan.cancel(flight("BA1"), at("23:00"))
-  expect restore_edited(encode(plan), "Ada,JFK", "Ada,LHR", "23:00").changes
+  expect restore_edited(source_of(plan), "Ada,JFK", "Ada,LHR", "23:00").changes
     == ["Ada has left the queue, since LH1 will end at LHR."]
 }
 
@@ -140,7 +142,10 @@ test "bags that flew past their new destination stay there if the later flight i
 test "a bag that turns up joins its passenger's others, unless they've left or are split and booked" {
   together = after_edit("A2,A", "A3,AAA,Ada,JFK\nA2,A")
   expect together.plan.groups[ada].tags == ["A1", "A3", "A2"] and flights_of(together, "A1") == ""
-  expect together.changes == ["Ada has more bags now, and they all wait in the queue together."]
+  expect together.changes == [
+    "Ada is off LH1 BA1. A passenger's bags stay together.",
+    "Ada has more bags now, and they all wait in the queue together.",
+  ]
 
   late = after_edit("A1,A", "A3,AAA,Ada,JFK\nA1,A", "17:30")
   expect flights_of(late, "A1") == "LH1 BA1" and flights_of(late, "A3") == ""
@@ -154,7 +159,7 @@ test "a bag that turns up joins its passenger's others, unless they've left or a
   var plan = new_plan()
   plan.split(ada, ["A2"])
   for part in [ada, 4] { plan.book(part, route("LH4"), at("12:00")) }
-  booked = restore_edited(encode(plan), "B1,", "A3,AAA,Ada,JFK\nB1,", "13:00")
+  booked = restore_edited(source_of(plan), "B1,", "A3,AAA,Ada,JFK\nB1,", "13:00")
   expect ["A1", "A2", "A3"].map(tag => flights_of(booked, tag)) == ["LH4", "LH4", ""]
   expect booked.changes == late.changes
 }
@@ -163,13 +168,14 @@ test "a bag that turns up isn't kept from others that the same edit brings back 
   schedule = Schedule.read(world.airports_csv, world.flights_csv.replace("18:40,3", "18:40,1"))
   hub = world.airport("FRA")
   stranded = passengers.read("{world.bags_csv}\nA3,AAA,Ada,JFK", schedule, hub)
-  restored = restore(encode(worked_on()), schedule, hub, stranded, at("17:30"))
+  restored = restore(source_of(worked_on()), schedule, hub, stranded, at("17:30"))
   expect restored.plan.groups[ada].tags == ["A1", "A2", "A3"]
 }
 
 test "bags that turn up one after another, once the first have left, wait together" {
   first = after_edit("B1,", "A3,AAA,Ada,JFK\nB1,", "17:30")
-  second = restore_edited(encode(first.plan), "B1,", "A3,AAA,Ada,JFK\nA4,AAA,Ada,JFK\nB1,", "17:30")
+  second =
+    restore_edited(source_of(first.plan), "B1,", "A3,AAA,Ada,JFK\nA4,AAA,Ada,JFK\nB1,", "17:30")
   expect second.plan.groups.any(group => group.tags == ["A3", "A4"])
 }
 
@@ -191,7 +197,7 @@ test "a new passenger or a new spelling disturbs nothing, and a removed bag is r
 fn with_ba1_canceled() -> Text {
   var plan = worked_on()
   plan.cancel(flight("BA1"), at("12:00"))
-  encode(plan)
+  source_of(plan)
 }
 
 const ba1_row = "BA1,LHR,JFK,2027-01-07 19:40,2027-01-07 22:40,3\n"
@@ -227,11 +233,11 @@ test "they don't if an edit has broken their route, or given their passenger ano
 test "a lost route outlasts a run without one of its flights, but not one without its bags" {
   without_flight = restore_edited(with_ba1_canceled(), each(lh1_row, ba1_row), "", "13:00")
   expect without_flight.changes == []
-  expect put_back_after_edit(encode(without_flight.plan), "nothing", "") == ["A1", "A2"]
+  expect put_back_after_edit(source_of(without_flight.plan), "nothing", "") == ["A1", "A2"]
 
   without_bags =
     restore_edited(with_ba1_canceled(), "A1,AAA,Ada,JFK\nA2,AAA,Ada,JFK\n", "", "13:00")
-  expect put_back_after_edit(encode(without_bags.plan), "nothing", "") == []
+  expect put_back_after_edit(encode(without_bags.plan, world.stranded()[1..]), "nothing", "") == []
 }
 
 test "bags that were split before the cancellation go back after a restart too" {
@@ -239,7 +245,7 @@ test "bags that were split before the cancellation go back after a restart too" 
   plan.split(ada, ["A2"])
   for part in [ada, 4] { plan.book(part, route("LH1 BA1"), at("12:00")) }
   plan.cancel(flight("BA1"), at("12:00"))
-  expect put_back_after_edit(encode(plan), "nothing", "") == ["A1", "A2"]
+  expect put_back_after_edit(source_of(plan), "nothing", "") == ["A1", "A2"]
 }
 
 const lh4_row = "LH4,FRA,JFK,2027-01-08 10:00,2027-01-08 12:40,5"
@@ -252,7 +258,7 @@ fn with_updates() -> Plan {
 test "updates come back, and are in force when the picks are checked" {
   var plan = world.new_plan_with("LH1", Update { delay: Delay { arrival: -1 }, spare: 4 })
   for group in [ada, bo] { plan.book(group, route("LH1 BA0"), at("12:00")) }
-  restored = restore_edited(encode(plan), "nothing", "", "13:00")
+  restored = restore_edited(source_of(plan), "nothing", "", "13:00")
   expect restored.changes == [] and restored.plan.groups == plan.groups
   expect restored.plan.schedule.flights == plan.schedule.flights
 }
@@ -272,27 +278,27 @@ test "an edit drops just the update whose part of the row it changes" {
     ("America/New_York", "America/Chicago", [], 60, 7),
     ("14:00,2", "14:05,3", [], 60, 7),
   )
-  restored = restore_edited(encode(with_updates()), before, after, "13:00")
+  restored = restore_edited(source_of(with_updates()), before, after, "13:00")
   lh4 = restored.plan.schedule.flights.first_where(each => each.number == "LH4") else panic("gone")
   expect restored.changes == changes
   expect lh4.delay() == Delay { departure: minutes } and lh4.spare == spare
-  expect restore_edited(encode(restored.plan), before, after, "13:00").changes == []
+  expect restore_edited(source_of(restored.plan), before, after, "13:00").changes == []
 }
 
 test "a row that has gone drops both, and they don't come back with it" {
-  without = restore_edited(encode(with_updates()), lh4_row, "", "13:00")
+  without = restore_edited(source_of(with_updates()), lh4_row, "", "13:00")
   expect without.changes == [
     "2027-01-08-FRA-LH4's delay is dropped, since it has left flights.csv.",
     "2027-01-08-FRA-LH4's space for 7 is dropped, since it has left flights.csv.",
   ]
 
-  put_back = restore_edited(encode(without.plan), "nothing", "", "13:00")
+  put_back = restore_edited(source_of(without.plan), "nothing", "", "13:00")
   expect put_back.changes == [] and put_back.plan.schedule.flights == world.network().flights
 }
 
 test "a corrected time zone drops a delay that would land the flight before it leaves" {
   plan = world.new_plan_with("LH4", Update { delay: Delay { departure: 460 } })
-  expect restore_edited(encode(plan), "America/New_York", "America/Halifax", "13:00").changes
+  expect restore_edited(source_of(plan), "America/New_York", "America/Halifax", "13:00").changes
     == ["2027-01-08-FRA-LH4's delay is dropped, since it would no longer land after it leaves."]
 }
 
@@ -316,12 +322,12 @@ fn refusal(source: Str) -> Text {
 }
 
 test "a plan that can't be trusted is refused" {
-  text = encode(worked_on())
+  text = source_of(worked_on())
   expect refusal(text[..text.size - 1]).starts_with("plan.json can't be read: ")
   expect refusal(text.replace("\"FRA\"", "\"LHR\"")) == "plan.json is for the hub LHR"
   expect refusal(text.replace(`"picked_at":[]`, `"picked_at":["2027-01-07T11:00:00Z"]`))
     .starts_with("plan.json can't be read: ")
-  expect refusal(encode(with_updates()).replace(":60", ":2881"))
+  expect refusal(source_of(with_updates()).replace(":60", ":2881"))
     .starts_with("plan.json can't be read: ")
   expect refusal(text.replace("B1", "A1")) == "plan.json lists A1 twice"
   expect refusal(text.replace("LH4", "LH5")).contains("bags on 2027-01-08-FRA-LH5, which isn't in")

@@ -228,7 +228,7 @@ fn Shift.check_rules(self) {
 }
 
 fn Shift.check_restart(self, time: Moment) {
-  source = saved.encode(@app.plan)
+  source = saved.encode(@app.plan, @app.passengers)
   restored = saved.restore(source, world.network(), @app.plan.hub, world.stranded(), time)
   expect restored.changes == [] and routes_by_tag(restored.plan) == routes_by_tag(@app.plan)
   expect restored.plan.schedule.flights == @app.plan.schedule.flights

@@ -139,7 +139,13 @@ test "bags that a cancellation or an update leaves at their destination aren't s
   // Ada's bags are on LH1 and BA1 when it turns out that she's staying in London.
   (schedule, hub) = (world.network(), world.airport("FRA"))
   stranded = passengers.read(world.bags_csv.replace("Ada,JFK", "Ada,LHR"), schedule, hub)
-  restored = saved.restore(saved.encode(desk.app.plan), schedule, hub, stranded, desk.now)
+  restored = saved.restore(
+    saved.encode(desk.app.plan, desk.app.passengers),
+    schedule,
+    hub,
+    stranded,
+    desk.now,
+  )
   desk.app = App.new(restored.plan, stranded, desk.now)
   (keys, warning) = each(
     ("c", "0 bags will return to the queue."),

@@ -87,7 +87,8 @@ fn check_same(plan: Plan, model: Plan) {
 fn restart(edit plan: Plan, files: Files) {
   schedule = files.read()
   stranded = passengers.read(oslo.bags_csv, schedule, plan.hub)
-  restored = saved.restore(saved.encode(plan), schedule, plan.hub, stranded, world.at("12:00"))
+  restored =
+    saved.restore(saved.encode(plan, stranded), schedule, plan.hub, stranded, world.at("12:00"))
   expect restored.changes == []
   plan = restored.plan
 }
@@ -136,7 +137,10 @@ fn sk9_schedule(time_zone: Str, departures: [Str]) -> Schedule {
 fn canceled_after(source: Str, schedules: [Schedule]) -> List<Text> {
   hub = schedules[0].find_airport("FRA") else panic("no hub")
   plan = saved.restore(source, schedules[0], hub, [], world.at("12:00")).plan
-  if schedules.size > 1 { return canceled_after(saved.encode(plan), schedules[1..]) }
+  if schedules.size > 1 {
+    return canceled_after(saved.encode(plan, []), schedules[1..])
+  }
+
   plan.canceled.map(id => copy plan.schedule.flights[id].listed.departs_text[8..])
 }
 
