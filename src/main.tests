@@ -1336,3 +1336,37 @@ test "a split outlasts a run in which one part is misspelled or left out" with s
     expect saved_groups() == ["T1", "T3"]
   })
 }
+
+fn book_ann_and_anne() -> HostProcess {
+  write_file("day/flights.csv", oslo.flights_csv.replace("21:00,1", "21:00,2"))
+  write_bags("T1,Ann T2,Anne")
+  program = start()
+  press(program, "11", "Booked 1 bag for Anne on SK2 SK3.")
+  program
+}
+
+test "a corrected name joins bags that are on their way on the same flights" with scenarios {
+  with_oslo(() => {
+    (program, report) = correct_bags(book_ann_and_anne(), "T1,Ann T2,Ann", "19:30")
+    expect report.contains("together") and not report.contains("apart")
+    booked = after(program, "\t")
+    expect booked.contains("Ann 2 TOS Thu 23:00 SK2 SK3") and booked.count("SK2 SK3") == 1
+
+    press(program, "\t/SK3\rs1\ry", "2 bags returned")
+    expect bag_pages(program).contains("Ann 2 TOS no route")
+    expect tags_on(sk2) == ["T1", "T2"] and tags_on(sk3) == []
+  })
+}
+
+test "they stay together if the space is cut in the same edit" with scenarios {
+  with_oslo(() => {
+    first = book_ann_and_anne()
+    write_file(
+      "day/flights.csv",
+      oslo.flights_csv.replace("21:00,1", "21:00,2").replace("23:00,2", "23:00,1"),
+    )
+    (_, report) = correct_bags(first, "T1,Ann T2,Ann", "19:30")
+    expect saved_groups() == ["T1 T2"] and report.count("Ann is off SK3.") == 1
+    expect tags_on(sk2) == ["T1", "T2"] and tags_on(sk3) == []
+  })
+}
