@@ -3,7 +3,7 @@
 import ./app { App, Choice }
 import ./loading
 import ./passengers
-import ./plan { Group }
+import ./plan { Group, Plan }
 import ./saved
 import ./schedule { FlightId, Schedule }
 import ./wording
@@ -48,6 +48,11 @@ fn first_bags() -> List<BagRow> {
     owner: passenger.name,
     destination: schedule.airports[passenger.destination].code,
   }))
+}
+
+fn bags_csv(bags: [BagRow]) -> Text {
+  rows = bags.map(bag => "{bag.tag},PNR,{bag.owner},{bag.destination}\n")
+  "tag,booking,passenger,destination\n{rows.join("")}"
 }
 
 fn Day.act(edit self, action: Action) {
@@ -226,8 +231,7 @@ fn Day.restart(edit self, changes: [Edit]) {
   before = copy self
   schedule = @edit_files(changes)
   hub = @app.plan.hub
-  rows = @bags.map(bag => "{bag.tag},PNR,{bag.owner},{bag.destination}\n")
-  stranded = passengers.read("tag,booking,passenger,destination\n{rows.join("")}", schedule, hub)
+  stranded = passengers.read(bags_csv(@bags), schedule, hub)
   restored = saved.restore(saved.encode(@app.plan, @app.passengers), schedule, hub, stranded, @now)
   @app = App.new(restored.plan, stranded, @now)
   @record()
@@ -282,13 +286,13 @@ fn Day.check_bag(self, before: Day, tag: Str, report: [Text]) {
   expect ends_at != group.destination or not before.holds(schedule, tag)
 }
 
-// A restart never makes a split. Bags that could wait together do, unless they were already apart.
+// A restart never makes a split. Bags on the same flights are together, unless they were already
+// apart.
 fn Day.check_together(self, before: Day) {
   for at, group in @app.plan.groups {
     for other in @app.plan.groups[..at] {
       if other.passenger != group.passenger or other.legs != group.legs { continue }
-      expect not @app.plan.is_waiting(group)
-        or group.tags.any(a => other.tags.any(b => { before.apart.has((a, b)) }))
+      expect group.tags.any(a => other.tags.any(b => { before.apart.has((a, b)) }))
     }
   }
 }
@@ -333,4 +337,34 @@ test "after any edits, a pick is kept if it still holds, and is reported if not"
     day.check_lists()
     day.check_cancel_notices()
   }
+}
+
+// Each number chooses among what there is.
+data DrawnBag { owner: u8, corrected: u8, row: u8 }
+type DrawnBags = List<DrawnBag> where 2 <= it.size <= 6
+
+test "however names are corrected, only a split keeps bags on the same flights apart" (
+  drawn: DrawnBags,
+  actions: Actions,
+  changes: Edits,
+) {
+  rows = List.filled_by(drawn.size, at => {
+    BagRow { tag: "T{at}", owner: "P{drawn[at].owner % 3}", destination: "JFK" }
+  })
+
+  (schedule, hub, now) = (world.network(), world.airport("FRA"), world.at("12:00"))
+  stranded = passengers.read(bags_csv(rows), schedule, hub)
+  var day = Day { app: App.new(Plan.new(schedule, hub, stranded), stranded, now), now, bags: rows }
+  day.record()
+  for action in actions { day.act(action) }
+  for _ in 0..each(0, 2, 6) { day.act(:pick(0, :earliest)) }
+
+  day.wait(each(0h, 5h + 30m))
+  corrections = List.filled_by(drawn.size, at => Edit.owner(u8(at), drawn[at].corrected))
+  moves = List.filled_by(drawn.size, at => Edit.row(u8(at), drawn[at].row))
+  day.restart(corrections + moves + changes)
+  day.check_lists()
+
+  // Then they all turn out to be one passenger's.
+  day.restart(List.filled_by(day.bags.size, at => Edit.owner(u8(at), 0)))
 }
