@@ -64,8 +64,11 @@ None.
   fit keep their places.
 - A bag that a passenger gains, by a new row or a corrected name, returns her others to the queue with
   it, and the report names the flights that they come off. But if she was split, or one of her flights
-  has closed, her picks stand, and it joins any of her bags that wait on the same route. If none do,
-  it stays apart until the agent joins them, and the agent is told.
+  has closed, her picks stand, and it joins her others on exactly the same flights, unless that would
+  undo a split. Of several such groups, it joins the first in bags.csv. If there's none, it stays apart
+  until the agent joins them. The report says which.
+- That counts as any join does, so it ends a deferral, and `r` leaves those bags. Bags that had the
+  same flights join before their picks are checked, and so keep or lose them together.
 - A passenger was split if she had several groups when the plan was saved, even if just one has bags
   left. If her name has gone, that passes to whoever has her bags with the fewest of anyone else's.
 - Two bags that were split stay split through runs in which one has another owner, or is out of

@@ -1353,7 +1353,8 @@ test "a corrected name joins bags that are on their way on the same flights" wit
     expect booked.contains("Ann 2 TOS Thu 23:00 SK2 SK3") and booked.count("SK2 SK3") == 1
 
     press(program, "\t/SK3\rs1\ry", "2 bags returned")
-    expect bag_pages(program).contains("Ann 2 TOS no route")
+    pages = bag_pages(program)
+    expect pages.contains("Ann 2 TOS only if split") and pages.contains("Already sent to OSL")
     expect tags_on(sk2) == ["T1", "T2"] and tags_on(sk3) == []
   })
 }

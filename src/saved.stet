@@ -201,20 +201,22 @@ pub fn restore(
   }
 
   restored.note_removed(work, passengers)
-  var routes = List<(Size, Work)>()
-  for at, passenger in passengers {
-    routes.append(restored.regroup(at, passenger, work, splits, now))
-  }
+  for at, passenger in passengers { restored.regroup(at, passenger, edit work, splits, now) }
 
-  restored.rebook(routes, passengers, now)
-  restored.note_queue_changes(routes, passengers)
-
-  // A pick that's undone can bring a passenger's bags back to where others of hers wait.
-  gather(edit restored.plan, splits)
-  restored.note_gains(work, passengers)
-
-  // This comes last, since a split or a join forgets them.
+  // This comes after the splits, which would forget them as the joins below do.
   restored.plan.restore_lost_routes(saved.lost_routes_for(passengers))
+
+  // Bags that had the same flights keep or lose them together. A pick that's undone can then leave
+  // bags where others of their passenger's are.
+  gather(edit restored.plan, splits, group => {
+    legs = saved_picks(group, work).legs
+    if legs.is_empty() { none } else { legs }
+  })
+
+  restored.rebook(work, passengers, now)
+  restored.note_queue_changes(work, passengers)
+  gather(edit restored.plan, splits, group => copy group.legs)
+  restored.note_gains(work, passengers)
   restored
 }
 
@@ -293,15 +295,15 @@ fn Restored.note_removed(edit self, work: Map<Text, Work>, passengers: [Passenge
   }
 }
 
-// Splits a passenger's one group as it was split before. Returns each part's position and work.
+// Splits a passenger's one group as it was split before.
 fn Restored.regroup(
   edit self,
   at: Size,
   passenger: Passenger,
-  work: Map<Text, Work>,
+  edit work: Map<Text, Work>,
   splits: Splits,
   now: Moment,
-) -> List<(Size, Work)> {
+) {
   parts = passenger.tags.group_by(tag => work.get(tag)?.group).values()
   done = parts.filter_map(tags => work.get(tags[0]).map(found => copy found))
 
@@ -314,10 +316,13 @@ fn Restored.regroup(
       }
     }
 
-    return []
+    for tag in passenger.tags {
+      if edit work.get(tag) is some(undone) { undone.picks = Picks {} }
+    }
+
+    return
   }
 
-  var routes = List<(Size, Work)>()
   for number, tags in parts {
     if number > 0 {
       @plan.split(at, tags) catch e { panic("{e.message}") }
@@ -325,22 +330,31 @@ fn Restored.regroup(
 
     group = if number == 0 { at } else { @plan.groups.size - 1 }
     @plan.set_deferred(group, work.get(tags[0])?.is_deferred else false)
-    if work.get(tags[0]) is some(part) { routes.push((group, part)) }
   }
-
-  routes
 }
 
-// The report is in the order of the passengers.
-fn Restored.rebook(edit self, routes: [(Size, Work)], passengers: [Passenger], now: Moment) {
-  var picks = List.filled(@plan.groups.size, Picks {})
-  for (at, part) in routes { picks[at] = part.picks }
+// Returns the flights that a group's bags all had, as picked when the last of them were.
+fn saved_picks(group: Group, work: Map<Text, Work>) -> Picks {
+  legs = (work.get(group.tags[0]) else return Picks {}).picks.legs
+  picked_at = List.filled_by(legs.size, at => {
+    group.tags.map(tag => work[tag].picks.picked_at[at]).max() else panic("a group has bags")
+  })
 
+  Picks { legs, picked_at }
+}
+
+// Returns the groups' positions in the order of the passengers, which is the report's.
+fn by_passenger(plan: Plan) -> List<Size> {
+  List.filled_by(plan.groups.size, at => Size(at)).sorted_by(at => plan.groups[at].passenger)
+}
+
+fn Restored.rebook(edit self, work: Map<Text, Work>, passengers: [Passenger], now: Moment) {
+  picks = @plan.groups.map(group => saved_picks(group, work))
   refusals = rebooking.rebook(edit @plan, picks, passengers, now)
-  for (at, part) in routes {
+  for at in by_passenger(@plan) {
     refusal = refusals.get(at) else continue
     group = @plan.groups[at]
-    @note_off(passengers[group.passenger], part.picks.legs[group.legs.size..], refusal.message)
+    @note_off(passengers[group.passenger], picks[at].legs[group.legs.size..], refusal.message)
   }
 }
 
@@ -350,18 +364,19 @@ fn Restored.note_off(edit self, passenger: Passenger, legs: [FlightId], reason: 
 
 // Bags can keep all of their flights, and still enter or leave the queue, if a flight is diverted
 // or their destination is corrected.
-fn Restored.note_queue_changes(edit self, routes: [(Size, Work)], passengers: [Passenger]) {
-  for (at, part) in routes {
+fn Restored.note_queue_changes(edit self, work: Map<Text, Work>, passengers: [Passenger]) {
+  for at in by_passenger(@plan) {
     group = copy @plan.groups[at]
-    if group.legs.is_empty() or group.legs != part.picks.legs { continue }
-    if @plan.is_waiting(group) == part.was_waiting { continue }
+    if group.legs.is_empty() or group.legs != saved_picks(group, work).legs { continue }
+    is_waiting = @plan.is_waiting(group)
+    if group.tags.all(tag => work[tag].was_waiting == is_waiting) { continue }
 
     name = passengers[group.passenger].name
     flights = wording.numbers(@plan.schedule, group.legs)
     place = @plan.schedule.airports[@plan.reaches(group)].code
     destination = @plan.schedule.airports[group.destination].code
     @changes.push(
-      if part.was_waiting {
+      if not is_waiting {
         "{name} has left the queue, since {flights} will end at {destination}."
       } else {
         "{name} is in the queue at {place}, since {flights} won't end at {destination}."
@@ -370,42 +385,64 @@ fn Restored.note_queue_changes(edit self, routes: [(Size, Work)], passengers: [P
   }
 }
 
-// Joins each waiting group to the first of its passenger's that has the same flights, and that it
-// wasn't split from. Her groups are in the order of bags.csv.
-fn gather(edit plan: Plan, splits: Splits) {
+// Joins each group to the first of its passenger's that has the same flights, and that it wasn't
+// split from. Her groups are in the order of bags.csv. One whose flights are none is left alone.
+fn gather(edit plan: Plan, splits: Splits, flights: fn(Group) -> List<FlightId>?) {
   var earlier = Map<(Size, List<FlightId>), List<Size>>(), at = 0
   while at < plan.groups.size {
     group = copy plan.groups[at]
-    edit alike = earlier.get_or_insert((group.passenger, group.legs), [])
-    if plan.is_waiting(group)
-        and alike.first_where(other => not splits.divides(plan.groups[other].tags, group.tags))
-          is some(other) {
-      plan.merge(other, at)
-    } else {
+    if flights(group) is some(legs) {
+      edit alike = earlier.get_or_insert((group.passenger, legs), [])
+      first = alike.first_where(other => not splits.divides(plan.groups[other].tags, group.tags))
+      if first is some(other) {
+        plan.merge(other, at)
+        continue
+      }
+
       alike.push(at)
-      at += 1
     }
+
+    at += 1
   }
 }
 
-// Says where the bags that each passenger has gained have ended up.
 fn Restored.note_gains(edit self, work: Map<Text, Work>, passengers: [Passenger]) {
   for at, groups in @plan.groups.group_by(group => group.passenger) {
-    owners = Set.of(passengers[at].tags.map(tag => work.get(tag)?.owner))
-    if owners.size == 1 { continue }
+    if saved_owners(passengers[at].tags, work).size == 1 { continue }
+    @changes.push("{passengers[at].name} has more bags now, and {outcome(@plan, groups, work)}")
+  }
+}
 
-    has_no_new_group = owners.any(owner => {
-      groups.all(group => group.tags.any(tag => work.get(tag)?.owner == owner))
-    })
+// A bag that's new to bags.csv had none.
+fn saved_owners(tags: [Text], work: Map<Text, Work>) -> Set<Size?> {
+  Set.of(tags.map(tag => work.get(tag)?.owner))
+}
 
-    outcome = if not has_no_new_group {
-      "they're apart from the others"
-    } else if groups.size == 1 {
-      "they all wait in the queue together"
+// Takes all of a passenger's groups, and says where the bags that she has gained have ended up.
+fn outcome(plan: Plan, groups: [Group], work: Map<Text, Work>) -> Text {
+  if groups.size == 1 and plan.is_waiting(groups[0]) {
+    return "they all wait in the queue together."
+  }
+
+  joined = groups.filter(group => saved_owners(group.tags, work).size > 1)
+  if joined.is_empty() { return "they're apart from the others." }
+
+  places = Set.of(joined.map(group => {
+    if plan.is_waiting(group) {
+      Text("that wait in the queue")
     } else {
-      "they've joined others that wait in the queue"
+      "on {wording.numbers(plan.schedule, group.legs)}"
     }
+  }))
 
-    @changes.push("{passengers[at].name} has more bags now, and {outcome}.")
+  others = "others {places.keys().join(" or ")}"
+  have_all_joined = saved_owners(joined[0].tags, work).any(owner => {
+    groups.all(group => saved_owners(group.tags, work).has(owner))
+  })
+
+  if have_all_joined {
+    "they've joined {others}. They're together."
+  } else {
+    "some have joined {others}. Those are together, and the rest are apart."
   }
 }

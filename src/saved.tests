@@ -154,7 +154,7 @@ test "a bag that turns up joins its passenger's others, unless they've left or a
   split = after_edit("D2,", "D4,DDD,Di,SYD\nD2,")
   expect flights_of(split, "D3") == "QR1 QR2" and split.plan.groups[di].tags == ["D1", "D2", "D4"]
   expect split.changes
-    == ["Di has more bags now, and they've joined others that wait in the queue."]
+    == ["Di has more bags now, and they've joined others that wait in the queue. They're together."]
 
   var plan = new_plan()
   plan.split(ada, ["A2"])
@@ -182,6 +182,42 @@ test "bags that turn up one after another, once the first have left, wait togeth
 test "two passengers who turn out to be one are brought together" {
   restored = after_edit("BBB,Bo", "AAA,Ada")
   expect restored.plan.groups[ada].tags.size == 4 and flights_of(restored, "B1") == ""
+}
+
+// Ada's bags were split, and are both on LH4, as Bo's are. His were picked last.
+fn all_on_lh4() -> Plan {
+  var plan = new_plan()
+  plan.split(ada, ["A1"])
+  for part in [ada, 4] { plan.book(part, route("LH4"), at("12:00")) }
+  plan.book(bo, route("LH4"), at("12:30"))
+  plan
+}
+
+test "gained bags join the group on their flights that's first in bags.csv, as picked last" {
+  restored = restore_edited(source_of(all_on_lh4()), "BBB,Bo", "AAA,Ada", "13:00")
+  hers = restored.plan.groups.filter(group => group.passenger == ada)
+  expect hers.map(group => group.tags.join(" ")) == ["A1 B1 B2", "A2"]
+  expect hers.map(group => group.picked_at[0]) == [at("12:30"), at("12:00")]
+  expect restored.changes
+    == ["Ada has more bags now, and they've joined others on LH4. They're together."]
+}
+
+test "the report says so if only some of them can join" {
+  restored =
+    restore_edited(source_of(all_on_lh4()), "B1,BBB,Bo", "A3,AAA,Ada,JFK\nB1,AAA,Ada", "13:00")
+  expect restored.changes == [
+    "Ada has more bags now, and some have joined others on LH4. Those are together, and the rest are apart.",
+  ]
+}
+
+test "a join at a start ends a deferral and forgets a lost route, as any join does" {
+  var plan = all_on_lh4()
+  plan.cancel(flight("LH4"), at("12:30"))
+  for part in [ada, bo, 4] { plan.set_deferred(part, true) }
+  restored = restore_edited(source_of(plan), "BBB,Bo", "AAA,Ada", "13:00").plan
+  expect restored.groups.filter(group => group.is_deferred).map(group => group.tags.join(" "))
+    == ["A2"]
+  expect restored.lost_routes.keys().map(((_, tag)) => copy tag) == ["A2"]
 }
 
 test "a new passenger or a new spelling disturbs nothing, and a removed bag is reported" {
