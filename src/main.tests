@@ -1371,3 +1371,52 @@ test "they stay together if the space is cut in the same edit" with scenarios {
     expect tags_on(sk2) == ["T1", "T2"] and tags_on(sk3) == []
   })
 }
+
+const jan_csv = "{oslo.no_bags_csv}T1,A,Jan de Vries,TOS\nT2,A,Jan DeVries,TOS\n"
+
+test "a name that's written two ways is one passenger's" with scenarios {
+  with_oslo(() => {
+    write_file("day/bags.csv", jan_csv)
+    press(start(), "1", "Booked 2 bags for Jan de Vries on SK4.")
+    expect saved_groups() == ["T1 T2"]
+  })
+}
+
+// As it was saved before departures were, with T1 on SK2 SK3, and T2 on SK1 SK3.
+const plan_of_two = """
+  \{"hub":"FRA","canceled":[],"groups":[
+  \{"passenger":0,"tags":["T1"],"flights":["{sk2}","{sk3}"],
+  "picked_at":["2027-01-07T11:00:01Z","2027-01-07T11:00:01Z"],
+  "is_deferred":false,"is_waiting":false},
+  \{"passenger":1,"tags":["T2"],"flights":["{sk1}","{sk3}"],
+  "picked_at":["2027-01-07T11:00:02Z","2027-01-07T11:00:02Z"],
+  "is_deferred":false,"is_waiting":false}],
+  "kind":"practice","delays":\{},"spaces":\{},"lost_routes":[]}
+  """
+
+test "a plan from before departures were saved opens with its picks" with scenarios {
+  with_oslo(() => {
+    write_file(plan_file, plan_of_two)
+    booked = after(start(at_time("12:10")), "\t")
+    expect booked.contains("Ann 1 TOS Thu 23:00 SK2 SK3")
+    expect booked.contains("Bob 1 TOS Thu 23:00 SK1 SK3")
+  })
+}
+
+test "one passenger who is two in an older plan counts as a corrected name" with scenarios {
+  with_oslo(() => {
+    write_file("day/bags.csv", jan_csv)
+    write_file(plan_file, plan_of_two)
+    before = written()
+    asking = start_command(at_time("12:10"), has_terminal: true)
+    press(asking, "", "Jan de Vries is off SK2 SK3.")
+    expect screen(asking).contains("Jan de Vries is off SK1 SK3.")
+    quit(asking)
+    expect written() == before
+
+    accepting = start_command(at_time("12:10"), has_terminal: true)
+    press(accepting, "", "y accept")
+    expect after(accepting, "y").contains("Jan de Vries 2 TOS Fri 11:30 direct")
+    expect saved_groups() == ["T1 T2"] and oslo_keys.all(key => planned_on(key) == [])
+  })
+}

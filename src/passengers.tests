@@ -24,6 +24,23 @@ test "a name is the same with other spaces inside it, or in Turkish capitals" {
   expect from_rows("1,AAA,{first},JFK\n2,AAA,{second},JFK").size == 1
 }
 
+test "spaces and punctuation don't count in a name" {
+  (first, second) = each(
+    ("Jan de Vries", "Jan DeVries"),
+    ("山田 太郎", "山田太郎"),
+    ("O'Neil", "O’Neil"),
+    ("Ann-Lee", "Ann Lee"),
+    ("?", "-"),
+  )
+  expect from_rows("1,AAA,{first},JFK\n2,AAA,{second},JFK").map(found => copy found.name) == [first]
+}
+
+test "accents, other marks, digits and the order do" {
+  (first, second) =
+    each(("René", "Rene"), ("राम", "रमा"), ("Ann Lee", "Lee Ann"), ("Child 1", "Child 2"))
+  expect from_rows("1,AAA,{first},JFK\n2,AAA,{second},JFK").size == 2
+}
+
 // Each row has ways of typing one thing.
 const spellings: List<List<Text>> = [
   ["a", "A"],
