@@ -64,6 +64,41 @@ test "however a name is typed, its bags are one passenger's" (letters: List<(u8,
   expect found.map(passenger => passenger.tags) == [["1", "2"], ["3"]]
 }
 
+// Each row has ways of typing one letter or digit, and no run of them spells another.
+const characters: List<List<Text>> = [
+  ["e", "E"],
+  ["é", "É", "e\u{301}"],
+  ["र"],
+  ["रा", "र\u{200d}ा"],
+  ["山"],
+  ["1"],
+  ["2"],
+]
+
+// The last two are symbols with marks of their own.
+const fillers: [Str] = ["", " ", "-", "'", "’", ".", "・", "\u{200b}", "=\u{338}", "❤\u{fe0f}"]
+
+data Typed { character: u8, way: u8, filler: u8 }
+type Name = List<Typed> where it.size <= 3
+
+fn spell(name: [Typed]) -> Text {
+  var text = "x"
+  for typed in name {
+    ways = characters[typed.character % characters.size]
+    text.add("{ways[typed.way % ways.size]}{fillers[typed.filler % fillers.size]}")
+  }
+
+  text
+}
+
+test "two names are one just if their letters and digits are" (first: Name, other: Name) {
+  plain = first.map(typed => Typed { ..typed, way: 0, filler: 0 })
+  second: List<Typed> = each(plain, plain.reversed(), other)
+  is_same = first.map(typed => typed.character % characters.size)
+    == second.map(typed => typed.character % characters.size)
+  expect (from_rows("1,AAA,{spell(first)},JFK\n2,AAA,{spell(second)},JFK").size == 1) == is_same
+}
+
 test "namesakes, and people who share a booking, are different passengers" {
   expect from_rows("1,AAA,Bo,JFK\n2,BBB,Bo,SYD\n3,AAA,Cy,JFK").size == 3
 }
