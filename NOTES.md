@@ -28,8 +28,8 @@ None.
 19. A start never joins bags that the agent split.
 
 ## Other rules
-- A passenger is a booking and a name, in any case or spacing, but accents count. Her bags must
-  share a destination.
+- A passenger's bags must share a destination. If an older plan has her as two, because her name was
+  written two ways, that counts as a corrected name.
 - A mistake in a file stops the program, which names the line. So does a local time that's skipped
   or repeated as the clocks change, unless it has an offset such as `+01:00`.
 - A passenger's best chance is the route that arrives earliest. It closes one handling time before

@@ -20,6 +20,11 @@ practice. Leave it out to use the real time. The folder has three CSV files:
 Every time, in the files and on the screen, is local to its own airport. `spare` is counted in bags,
 before any that this program books.
 
+A passenger is a booking and a name. Only the name's letters, with their accents and other marks, and
+its digits count, in order and in any case. So `Jan de Vries` is `Jan DeVries`, and `O'Neil` is
+`O’Neil`. That's the rule's limit too: `René` and `Rene` are two passengers, as are `Ann Lee` and
+`Lee Ann`, while `Jo Ann` and `Joann` on one booking are one, as are names with no letter or digit.
+
 | Page | Keys |
 |-|-|
 | Any | `↑` `↓` select, `Tab` next page, `/` find, `q` quit |

@@ -1,7 +1,7 @@
 // The state of the interface, and what the agent can do to it. There are no ports here, so the
 // caller says what time it is.
 import ./loading
-import ./passengers { Passenger, name_key }
+import ./passengers { Passenger, text_key }
 import ./plan { Group, Plan, Refusal }
 import ./preview { Preview, is_carried_out }
 import ./prompt { Field, Prompt, read_update }
@@ -158,8 +158,8 @@ fn App.list_rows(edit self) {
   }
 
   if not @filter.is_blank() {
-    wanted = name_key(@filter)
-    @rows = @rows.filter(row => @names(row).any(name => name_key(name).contains(wanted)))
+    wanted = text_key(@filter)
+    @rows = @rows.filter(row => @names(row).any(name => text_key(name).contains(wanted)))
   }
 
   @selected = max(min(@selected, @rows.size - 1), 0)
@@ -195,7 +195,7 @@ fn App.flight_rows(self) -> List<Row> {
 fn App.bookings_by_name(self) -> List<Size> {
   var booked = List<(Text, Size)>()
   for at, group in @plan.groups {
-    if not @plan.is_waiting(group) { booked.push((name_key(@owner(group).name), at)) }
+    if not @plan.is_waiting(group) { booked.push((text_key(@owner(group).name), at)) }
   }
 
   booked.sorted().map(((_, at)) => at)

@@ -77,10 +77,27 @@ pub fn read(bags_csv: Str, schedule: Schedule, hub: AirportId) -> List<Passenger
   passengers.values()
 }
 
-// Two ways of typing one name have the same key, whatever their case and spacing. I is the capital
-// of ı in Turkish and of i elsewhere, so the dot doesn't count.
+// Two ways of typing one name have the same key. Only its letters, with their marks, and its digits
+// count.
 pub fn name_key(name: Str) -> Text {
-  unicode.name_key(unicode.words(name).join(" ")).replace("ı", "i").replace("i\u{307}", "i")
+  var kept = "", is_in_letter = false
+  for char in name.chars {
+    match unicode.category(char) {
+      :format => continue  // A joiner can come between a letter and its mark.
+      :nonspacing_mark | :spacing_mark | :enclosing_mark => {}
+      else => is_in_letter = unicode.is_letter(char)
+    }
+
+    if is_in_letter or unicode.is_digit(char) { kept.push_char(char) }
+  }
+
+  text_key(kept)
+}
+
+// Texts have the same key whatever their case and however wide their gaps. I is the capital of ı in
+// Turkish and of i elsewhere, so the dot doesn't count.
+pub fn text_key(text: Str) -> Text {
+  unicode.name_key(unicode.words(text).join(" ")).replace("ı", "i").replace("i\u{307}", "i")
 }
 
 spec fn identity(passenger: Passenger) -> (Text, Text) {
