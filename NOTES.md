@@ -1,7 +1,10 @@
 # Notes
 
 ## Open questions
-None.
+- Should `r` put back bags that a start has joined? That join "counts as any join does", so `r` leaves
+  them in the queue, even if they all lost one route.
+- Should a corrected tag stay apart if the other part of its split waits at the hub? It can't be told
+  from a new bag, so it joins that part.
 
 ## Rules that must always hold
 1. Every connection allows at least that airport's handling time, including across midnight and
@@ -95,6 +98,7 @@ None.
 - A screen whose rerouted/ has been deleted saves nothing until there's a new one. It carries on there
   only if that has no plan and isn't open on another screen. Otherwise it says that another screen has
   taken over, even if the plan was only copied there.
+- A plan.json or a list that's a link isn't saved, wherever it leads.
 
 ### Updates at the desk
 - A delay is one or two whole numbers of elapsed minutes, from -180 to 2880, counted from the times

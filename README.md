@@ -49,6 +49,15 @@ lists as they were, so that you can put a mistaken edit right. To start over, de
 A screen that was left open can't save over the new plan. It shows NOT SAVED, says that another
 screen has taken over, and exits with code 1.
 
+A flight is known by its number, airport and date, so a row that's moved to another day is another
+flight, and a delay past midnight belongs at the desk. But a row that's unchanged is the same flight
+even if a corrected time zone moves its date, and its list takes the new date. A bag is known by its
+tag, so a tag keeps its route under a new owner, unless it has to return to the queue with that
+owner's other bags.
+
+Links out of the folder are refused, and so are links out of `rerouted/`, though that can be a link
+itself.
+
 A plan that's begun with `--at` is practice, and one that's begun without it is real. Opening either
 the other way changes nothing, and exits with code 1. So practice on a copy of the three files, or
 delete `rerouted/` afterward.
@@ -122,8 +131,11 @@ restores these correctly, and that an update keeps the cancellations, are only t
   and wording what's wrong with a bad one. The time zones' rules are taken from Stet's database.
 - That a restart brings back the same picks, pick times, splits and cancellations, reports a pick
   that no longer holds and bags that enter or leave the queue, and splits bags only as NOTES.md says.
-  src/restart.tests tries generated edits to the files against its own record of the picks and
-  cancellations.
+  That it never joins bags that were split, and joins gained bags to others on the same flights.
+  src/restart.tests tries generated edits to the files against its own record of the picks, splits
+  and cancellations.
+- That a corrected time zone leaves each flight its cancellation, updates, bags and list, and what `r`
+  would put back. src/zones.tests checks all but the list on generated work.
 - Who keeps a place when space is cut, on generated bookings and cuts.
 - Reading a delay or new space as it's typed. That an update keeps the picks and cancellations that
   a start would, that its preview and notice say so, who could arrive sooner, and that a restart
@@ -132,7 +144,7 @@ restores these correctly, and that an update keeps the cancellations, are only t
   it. src/reinstating.tests checks those on generated work, against a slow model. Undoing it, and
   `r` after an edit to the files or on an older plan, are tested by examples.
 - Which updates a start drops, and that it reports them.
-- That practice and real work are kept apart.
+- That practice and real work are kept apart, and that no screen saves over another's work.
 - The three seconds in which an offer that the clock has replaced can't be picked. That a preview
   follows the clock, and the three seconds in which `y` is then refused.
 - Writing the plan and the lists, through a kill, a power cut, a full disk and a second agent, and
