@@ -1,15 +1,20 @@
 // These tests run the real main on a simulated machine, so waiting takes no time.
-import json
-import extra/tui
 import server/scenarios {
   HostProcess, becomes_true, read_file, run_command, start_command, write_file,
 }
 import ./oslo { sk1, sk2, sk3, sk4 }
 import ./world
+import ./end_to_end/desk {
+  after, at_noon, at_time, bag_pages, book_ann_and_bob, cancel, enter, enter_harmless, for_real,
+  press, quit, quit_unsaved, refusal, reinstate, screen, start, start_on_flights, taken_over,
+  with_both_booked,
+}
+import ./end_to_end/disk {
+  list_file, list_of, lists_folder, oslo_keys, plan_file, planned_on, remove_folder, saved_groups,
+  tags_on, write_bags, written,
+}
 
-const at_noon = "day --hub fra --at 2027-01-07T12:00"
-
-fn with_files(story: fn()) {
+pub fn with_files(story: fn()) {
   files: [(Str, Str)] = [
     ("day/airports.csv", world.airports_csv),
     ("day/flights.csv", world.flights_csv),
@@ -18,35 +23,13 @@ fn with_files(story: fn()) {
   scenarios.run(main, autostart: false, files: files.map(x => (x.0, x.1.bytes)), story)
 }
 
-fn screen(program: HostProcess) -> Text {
-  var pane = tui.Pane.new(80, 24, 0)
-  _ = pane.push(program.terminal_output().bytes)
-  pane.frame(0).text()
-}
-
-// Types the keys, and waits for the screen to show the text.
-fn press(program: HostProcess, keys: Str, expected: Str) {
-  program.type_text(keys)
-  if not becomes_true(5s, () => screen(program).contains(expected)) {
-    expect screen(program) == expected
-  }
-}
-
-fn start(arguments: Str = at_noon) -> HostProcess {
-  program = start_command(arguments, has_terminal: true)
-  press(program, "", "Passenger")
-  program
-}
-
-fn quit(program: HostProcess) {
-  program.type_text("q")
-  expect program.wait_for_exit(5s) == 0
-}
-
-fn refusal(arguments: Str = at_noon) -> Text {
-  ended = run_command(arguments)
-  expect ended.exit_code == 1
-  ended.stderr
+pub fn with_oslo(story: fn()) {
+  with_files(() => {
+    write_file("day/airports.csv", oslo.airports_csv)
+    write_file("day/flights.csv", oslo.flights_csv)
+    write_file("day/bags.csv", oslo.bags_csv)
+    story()
+  })
 }
 
 test "the files are loaded, the clock runs on from --at, and q quits" with scenarios {
@@ -77,8 +60,6 @@ test "it says why it can't start" with scenarios {
     expect refusal() == "bags: bags.csv, line 10: XXX isn't in airports.csv\n"
   })
 }
-
-const plan_file = "day/rerouted/plan.json"
 
 test "a pick that was confirmed is kept, however the program ends" with scenarios {
   with_files(() => {
@@ -150,12 +131,6 @@ test "the agent is told what her edits have undone" with scenarios {
   })
 }
 
-const lists_folder = "day/rerouted/lists"
-
-fn list_file(key: Str) -> Text { "{lists_folder}/{key}.txt" }
-
-fn list_of(key: Str) -> Text { read_file(list_file(key)) else "" }
-
 test "a corrected departure that closed before the pick comes off its list" with scenarios {
   with_files(() => {
     program = start()
@@ -224,32 +199,6 @@ test "wherever a change is cut off, the next start makes the lists match the pla
     is_booked = screen(start()).contains("7 bags waiting")
     expect list_of("2027-01-07-FRA-QR1").contains("C1") == is_booked
     expect list_of("2027-01-08-DOH-QR2").contains("C1") == is_booked
-  })
-}
-
-fn with_oslo(story: fn()) {
-  with_files(() => {
-    write_file("day/airports.csv", oslo.airports_csv)
-    write_file("day/flights.csv", oslo.flights_csv)
-    write_file("day/bags.csv", oslo.bags_csv)
-    story()
-  })
-}
-
-fn at_time(time: Str) -> Text { "day --hub FRA --at 2027-01-07T{time}" }
-
-fn book_ann_and_bob() {
-  program = start()
-  press(program, "1", "Booked 1 bag for Ann on SK2 SK3.")
-  press(program, "1", "Booked 1 bag for Bob on SK1 SK3.")
-  quit(program)
-}
-
-// Returns what each file under rerouted/ holds.
-fn written() -> Map<Text, Text> {
-  scenarios.main_host().edit_disk(disk => {
-    paths = disk.files.keys().filter(path => path.starts_with("day/rerouted/"))
-    Map.of(paths, path => (copy path, disk.files[path].utf8_lossy()))
   })
 }
 
@@ -348,8 +297,6 @@ test "an offer that the clock has just replaced can't be picked for a moment" wi
   })
 }
 
-const for_real = "day --hub FRA"
-
 // Expects a start to say that the plan is of the other kind, and to change nothing.
 fn check_other_kind(arguments: Str) {
   before = written()
@@ -408,13 +355,6 @@ test "whatever runs follow, none changes a plan of the other kind" (is_older: Bo
   })
 }
 
-fn remove_folder(path: Str) {
-  scenarios.main_host().edit_disk(disk => {
-    disk.files.retain((name, _) => not name.starts_with("{path}/"))
-    disk.folders.retain((name, _) => name != path and not name.starts_with("{path}/"))
-  })
-}
-
 test "a practice run that's left open doesn't save over real work begun after it" with scenarios {
   with_oslo(() => {
     practice = start()
@@ -427,13 +367,6 @@ test "a practice run that's left open doesn't save over real work begun after it
     practice.type_text("q")
     expect practice.wait_for_exit(5s) == 1 and written() == before
   })
-}
-
-const taken_over = "NOT SAVED: another screen has taken over"
-
-fn quit_unsaved(program: HostProcess) {
-  program.type_text("q")
-  expect program.wait_for_exit(5s) == 1
 }
 
 test "a screen that's left open doesn't save over one that started over" with scenarios {
@@ -593,11 +526,6 @@ test "of two bags at the hub, the earlier pick keeps its place" with scenarios {
   })
 }
 
-fn tags_on(key: Str) -> List<Text> {
-  first_words = list_of(key).lines().map(line => Text(line.cut(' ').0))
-  first_words.filter(word => word.strip_prefix("T")?.to_int() is not none)
-}
-
 // Puts a folder where a flight's list would go.
 fn block_list(key: Str) {
   scenarios.main_host().edit_disk(disk => {
@@ -622,18 +550,6 @@ test "a list that can't be written holds up no other, and deleted lists come bac
     expect tags_on(sk1) == ["T2"] and tags_on(sk2) == ["T1"] and tags_on(sk3) == ["T1", "T2"]
     quit(program)
   })
-}
-
-const oslo_keys: [Str] = [sk1, sk2, sk3, sk4]
-
-data GroupOnDisk { tags: List<Text>, flights: List<Text> }
-data PlanOnDisk { groups: List<GroupOnDisk> }
-
-PlanOnDisk is json.Json
-
-fn planned_on(key: Str) -> List<Text> {
-  on_disk = json.try_decode<PlanOnDisk>(read_file(plan_file) else "") else panic("no plan")
-  on_disk.groups.filter(group => group.flights.has(key)).flat_map(group => copy group.tags).sorted()
 }
 
 // Each number chooses a flight.
@@ -785,37 +701,6 @@ test "a refused join says so if there are no other bags" with scenarios {
     press(program, "j", "This passenger has no other bags waiting in the same place.")
     quit(program)
   })
-}
-
-// Returns the screen once these keys have been dealt with, with one space wherever it has several.
-fn after(program: HostProcess, keys: Str) -> Text {
-  program.type_text(keys)
-  scenarios.wait(200ms)
-  screen(program).lines().map(line => line.words().list().join(" ")).join("\n")
-}
-
-fn start_on_flights(time: Str) -> HostProcess {
-  program = start(at_time(time))
-  press(program, "\t\t", "Departs")
-  program
-}
-
-// Finds a flight, types its `d` or `s` and the entry, and returns the preview.
-fn enter(program: HostProcess, number: Str, entry: Str) -> Text {
-  after(program, "/{number}\r{entry}\r")
-}
-
-// Applies an update that takes no bags off.
-fn enter_harmless(program: HostProcess, number: Str, entry: Str) {
-  expect enter(program, number, entry).contains("Nobody comes off.")
-  expect after(program, "y").contains("Updated {number}. 0 bags returned to the queue.\n")
-}
-
-// Returns the Queue and Booked pages, and comes back to the Flights page.
-fn bag_pages(program: HostProcess) -> Text {
-  pages = after(program, "/\r\t") + after(program, "\t")
-  press(program, "\t", "Departs")
-  pages
 }
 
 test "a delay that breaks a connection is previewed, and only y applies it" with scenarios {
@@ -1052,24 +937,6 @@ test "a plan from before updates opens with its picks, and asks nothing" with sc
   })
 }
 
-// Returns a run that has booked Ann on SK2 SK3 and Bob on SK1 SK3, and is on the Flights page.
-fn with_both_booked() -> HostProcess {
-  program = start()
-  press(program, "1", "for Ann on SK2 SK3.")
-  press(program, "1\t\t", "for Bob on SK1 SK3.")
-  program
-}
-
-fn cancel(program: HostProcess, number: Str) {
-  press(program, "/{number}\rcy", "Canceled {number}.")
-}
-
-// Presses r on a flight, and returns the whole notice.
-fn reinstate(program: HostProcess, number: Str) -> Text {
-  shown = after(program, "/{number}\rr")
-  shown.lines().first_where(line => line.starts_with("Reinstated")) else shown
-}
-
 test "reinstating the wrong flight leaves the lists as they were" with scenarios {
   with_oslo(() => {
     program = with_both_booked()
@@ -1254,12 +1121,6 @@ test "a flight's list takes its new date, even if it has lost its bags" with sce
   })
 }
 
-// Takes rows such as "T1,Ann T2,Bob", which are all on one booking to TOS.
-fn write_bags(rows: Str) {
-  lines = rows.words().map(row => "{row.replace(",", ",A,")},TOS\n")
-  write_file("day/bags.csv", oslo.no_bags_csv + lines.join(""))
-}
-
 // Quits, and starts on these bags. Returns the new run, and the report that it has accepted.
 fn correct_bags(program: HostProcess, rows: Str, time: Str = "12:10") -> (HostProcess, Text) {
   quit(program)
@@ -1308,11 +1169,6 @@ test "the report names the flights that a gained bag takes the others off" with 
     expect report.contains("Ann is off SK2 SK3.")
     expect after(second, "").contains("Ann 2 TOS") and tags_on(sk2) == []
   })
-}
-
-fn saved_groups() -> List<Text> {
-  on_disk = json.try_decode<PlanOnDisk>(read_file(plan_file) else "") else panic("no plan")
-  on_disk.groups.map(group => group.tags.sorted().join(" ")).sorted()
 }
 
 test "a corrected name doesn't undo a split, wherever its row is" with scenarios {

@@ -1,0 +1,53 @@
+// Reads and changes the simulated machine's files, for the tests that run the real main.
+import json
+import server/scenarios { read_file, write_file }
+import ../oslo { sk1, sk2, sk3, sk4 }
+
+pub const plan_file = "day/rerouted/plan.json"
+pub const lists_folder = "day/rerouted/lists"
+pub const oslo_keys: [Str] = [sk1, sk2, sk3, sk4]
+
+// Takes rows such as "T1,Ann T2,Bob", which are all on one booking to TOS.
+pub fn write_bags(rows: Str) {
+  lines = rows.words().map(row => "{row.replace(",", ",A,")},TOS\n")
+  write_file("day/bags.csv", oslo.no_bags_csv + lines.join(""))
+}
+
+pub fn remove_folder(path: Str) {
+  scenarios.main_host().edit_disk(disk => {
+    disk.files.retain((name, _) => not name.starts_with("{path}/"))
+    disk.folders.retain((name, _) => name != path and not name.starts_with("{path}/"))
+  })
+}
+
+// Returns what each file under rerouted/ holds.
+pub fn written() -> Map<Text, Text> {
+  scenarios.main_host().edit_disk(disk => {
+    paths = disk.files.keys().filter(path => path.starts_with("day/rerouted/"))
+    Map.of(paths, path => (copy path, disk.files[path].utf8_lossy()))
+  })
+}
+
+pub fn list_file(key: Str) -> Text { "{lists_folder}/{key}.txt" }
+
+pub fn list_of(key: Str) -> Text { read_file(list_file(key)) else "" }
+
+pub fn tags_on(key: Str) -> List<Text> {
+  first_words = list_of(key).lines().map(line => Text(line.cut(' ').0))
+  first_words.filter(word => word.strip_prefix("T")?.to_int() is not none)
+}
+
+data GroupOnDisk { tags: List<Text>, flights: List<Text> }
+data PlanOnDisk { groups: List<GroupOnDisk> }
+
+PlanOnDisk is json.Json
+
+pub fn planned_on(key: Str) -> List<Text> {
+  on_disk = json.try_decode<PlanOnDisk>(read_file(plan_file) else "") else panic("no plan")
+  on_disk.groups.filter(group => group.flights.has(key)).flat_map(group => copy group.tags).sorted()
+}
+
+pub fn saved_groups() -> List<Text> {
+  on_disk = json.try_decode<PlanOnDisk>(read_file(plan_file) else "") else panic("no plan")
+  on_disk.groups.map(group => group.tags.sorted().join(" ")).sorted()
+}
