@@ -5,9 +5,9 @@ import server/scenarios {
 import ./oslo { sk1, sk2, sk3, sk4 }
 import ./world
 import ./end_to_end/desk {
-  after, at_noon, at_time, bag_pages, book_ann_and_bob, cancel, enter, enter_harmless, for_real,
-  press, quit, quit_unsaved, refusal, reinstate, screen, start, start_on_flights, taken_over,
-  with_both_booked,
+  after, at_noon, at_time, bag_pages, book_both, cancel, enter, enter_harmless, for_real,
+  on_flights, press, quit, quit_unsaved, refusal, reinstate, screen, start, start_and_accept,
+  start_on_flights, start_with_report, taken_over,
 }
 import ./end_to_end/disk {
   list_file, list_of, lists_folder, oslo_keys, plan_file, planned_on, remove_folder, saved_groups,
@@ -50,7 +50,7 @@ test "Ctrl-C isn't a success" with scenarios {
   })
 }
 
-test "it says why it can't start" with scenarios {
+test "a start that fails says why" with scenarios {
   with_files(() => {
     expect refusal().contains("can't use the terminal")
     expect refusal("night --hub FRA").contains("night/airports.csv")
@@ -124,10 +124,9 @@ test "the agent is told what her edits have undone" with scenarios {
     press(program, "1", "Booked 1 bag for Cy")
     quit(program)
     write_file("day/flights.csv", world.flights_csv.replace("23:45", "23:50"))
-    again = start_command(at_noon, has_terminal: true)
-    press(again, "", "Cy is off QR1 QR2. Those flights don't connect.")
-    press(again, "y", "1 earliest")
-    expect screen(again).contains("8 bags waiting")
+    (again, report) = start_and_accept("12:00")
+    expect report.contains("Cy is off QR1 QR2. Those flights don't connect.")
+    expect screen(again).contains("1 earliest") and screen(again).contains("8 bags waiting")
   })
 }
 
@@ -137,10 +136,9 @@ test "a corrected departure that closed before the pick comes off its list" with
     press(program, "1", "Booked 1 bag for Cy")
     quit(program)
     write_file("day/flights.csv", world.flights_csv.replace("16:00", "12:30"))
-    again = start_command("day --hub FRA --at 2027-01-07T12:05", has_terminal: true)
-    press(again, "", "Cy is off QR1 QR2. That route had closed before it was picked.")
-    press(again, "y", "1 earliest")
-    expect screen(again).contains("8 bags waiting")
+    (again, report) = start_and_accept("12:05")
+    expect report.contains("Cy is off QR1 QR2. That route had closed before it was picked.")
+    expect screen(again).contains("1 earliest") and screen(again).contains("8 bags waiting")
     expect list_of("2027-01-07-FRA-QR1").ends_with("No bags to load.\n")
   })
 }
@@ -204,10 +202,10 @@ test "wherever a change is cut off, the next start makes the lists match the pla
 
 test "a start on an emptied bags.csv loses no pick unless the agent accepts it" with scenarios {
   with_oslo(() => {
-    book_ann_and_bob()
+    quit(book_both())
     before = written()
     write_file("day/bags.csv", oslo.no_bags_csv)
-    asking = start_command(at_time("12:10"), has_terminal: true)
+    (asking, _) = start_with_report("12:10")
     for key in ["", "\r", "\x1b"] {
       asking.type_text(key)
       scenarios.wait(3s)
@@ -225,9 +223,8 @@ test "a start on an emptied bags.csv loses no pick unless the agent accepts it" 
     quit(mended)
 
     write_file("day/bags.csv", oslo.no_bags_csv)
-    accepting = start_command(at_time("12:10"), has_terminal: true)
-    press(accepting, "", "y accept")
-    press(accepting, "y", "No bags are waiting.")
+    (accepted, _) = start_and_accept("12:10")
+    expect screen(accepted).contains("No bags are waiting.")
     expect [sk1, sk2, sk3].all(key => list_of(key).ends_with("No bags to load.\n"))
   })
 }
@@ -256,14 +253,13 @@ test "however a start with a report ends, it has written nothing without a y" (
   ending: u8,
 ) with scenarios {
   with_oslo(() => {
-    book_ann_and_bob()
+    quit(book_both())
     before = written()
     (was, now) = reported_edits[change % reported_edits.size]
     write_file("day/flights.csv", oslo.flights_csv.replace(was, now))
     write_file("day/bags.csv", oslo.bags_csv.replace(was, now))
 
-    program = start_command(at_time(if has_closed { "22:00" } else { "12:10" }), has_terminal: true)
-    press(program, "", "THE FILES HAVE CHANGED")
+    (program, _) = start_with_report(if has_closed { "22:00" } else { "12:10" })
     for key in presses {
       program.type_text(other_keys[key % other_keys.size])
       scenarios.wait(1s)
@@ -326,7 +322,7 @@ const plan_of_no_kind = `{"hub":"FRA","canceled":[],"groups":[]}`
 test "an older plan opens either way, until it's saved for real" with scenarios {
   with_oslo(() => {
     write_file(plan_file, plan_of_no_kind)
-    book_ann_and_bob()
+    quit(book_both())
     quit(start(for_real))
     check_other_kind(at_noon)
   })
@@ -388,7 +384,7 @@ test "a screen that's left open doesn't save over one that started over" with sc
   })
 }
 
-test "nor does one that keeps trying to save" with scenarios {
+test "a screen that keeps trying to save doesn't save over one that started over" with scenarios {
   with_oslo(() => {
     forgotten = start()
     press(forgotten, "1", "Booked 1 bag for Ann")
@@ -407,7 +403,7 @@ test "nor does one that keeps trying to save" with scenarios {
   })
 }
 
-test "nor does one that's in the middle of a save" with scenarios {
+test "a screen in the middle of a save doesn't save over one that started over" with scenarios {
   with_oslo(() => {
     forgotten = start()
     scenarios.set_disk_fault(:slow(10s))
@@ -498,16 +494,15 @@ test "whatever several screens do, just the last to start can save" (is_real: Bo
 // Leaves room for one bag on SK3, and accepts a report that has this line alone.
 fn cut_space(time: Str, change: Str) -> HostProcess {
   write_file("day/flights.csv", oslo.flights_csv.replace("23:00,2", "23:00,1"))
-  program = start_command(at_time(time), has_terminal: true)
-  press(program, "", change)
-  expect screen(program).count(" is off ") == 1
-  press(program, "y", "1 earliest")
+  (program, report) = start_and_accept(time)
+  expect report.contains(change) and report.count(" is off ") == 1
+  expect screen(program).contains("1 earliest")
   program
 }
 
 test "a bag that's on its way keeps its place when space is cut" with scenarios {
   with_oslo(() => {
-    book_ann_and_bob()
+    quit(book_both())
     program = cut_space("15:00", "Ann is off SK2 SK3.")
     expect screen(program).contains("Ann · AAA") and screen(program).contains("SK4    FRA")
     expect list_of(sk1).contains("\nT2 ") and list_of(sk3).contains("\nT2 ")
@@ -705,7 +700,7 @@ test "a refused join says so if there are no other bags" with scenarios {
 
 test "a delay that breaks a connection is previewed, and only y applies it" with scenarios {
   with_oslo(() => {
-    book_ann_and_bob()
+    quit(book_both())
     program = start_on_flights("12:00:10")
     enter_harmless(program, "SK2", "d10 0")
 
@@ -730,7 +725,7 @@ test "a delay that breaks a connection is previewed, and only y applies it" with
 
 test "bags that are late in the air wait where they land, until a flight is held" with scenarios {
   with_oslo(() => {
-    book_ann_and_bob()
+    quit(book_both())
     program = start_on_flights("19:30")
     expect enter(program, "SK2", "d0 20").contains("Ann's 1 bag comes off SK3 and waits at OSL.")
     press(program, "y", "1 bag returned")
@@ -750,7 +745,7 @@ test "a flight that's delayed past midnight keeps its bags and its list" with sc
   with_oslo(() => {
     flights = "{oslo.flights_csv}\nSK3,OSL,TOS,2027-01-08 21:30,2027-01-08 23:00,2"
     write_file("day/flights.csv", flights)
-    book_ann_and_bob()
+    quit(book_both())
     program = start_on_flights("12:01")
     enter_harmless(program, "SK3", "d180")
     expect tags_on(sk3) == ["T1", "T2"] and list_of(sk3).contains("OSL Fri 08 Jan 00:30")
@@ -780,7 +775,7 @@ test "an hour's delay spans two on the night that the clocks go forward" with sc
 
 test "the preview names those who could arrive sooner, and doesn't move them" with scenarios {
   with_oslo(() => {
-    book_ann_and_bob()
+    quit(book_both())
     program = start_on_flights("12:01")
     tie = enter(program, "SK3", "d750")
     expect tie.contains("TOS Fri 08 Jan 11:30")
@@ -820,7 +815,7 @@ test "a delay reopens a flight, and removing it undoes a pick that's then too la
 test "a flight that's brought forward closes with the bags that were picked in time"
     with scenarios {
   with_oslo(() => {
-    book_ann_and_bob()
+    quit(book_both())
     program = start_on_flights("13:00")
     preview = enter(program, "SK1", "d-30")
     expect preview.contains("SK1 closes.") and preview.contains("Nobody comes off.")
@@ -832,7 +827,7 @@ test "a flight that's brought forward closes with the bags that were picked in t
 test "the preview follows the clock, and y is refused for a moment after it changes"
     with scenarios {
   with_oslo(() => {
-    book_ann_and_bob()
+    quit(book_both())
     program = start_on_flights("13:14:50")
     expect enter(program, "SK3", "s1").contains("Bob's 1 bag comes off SK1 SK3")
     scenarios.wait(9s)
@@ -855,7 +850,7 @@ test "the preview follows the clock, and y is refused for a moment after it chan
 
 test "a changed row of flights.csv wins, once the agent accepts the report" with scenarios {
   with_oslo(() => {
-    book_ann_and_bob()
+    quit(book_both())
     program = start_on_flights("12:01")
     enter_harmless(program, "SK3", "d60")
     enter_harmless(program, "SK3", "s5")
@@ -867,19 +862,18 @@ test "a changed row of flights.csv wins, once the agent accepts the report" with
       "day/flights.csv",
       oslo.flights_csv.replace("21:30", "21:40").replace("23:00", "23:10"),
     )
-    asking = start_command(at_time("12:10"), has_terminal: true)
-    press(asking, "", "SK3's delay is dropped")
-    expect screen(asking).contains("Ann is off SK2 SK3.") and screen(asking).count("dropped") == 1
+    (asking, report) = start_with_report("12:10")
+    expect report.contains("SK3's delay is dropped")
+    expect report.contains("Ann is off SK2 SK3.") and report.count("dropped") == 1
     quit(asking)
     expect written() == before
 
-    accepting = start_command(at_time("12:10"), has_terminal: true)
-    press(accepting, "", "y accept")
-    shown = after(accepting, "y\t\t")
+    (accepted, _) = start_and_accept("12:10")
+    shown = after(accepted, "\t\t")
     expect shown.contains("SK3 OSL → TOS Thu 07 Jan 21:40 1 5 updated")
     expect shown.contains("SK2 FRA → OSL Thu 07 Jan 19:15 0 1 updated")
     expect tags_on(sk1) == ["T2"] and tags_on(sk3) == ["T2"]
-    quit(accepting)
+    quit(accepted)
     expect after(start(at_time("12:10")), "\t\t") == shown
   })
 }
@@ -939,7 +933,7 @@ test "a plan from before updates opens with its picks, and asks nothing" with sc
 
 test "reinstating the wrong flight leaves the lists as they were" with scenarios {
   with_oslo(() => {
-    program = with_both_booked()
+    program = on_flights(book_both())
     before = oslo_keys.map(key => list_of(key))
     cancel(program, "SK3")
     expect reinstate(program, "SK3")
@@ -955,7 +949,7 @@ test "reinstating the wrong flight leaves the lists as they were" with scenarios
 
 test "bags that were booked since aren't put back, even if that was undone" with scenarios {
   with_oslo(() => {
-    program = with_both_booked()
+    program = on_flights(book_both())
     cancel(program, "SK3")
     press(program, "/Ann\r\t1", "Booked 1 bag for Ann on SK4.")
     is_undone = each(false, true)
@@ -973,7 +967,7 @@ test "bags that were booked since aren't put back, even if that was undone" with
 
 test "bags that are on their way go on again" with scenarios {
   with_oslo(() => {
-    book_ann_and_bob()
+    quit(book_both())
     program = start_on_flights("19:30")
     cancel(program, "SK3")
     expect [sk1, sk2].all(key => list_of(key).ends_with("hold\n"))
@@ -987,7 +981,7 @@ test "deferred bags are put back, and those that were split since aren't" with s
     write_file("day/bags.csv", "{oslo.bags_csv}T3,AAA,Ann,TOS\n")
     roomier = oslo.flights_csv.replace("21:00,1", "21:00,2").replace("23:00,2", "23:00,3")
     write_file("day/flights.csv", roomier)
-    program = with_both_booked()
+    program = on_flights(book_both(anns_bags: "2 bags"))
     cancel(program, "SK3")
     press(program, "/Ann\r\ts\r", "Split off 1 bag for Ann.")
     press(program, "/Bob\rd\t\t", "Deferred Bob.")
@@ -1002,7 +996,7 @@ test "deferred bags are put back, and those that were split since aren't" with s
 
 test "bags are put back after a restart, and count as picked then" with scenarios {
   with_oslo(() => {
-    first = with_both_booked()
+    first = on_flights(book_both())
     cancel(first, "SK2")
     quit(first)
 
@@ -1020,7 +1014,7 @@ test "bags are put back after a restart, and count as picked then" with scenario
 
 test "only a flight's latest cancellation counts" with scenarios {
   with_oslo(() => {
-    program = with_both_booked()
+    program = on_flights(book_both())
     cancel(program, "SK2")
     expect reinstate(program, "SK2").contains("1 bag put back.")
     press(program, "\t\tu\t", "Returned 1 bag for Ann")
@@ -1032,7 +1026,7 @@ test "only a flight's latest cancellation counts" with scenarios {
 
 test "bags that came off by an update aren't put back" with scenarios {
   with_oslo(() => {
-    program = with_both_booked()
+    program = on_flights(book_both())
     press(program, "/SK2\rd1\ry", "1 bag returned")
     enter_harmless(program, "SK2", "d0")
     cancel(program, "SK2")
@@ -1125,11 +1119,7 @@ test "a flight's list takes its new date, even if it has lost its bags" with sce
 fn correct_bags(program: HostProcess, rows: Str, time: Str = "12:10") -> (HostProcess, Text) {
   quit(program)
   write_bags(rows)
-  again = start_command(at_time(time), has_terminal: true)
-  press(again, "", "y accept")
-  report = screen(again)
-  press(again, "y", "Passenger")
-  (again, report)
+  start_and_accept(time)
 }
 
 fn split_and_book_t1(rows: Str) -> HostProcess {
@@ -1215,7 +1205,8 @@ test "a corrected name joins bags that are on their way on the same flights" wit
   })
 }
 
-test "they stay together if the space is cut in the same edit" with scenarios {
+test "bags that a corrected name joins stay together if the same edit cuts the space"
+    with scenarios {
   with_oslo(() => {
     first = book_ann_and_anne()
     write_file(
@@ -1264,15 +1255,14 @@ test "one passenger who is two in an older plan counts as a corrected name" with
     write_file("day/bags.csv", jan_csv)
     write_file(plan_file, plan_of_two)
     before = written()
-    asking = start_command(at_time("12:10"), has_terminal: true)
-    press(asking, "", "Jan de Vries is off SK2 SK3.")
-    expect screen(asking).contains("Jan de Vries is off SK1 SK3.")
+    (asking, report) = start_with_report("12:10")
+    expect report.contains("Jan de Vries is off SK2 SK3.")
+    expect report.contains("Jan de Vries is off SK1 SK3.")
     quit(asking)
     expect written() == before
 
-    accepting = start_command(at_time("12:10"), has_terminal: true)
-    press(accepting, "", "y accept")
-    expect after(accepting, "y").contains("Jan de Vries 2 TOS Fri 11:30 direct")
+    (accepted, _) = start_and_accept("12:10")
+    expect after(accepted, "").contains("Jan de Vries 2 TOS Fri 11:30 direct")
     expect saved_groups() == ["T1 T2"] and oslo_keys.all(key => planned_on(key) == [])
   })
 }

@@ -35,12 +35,29 @@ pub fn start(arguments: Str = at_noon) -> HostProcess {
   program
 }
 
-pub fn start_on_flights(time: Str) -> HostProcess {
-  program = start(at_time(time))
+// Goes from the Queue page to the Flights page.
+pub fn on_flights(program: HostProcess) -> HostProcess {
   press(program, "\t\t", "Departs")
   program
 }
 
+pub fn start_on_flights(time: Str) -> HostProcess { on_flights(start(at_time(time))) }
+
+// Returns a run that's waiting for its report to be accepted, and the screen with that report.
+pub fn start_with_report(time: Str) -> (HostProcess, Text) {
+  program = start_command(at_time(time), has_terminal: true)
+  for text in ["THE FILES HAVE CHANGED", "y accept"] { press(program, "", text) }
+  (program, screen(program))
+}
+
+// Returns a run on the Queue page, and the report that it has accepted.
+pub fn start_and_accept(time: Str) -> (HostProcess, Text) {
+  (program, report) = start_with_report(time)
+  press(program, "y", "Passenger")
+  (program, report)
+}
+
+// Expects a start to fail, and returns what it says.
 pub fn refusal(arguments: Str = at_noon) -> Text {
   ended = run_command(arguments)
   expect ended.exit_code == 1
@@ -57,18 +74,11 @@ pub fn quit_unsaved(program: HostProcess) {
   expect program.wait_for_exit(5s) == 1
 }
 
-pub fn book_ann_and_bob() {
+// Starts at noon on the Oslo files, and books Ann and then Bob.
+pub fn book_both(anns_bags: Str = "1 bag") -> HostProcess {
   program = start()
-  press(program, "1", "Booked 1 bag for Ann on SK2 SK3.")
+  press(program, "1", "Booked {anns_bags} for Ann on SK2 SK3.")
   press(program, "1", "Booked 1 bag for Bob on SK1 SK3.")
-  quit(program)
-}
-
-// Returns a run that has booked Ann on SK2 SK3 and Bob on SK1 SK3, and is on the Flights page.
-pub fn with_both_booked() -> HostProcess {
-  program = start()
-  press(program, "1", "for Ann on SK2 SK3.")
-  press(program, "1\t\t", "for Bob on SK1 SK3.")
   program
 }
 

@@ -32,6 +32,7 @@ pub fn list_file(key: Str) -> Text { "{lists_folder}/{key}.txt" }
 
 pub fn list_of(key: Str) -> Text { read_file(list_file(key)) else "" }
 
+// Returns the tags on a flight's loading list.
 pub fn tags_on(key: Str) -> List<Text> {
   first_words = list_of(key).lines().map(line => Text(line.cut(' ').0))
   first_words.filter(word => word.strip_prefix("T")?.to_int() is not none)
@@ -42,12 +43,20 @@ data PlanOnDisk { groups: List<GroupOnDisk> }
 
 PlanOnDisk is json.Json
 
-pub fn planned_on(key: Str) -> List<Text> {
+fn groups_on_disk() -> List<GroupOnDisk> {
   on_disk = json.try_decode<PlanOnDisk>(read_file(plan_file) else "") else panic("no plan")
-  on_disk.groups.filter(group => group.flights.has(key)).flat_map(group => copy group.tags).sorted()
+  on_disk.groups
 }
 
+// Returns the tags that plan.json puts on a flight.
+pub fn planned_on(key: Str) -> List<Text> {
+  groups_on_disk()
+    .filter(group => group.flights.has(key))
+    .flat_map(group => copy group.tags)
+    .sorted()
+}
+
+// Returns the tags of each group in plan.json, as in ["T1 T2", "T4"].
 pub fn saved_groups() -> List<Text> {
-  on_disk = json.try_decode<PlanOnDisk>(read_file(plan_file) else "") else panic("no plan")
-  on_disk.groups.map(group => group.tags.sorted().join(" ")).sorted()
+  groups_on_disk().map(group => group.tags.sorted().join(" ")).sorted()
 }
