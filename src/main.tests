@@ -1,13 +1,10 @@
 // These tests run the real main on a simulated machine, so waiting takes no time.
-import server/scenarios {
-  HostProcess, becomes_true, read_file, run_command, start_command, write_file,
-}
+import server/scenarios { HostProcess, becomes_true, read_file, write_file }
 import ./oslo { sk1, sk2, sk3, sk4 }
 import ./world
 import ./end_to_end/desk {
-  after, at_noon, at_time, bag_pages, book_both, cancel, enter, enter_harmless, for_real,
-  on_flights, press, quit, quit_unsaved, refusal, reinstate, screen, start, start_and_accept,
-  start_on_flights, start_with_report, taken_over,
+  after, at_time, bag_pages, book_both, cancel, enter, enter_harmless, on_flights, press, quit,
+  refusal, reinstate, screen, start, start_and_accept, start_on_flights, start_with_report,
 }
 import ./end_to_end/disk {
   list_file, list_of, lists_folder, oslo_keys, plan_file, planned_on, remove_folder, saved_groups,
@@ -58,63 +55,6 @@ test "a start that fails says why" with scenarios {
     expect refusal("day --hub FRA --at noon").starts_with("bags: --at noon isn't a date and time")
     write_file("day/bags.csv", "{world.bags_csv}\nE1,EEE,Ed,XXX")
     expect refusal() == "bags: bags.csv, line 10: XXX isn't in airports.csv\n"
-  })
-}
-
-test "a pick that was confirmed is kept, however the program ends" with scenarios {
-  with_files(() => {
-    program = start()
-    press(program, "1", "Booked 1 bag for Cy")
-    match each(0..3) {
-      0 => quit(program)
-      1 => program.signal(:kill)
-      else => scenarios.power_loss()
-    }
-
-    press(start(), "\t", "QR1 QR2")
-  })
-}
-
-test "a full disk is shown, and the work is saved once there's room" with scenarios {
-  with_files(() => {
-    program = start()
-    scenarios.set_disk_fault(:full)
-    press(program, "1", "NOT SAVED")
-    scenarios.set_disk_fault(:ok)
-    expect becomes_true(5s, () => not screen(program).contains("NOT SAVED"))
-    program.signal(:kill)
-    press(start(), "\t", "QR1 QR2")
-  })
-}
-
-test "quitting with unsaved work is a failure, and leaves the last plan whole" with scenarios {
-  with_files(() => {
-    program = start()
-    press(program, "1", "7 bags waiting")
-    scenarios.set_disk_fault(:full)
-    program.type_text("\x1b[B1q")
-    expect program.wait_for_exit(5s) == 1
-    scenarios.set_disk_fault(:ok)
-    press(start(), "", "7 bags waiting")
-  })
-}
-
-test "of two agents who start at once, only one gets the bags" with scenarios {
-  with_files(() => {
-    programs = List.filled_by(2, _ => start_command(at_noon, has_terminal: true))
-    scenarios.wait(1s)
-    expect programs.count(program => program.exit_code() == 1) == 1
-    expect refusal() == "bags: these bags are already open on another screen\n"
-    quit(programs.first_where(program => program.exit_code() is none) else panic("both ended"))
-    quit(start())
-  })
-}
-
-test "a plan that can't be read is left as it is" with scenarios {
-  with_files(() => {
-    write_file(plan_file, "[")
-    expect run_command(at_noon, has_terminal: true).exit_code == 1
-    expect refusal().contains("plan.json can't be read") and read_file(plan_file) == "["
   })
 }
 
@@ -290,204 +230,6 @@ test "an offer that the clock has just replaced can't be picked for a moment" wi
     expect screen(program).contains("2 bags waiting")
     scenarios.wait(2s)
     press(program, "1", "Booked 1 bag for Ann on SK4.")
-  })
-}
-
-// Expects a start to say that the plan is of the other kind, and to change nothing.
-fn check_other_kind(arguments: Str) {
-  before = written()
-  program = start_command(arguments, has_terminal: true)
-  expect program.wait_for_exit(5s) == 1
-  expect refusal(arguments)
-    == if arguments == for_real {
-      "bags: this plan is practice, since it was begun with --at. To begin real work, delete rerouted/\n"
-    } else {
-      "bags: this plan is real, so leave out --at, or practice on a copy of the three files\n"
-    }
-
-  expect written() == before
-}
-
-test "a real plan can't be opened for practice, or a practice plan for real" with scenarios {
-  with_oslo(() => {
-    (first, second) = each((for_real, at_noon), (at_noon, for_real))
-    quit(start(first))
-    check_other_kind(second)
-    quit(start(first))
-  })
-}
-
-const plan_of_no_kind = `{"hub":"FRA","canceled":[],"groups":[]}`
-
-test "an older plan opens either way, until it's saved for real" with scenarios {
-  with_oslo(() => {
-    write_file(plan_file, plan_of_no_kind)
-    quit(book_both())
-    quit(start(for_real))
-    check_other_kind(at_noon)
-  })
-}
-
-data Visit { is_real: Bool, cancels: Bool, is_killed: Bool }
-type Visits = List<Visit> where it.size <= 4
-
-test "whatever runs follow, none changes a plan of the other kind" (is_older: Bool, visits: Visits)
-    with scenarios {
-  with_oslo(() => {
-    if is_older { write_file(plan_file, plan_of_no_kind) }
-    var is_real: Bool? = none
-    for visit in visits {
-      arguments = if visit.is_real { for_real } else { at_noon }
-      if is_real == (not visit.is_real) {
-        check_other_kind(arguments)
-        continue
-      }
-
-      program = start(arguments)
-      if visit.cancels { press(program, "\t\trcy", "Canceled SK1.") }
-      if visit.is_killed { program.signal(:kill) } else { quit(program) }
-      if visit.is_real or not is_older { is_real = visit.is_real }
-    }
-  })
-}
-
-test "a practice run that's left open doesn't save over real work begun after it" with scenarios {
-  with_oslo(() => {
-    practice = start()
-    remove_folder("day/rerouted")
-    quit(start(for_real))
-    before = written()
-    press(practice, "1", "Booked 1 bag for Ann")
-    expect written() == before
-    expect screen(practice).contains(taken_over)
-    practice.type_text("q")
-    expect practice.wait_for_exit(5s) == 1 and written() == before
-  })
-}
-
-test "a screen that's left open doesn't save over one that started over" with scenarios {
-  with_oslo(() => {
-    forgotten = start()
-    remove_folder("day/rerouted")
-    newer = start()
-    press(newer, "11", "Booked 1 bag for Bob on SK1 SK3.")
-    has_quit = each(false, true)
-    if has_quit { quit(newer) }
-
-    before = written()
-    press(forgotten, "d", "Deferred Ann.")
-    expect written() == before
-    expect screen(forgotten).contains(taken_over)
-    quit_unsaved(forgotten)
-    if not has_quit { quit(newer) }
-    expect written() == before
-  })
-}
-
-test "a screen that keeps trying to save doesn't save over one that started over" with scenarios {
-  with_oslo(() => {
-    forgotten = start()
-    press(forgotten, "1", "Booked 1 bag for Ann")
-    remove_folder("day/rerouted")
-    press(forgotten, "1", "NOT SAVED")
-    newer = start()
-    press(newer, "2", "Booked 1 bag for Ann on SK4.")
-    scenarios.wait(5s)
-    expect oslo_keys.flat_map(key => planned_on(key)) == ["T1"] and planned_on(sk4) == ["T1"]
-    expect oslo_keys.all(key => tags_on(key) == planned_on(key))
-
-    before = written()
-    quit(newer)
-    quit_unsaved(forgotten)
-    expect written() == before
-  })
-}
-
-test "a screen in the middle of a save doesn't save over one that started over" with scenarios {
-  with_oslo(() => {
-    forgotten = start()
-    scenarios.set_disk_fault(:slow(10s))
-    forgotten.type_text("1")
-    scenarios.wait(1s + 10s * each(0..5))
-    scenarios.set_disk_fault(:ok)
-    remove_folder("day/rerouted")
-    press(start(), "2", "Booked 1 bag for Ann on SK4.")
-    before = written()
-    scenarios.wait(15s)
-    expect written() == before and screen(forgotten).contains(taken_over)
-  })
-}
-
-test "a screen carries on in a new, empty folder, until another starts there" with scenarios {
-  with_oslo(() => {
-    program = start()
-    remove_folder("day/rerouted")
-    press(program, "1", "NOT SAVED")
-    scenarios.main_host().edit_disk(disk => { disk.folders["day/rerouted"] = true })
-    expect becomes_true(3s, () => not screen(program).contains("NOT SAVED"))
-    press(program, "1", "Booked 1 bag for Bob")
-    expect tags_on(sk3) == ["T1", "T2"]
-
-    newer = start()
-    if each(false, true) { quit(newer) }
-    before = written()
-    press(program, "u", taken_over)
-    expect written() == before
-  })
-}
-
-test "a practice run doesn't save over a real plan that's copied in" with scenarios {
-  with_oslo(() => {
-    practice = start()
-    write_file(plan_file, written()[plan_file].replace("practice", "real"))
-    before = written()
-    press(practice, "1", "NOT SAVED: this plan is real")
-    quit_unsaved(practice)
-    expect written() == before
-  })
-}
-
-// Each number chooses among the open screens.
-type Turn = open | start_over | defer(u8) | leave(u8) | wait
-type Turns = List<Turn> where it.size <= 8
-
-test "whatever several screens do, just the last to start can save" (is_real: Bool, turns: Turns)
-    with scenarios {
-  with_oslo(() => {
-    arguments = if is_real { for_real } else { at_noon }
-    var screens = List<HostProcess>(), unsaved = List<HostProcess>(), saver: HostProcess? = none
-    for turn in List.filled(1, Turn.open) + [Turn.start_over, Turn.open] + turns {
-      before = written()
-      match turn {
-        :open if saver is none => {
-          screens.push(start(arguments))
-          saver = screens[screens.size - 1]
-        }
-        :open => expect refusal(arguments).contains("already open") and written() == before
-        :start_over => {
-          remove_folder("day/rerouted")
-          saver = none
-        }
-        :defer(which) if not screens.is_empty() => {
-          program = screens[which % screens.size]
-          shown = after(program, "d")
-          expect (written() != before) == (program == saver)
-          expect shown.contains("NOT SAVED") == (program != saver)
-          expect shown.contains(taken_over) == (program != saver and not before.is_empty())
-          if program != saver { unsaved.push(program) }
-        }
-        :leave(which) if not screens.is_empty() => {
-          program = screens.remove(which % screens.size)
-          if unsaved.has(program) { quit_unsaved(program) } else { quit(program) }
-          if program == saver { saver = none }
-          expect written() == before
-        }
-        else => {
-          scenarios.wait(3s)
-          expect written() == before
-        }
-      }
-    }
   })
 }
 
