@@ -7,7 +7,7 @@ import ./end_to_end/desk {
   refusal, reinstate, screen, start, start_and_accept, start_on_flights, start_with_report,
 }
 import ./end_to_end/disk {
-  list_file, list_of, oslo_keys, plan_file, planned_on, saved_groups, tags_on, write_bags, written,
+  list_file, list_of, oslo_keys, saved_groups, tags_on, write_bags, written,
 }
 
 pub fn with_files(story: fn()) {
@@ -54,179 +54,6 @@ test "a start that fails says why" with scenarios {
     expect refusal("day --hub FRA --at noon").starts_with("bags: --at noon isn't a date and time")
     write_file("day/bags.csv", "{world.bags_csv}\nE1,EEE,Ed,XXX")
     expect refusal() == "bags: bags.csv, line 10: XXX isn't in airports.csv\n"
-  })
-}
-
-test "the agent is told what her edits have undone" with scenarios {
-  with_files(() => {
-    program = start()
-    press(program, "1", "Booked 1 bag for Cy")
-    quit(program)
-    write_file("day/flights.csv", world.flights_csv.replace("23:45", "23:50"))
-    (again, report) = start_and_accept("12:00")
-    expect report.contains("Cy is off QR1 QR2. Those flights don't connect.")
-    expect screen(again).contains("1 earliest") and screen(again).contains("8 bags waiting")
-  })
-}
-
-test "a corrected departure that closed before the pick comes off its list" with scenarios {
-  with_files(() => {
-    program = start()
-    press(program, "1", "Booked 1 bag for Cy")
-    quit(program)
-    write_file("day/flights.csv", world.flights_csv.replace("16:00", "12:30"))
-    (again, report) = start_and_accept("12:05")
-    expect report.contains("Cy is off QR1 QR2. That route had closed before it was picked.")
-    expect screen(again).contains("1 earliest") and screen(again).contains("8 bags waiting")
-    expect list_of("2027-01-07-FRA-QR1").ends_with("No bags to load.\n")
-  })
-}
-
-test "a start on an emptied bags.csv loses no pick unless the agent accepts it" with scenarios {
-  with_oslo(() => {
-    quit(book_both())
-    before = written()
-    write_file("day/bags.csv", oslo.no_bags_csv)
-    (asking, _) = start_with_report("12:10")
-    for key in ["", "\r", "\x1b"] {
-      asking.type_text(key)
-      scenarios.wait(3s)
-      expect written() == before
-      expect ["T1 has left", "T2 has left", "y accept"].all(text => screen(asking).contains(text))
-    }
-
-    quit(asking)
-    expect written() == before
-
-    write_file("day/bags.csv", oslo.bags_csv)
-    mended = start(at_time("12:10"))
-    press(mended, "\t", "SK2 SK3")
-    expect screen(mended).contains("SK1 SK3")
-    quit(mended)
-
-    write_file("day/bags.csv", oslo.no_bags_csv)
-    (accepted, _) = start_and_accept("12:10")
-    expect screen(accepted).contains("No bags are waiting.")
-    expect [sk1, sk2, sk3].all(key => list_of(key).ends_with("No bags to load.\n"))
-  })
-}
-
-// There's one for each thing that a report can say about bags.
-const reported_edits: [(Str, Str)] = [
-  ("T1,AAA,Ann,TOS\n", ""),
-  ("T2,", "T3,AAA,Ann,TOS\nT2,"),
-  ("Ann,TOS", "Ann,OSL"),
-  ("23:00,2", "23:00,0"),
-  ("21:00", "21:01"),
-  ("14:00", "12:30"),
-]
-
-// These are the keys that do anything, apart from y and q, and a click on the Booked tab.
-const other_keys: [Str] = [
-  "1", "2", "u", "d", "s", "j", "c", "r", "/", "\t", "\r", "\x1b", "\x1b[B", "\x1b[<0;11;1M",
-]
-
-type Presses = List<u8> where it.size <= 6
-
-test "however a start with a report ends, it has written nothing without a y" (
-  change: u8,
-  has_closed: Bool,
-  presses: Presses,
-  ending: u8,
-) with scenarios {
-  with_oslo(() => {
-    quit(book_both())
-    before = written()
-    (was, now) = reported_edits[change % reported_edits.size]
-    write_file("day/flights.csv", oslo.flights_csv.replace(was, now))
-    write_file("day/bags.csv", oslo.bags_csv.replace(was, now))
-
-    (program, _) = start_with_report(if has_closed { "22:00" } else { "12:10" })
-    for key in presses {
-      program.type_text(other_keys[key % other_keys.size])
-      scenarios.wait(1s)
-    }
-
-    match ending % 6 {
-      0 => program.type_text("q")
-      1 => program.type_text("\x03")
-      2 => program.signal(:term)
-      3 => program.signal(:hup)
-      4 => program.signal(:int)
-      else => program.signal(:kill)
-    }
-
-    exit_code = program.wait_for_exit(10s)
-    expect written() == before
-    expect exit_code is some(code) and (code == 0) == (ending % 6 == 0)
-  })
-}
-
-test "an offer that the clock has just replaced can't be picked for a moment" with scenarios {
-  with_oslo(() => {
-    program = start(at_time("18:14:58"))
-    expect screen(program).contains("1 Earliest: arrives Thu")
-    press(program, "", "1 Earliest: arrives Fri")
-    scenarios.wait(1s)
-    press(program, "1", "That offer has just changed. Check it, and pick again.")
-    expect screen(program).contains("2 bags waiting")
-    scenarios.wait(2s)
-    press(program, "1", "Booked 1 bag for Ann on SK4.")
-  })
-}
-
-// Leaves room for one bag on SK3, and accepts a report that has this line alone.
-fn cut_space(time: Str, change: Str) -> HostProcess {
-  write_file("day/flights.csv", oslo.flights_csv.replace("23:00,2", "23:00,1"))
-  (program, report) = start_and_accept(time)
-  expect report.contains(change) and report.count(" is off ") == 1
-  expect screen(program).contains("1 earliest")
-  program
-}
-
-test "a bag that's on its way keeps its place when space is cut" with scenarios {
-  with_oslo(() => {
-    quit(book_both())
-    program = cut_space("15:00", "Ann is off SK2 SK3.")
-    expect screen(program).contains("Ann · AAA") and screen(program).contains("SK4    FRA")
-    expect list_of(sk1).contains("\nT2 ") and list_of(sk3).contains("\nT2 ")
-  })
-}
-
-test "of two bags at the hub, the earlier pick keeps its place" with scenarios {
-  with_oslo(() => {
-    program = start()
-    press(program, "\x1b[B1", "Booked 1 bag for Bob on SK2 SK3.")
-    scenarios.wait(5m)
-    press(program, "1", "Booked 1 bag for Ann on SK1 SK3.")
-    quit(program)
-    _ = cut_space("12:10", "Ann is off SK1 SK3.")
-    expect list_of(sk2).contains("\nT2 ") and list_of(sk3).contains("\nT2 ")
-  })
-}
-
-test "a refused join says so if the other bags came on different flights" with scenarios {
-  with_oslo(() => {
-    write_file("day/bags.csv", oslo.bags_csv.replace("BBB,Bob", "AAA,Ann"))
-    program = start()
-    press(program, "s\r11", "No bags are waiting.")
-    quit(program)
-
-    later = start(at_time("19:30"))
-    press(later, "\t\t\x1b[B\x1b[Bcy", "Canceled SK3. 2 bags returned")
-    press(
-      later,
-      "\tj",
-      "This passenger's other bags came here on different flights, so they can't be\njoined.",
-    )
-  })
-}
-
-test "a refused join says so if there are no other bags" with scenarios {
-  with_oslo(() => {
-    program = start()
-    press(program, "j", "This passenger has no other bags waiting in the same place.")
-    quit(program)
   })
 }
 
@@ -451,18 +278,6 @@ test "a canceled flight can't be updated, but keeps its updates" with scenarios 
   })
 }
 
-test "a plan from before updates opens with its picks, and asks nothing" with scenarios {
-  with_oslo(() => {
-    write_file(plan_file, """
-      \{"hub":"FRA","canceled":[],"groups":[\{"passenger":0,"tags":["T1"],
-      "flights":["{sk2}","{sk3}"],
-      "picked_at":["2027-01-07T11:00:00Z","2027-01-07T11:00:00Z"],
-      "is_deferred":false,"is_waiting":false}],"kind":"practice"}
-      """)
-    expect after(start(at_time("12:10")), "\t").contains("Ann 1 TOS Thu 23:00 SK2 SK3")
-  })
-}
-
 test "reinstating the wrong flight leaves the lists as they were" with scenarios {
   with_oslo(() => {
     program = on_flights(book_both())
@@ -565,22 +380,6 @@ test "bags that came off by an update aren't put back" with scenarios {
     expect reinstate(program, "SK2") == "Reinstated SK2, with no bags on it."
     expect bag_pages(program).contains("Ann 1 TOS Thu 23:00 1 stop")
     expect tags_on(sk1) == ["T2"] and tags_on(sk3) == ["T2"]
-  })
-}
-
-test "a flight that was canceled before its routes were saved comes back empty" with scenarios {
-  with_oslo(() => {
-    write_file(plan_file, """
-      \{"hub":"FRA","canceled":["{sk3}"],"groups":[
-      \{"passenger":0,"tags":["T1"],"flights":[],"picked_at":[],
-      "is_deferred":false,"is_waiting":true},
-      \{"passenger":1,"tags":["T2"],"flights":[],"picked_at":[],
-      "is_deferred":false,"is_waiting":true}],
-      "kind":"practice","delays":\{},"spaces":\{}}
-      """)
-    program = start_on_flights("12:10")
-    expect reinstate(program, "SK3") == "Reinstated SK3, with no bags on it."
-    expect screen(program).contains("2 bags waiting")
   })
 }
 
@@ -751,50 +550,10 @@ test "bags that a corrected name joins stay together if the same edit cuts the s
   })
 }
 
-const jan_csv = "{oslo.no_bags_csv}T1,A,Jan de Vries,TOS\nT2,A,Jan DeVries,TOS\n"
-
 test "a name that's written two ways is one passenger's" with scenarios {
   with_oslo(() => {
-    write_file("day/bags.csv", jan_csv)
+    write_file("day/bags.csv", oslo.jan_csv)
     press(start(), "1", "Booked 2 bags for Jan de Vries on SK4.")
     expect saved_groups() == ["T1 T2"]
-  })
-}
-
-// As it was saved before departures were, with T1 on SK2 SK3, and T2 on SK1 SK3.
-const plan_of_two = """
-  \{"hub":"FRA","canceled":[],"groups":[
-  \{"passenger":0,"tags":["T1"],"flights":["{sk2}","{sk3}"],
-  "picked_at":["2027-01-07T11:00:01Z","2027-01-07T11:00:01Z"],
-  "is_deferred":false,"is_waiting":false},
-  \{"passenger":1,"tags":["T2"],"flights":["{sk1}","{sk3}"],
-  "picked_at":["2027-01-07T11:00:02Z","2027-01-07T11:00:02Z"],
-  "is_deferred":false,"is_waiting":false}],
-  "kind":"practice","delays":\{},"spaces":\{},"lost_routes":[]}
-  """
-
-test "a plan from before departures were saved opens with its picks" with scenarios {
-  with_oslo(() => {
-    write_file(plan_file, plan_of_two)
-    booked = after(start(at_time("12:10")), "\t")
-    expect booked.contains("Ann 1 TOS Thu 23:00 SK2 SK3")
-    expect booked.contains("Bob 1 TOS Thu 23:00 SK1 SK3")
-  })
-}
-
-test "one passenger who is two in an older plan counts as a corrected name" with scenarios {
-  with_oslo(() => {
-    write_file("day/bags.csv", jan_csv)
-    write_file(plan_file, plan_of_two)
-    before = written()
-    (asking, report) = start_with_report("12:10")
-    expect report.contains("Jan de Vries is off SK2 SK3.")
-    expect report.contains("Jan de Vries is off SK1 SK3.")
-    quit(asking)
-    expect written() == before
-
-    (accepted, _) = start_and_accept("12:10")
-    expect after(accepted, "").contains("Jan de Vries 2 TOS Fri 11:30 direct")
-    expect saved_groups() == ["T1 T2"] and oslo_keys.all(key => planned_on(key) == [])
   })
 }

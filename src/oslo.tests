@@ -18,6 +18,9 @@ pub const flights_csv = """
 pub const no_bags_csv = "tag,booking,passenger,destination\n"
 pub const bags_csv = "{no_bags_csv}T1,AAA,Ann,TOS\nT2,BBB,Bob,TOS\n"
 
+// One passenger, whose name is written two ways.
+pub const jan_csv = "{no_bags_csv}T1,A,Jan de Vries,TOS\nT2,A,Jan DeVries,TOS\n"
+
 // The flights' keys.
 pub const sk1 = "2027-01-07-FRA-SK1"
 pub const sk2 = "2027-01-07-FRA-SK2"
