@@ -7,12 +7,6 @@ pub const plan_file = "day/rerouted/plan.json"
 pub const lists_folder = "day/rerouted/lists"
 pub const oslo_keys: [Str] = [sk1, sk2, sk3, sk4]
 
-// Takes rows such as "T1,Ann T2,Bob", which are all on one booking to TOS.
-pub fn write_bags(rows: Str) {
-  lines = rows.words().map(row => "{row.replace(",", ",A,")},TOS\n")
-  write_file("day/bags.csv", oslo.no_bags_csv + lines.join(""))
-}
-
 pub fn remove_folder(path: Str) {
   scenarios.main_host().edit_disk(disk => {
     disk.files.retain((name, _) => not name.starts_with("{path}/"))
