@@ -112,3 +112,19 @@ test "bags that came off by an update aren't put back" with scenarios {
     expect tags_on(sk1) == ["T2"] and tags_on(sk3) == ["T2"]
   })
 }
+
+test "a closed flight can be delayed or canceled, and c says if it was due to have left"
+    with scenarios {
+  with_oslo(() => {
+    quit(book_both())
+    (time, has_left) = each(("15:00", true), ("13:30", false))
+    program = start_on_flights(time)
+    press(program, "", "Closes Thu 07 Jan 13:15, since handling at FRA takes 45m.")
+    preview = enter(program, "SK1", "d10")
+    expect preview.contains("SK1 stays closed.") and preview.contains("Nobody comes off.")
+
+    question = after(program, "nc")
+    expect question.contains("1 bag will return to the queue.")
+    expect question.contains("It was due to have left already.") == has_left
+  })
+}

@@ -2,8 +2,8 @@
 import server/scenarios { HostProcess, write_file }
 import ../main { with_oslo }
 import ../oslo { sk2, sk3, sk4 }
-import ./desk { after, bag_pages, press, quit, screen, start, start_and_accept }
-import ./disk { saved_groups, tags_on }
+import ./desk { after, at_time, bag_pages, book_both, press, quit, screen, start, start_and_accept }
+import ./disk { list_of, saved_groups, tags_on }
 
 // Takes rows such as "T1,Ann T2,Bob", which are all on one booking to TOS.
 fn write_bags(rows: Str) {
@@ -16,6 +16,13 @@ fn correct_bags(program: HostProcess, rows: Str, time: Str = "12:10") -> (HostPr
   quit(program)
   write_bags(rows)
   start_and_accept(time)
+}
+
+fn split_t1_from_t3() -> HostProcess {
+  write_bags("T1,Ann T3,Ann")
+  program = start()
+  press(program, "s\r", "Split off 1 bag for Ann.")
+  program
 }
 
 fn split_and_book_t1(rows: Str) -> HostProcess {
@@ -86,9 +93,7 @@ test "a corrected name doesn't undo a split, wherever its row is" with scenarios
 
 test "a split outlasts a run in which one part is misspelled or left out" with scenarios {
   with_oslo(() => {
-    write_bags("T1,Ann T3,Ann")
-    first = start()
-    press(first, "s\r", "Split off 1 bag for Ann.")
+    first = split_t1_from_t3()
     (second, _) = correct_bags(first, each("T1,Ann", "T1,Ann T3,Anne T5,Anne"))
     _ = correct_bags(second, "T1,Ann T3,Ann")
     expect saved_groups() == ["T1", "T3"]
@@ -120,5 +125,32 @@ test "bags that a corrected name joins stay together if the same edit cuts the s
     (_, report) = correct_bags(first, "T1,Ann T2,Ann", "19:30")
     expect saved_groups() == ["T1 T2"] and report.count("Ann is off SK3.") == 1
     expect tags_on(sk2) == ["T1", "T2"] and tags_on(sk3) == []
+  })
+}
+
+test "a corrected tag joins the other part of its split, if that waits at the hub" with scenarios {
+  with_oslo(() => {
+    (_, report) = correct_bags(split_t1_from_t3(), "T1,Ann T4,Ann")
+    expect report.contains("T3 has left")
+    expect report.contains("Ann has more bags now, and they all wait in the queue together.")
+    expect saved_groups() == ["T1 T4"]
+  })
+}
+
+test "a split passenger's pick stands when her name is corrected along with a tag" with scenarios {
+  with_oslo(() => {
+    (program, report) = correct_bags(split_and_book_t1("T1,Ann T3,Ann"), "T1,Anne T4,Anne")
+    expect report.contains("Anne has more bags now, and they're apart from the others.")
+    expect tags_on(sk2) == ["T1"] and tags_on(sk3) == ["T1"]
+    expect screen(program).contains("1 bag waiting") and screen(program).contains("Tags T4")
+  })
+}
+
+test "a tag keeps its route under a new owner, and the start asks nothing" with scenarios {
+  with_oslo(() => {
+    quit(book_both())
+    write_file("day/bags.csv", oslo.bags_csv.replace("AAA,Ann", "C,Cy"))
+    expect after(start(at_time("12:10")), "\t").contains("Cy 1 TOS Thu 23:00 SK2 SK3")
+    expect [sk2, sk3].all(key => list_of(key).contains("\nT1   Cy         C        TOS"))
   })
 }

@@ -1,9 +1,10 @@
 // The agent corrects a time zone or a flight's row between runs, and its date moves.
 import server/scenarios { HostProcess, write_file }
 import ../main { with_oslo }
-import ../oslo
+import ../oslo { sk4 }
 import ./desk {
-  after, bag_pages, cancel, enter_harmless, press, quit, reinstate, start, start_on_flights,
+  after, at_time, bag_pages, cancel, enter_harmless, harmless_refusal, press, quit, reinstate,
+  start, start_on_flights,
 }
 import ./disk { list_of, tags_on }
 
@@ -28,6 +29,12 @@ fn restart_in_right_zone(program: HostProcess) -> HostProcess {
   quit(program)
   write_file("day/airports.csv", oslo.airports_csv)
   start_on_flights("13:10")
+}
+
+// Moves both of SK4's times from the 8th to the 9th.
+fn quit_and_move_sk4(program: HostProcess) {
+  quit(program)
+  write_file("day/flights.csv", oslo.flights_csv.replace("2027-01-08", "2027-01-09"))
 }
 
 test "a flight stays canceled when a corrected time zone moves its date" with scenarios {
@@ -67,5 +74,34 @@ test "a flight's list takes its new date, even if it has lost its bags" with sce
     quit(restart_in_right_zone(first))
     expect list_of(sk9_on_8th).contains("FRA Fri 08 Jan 00:30")
     expect tags_on(sk9_on_8th).is_empty() == is_undone and tags_on(sk9_on_7th) == []
+  })
+}
+
+test "a corrected zone that puts two rows of a flight on one day stops the start" with scenarios {
+  with_oslo(() => {
+    quit(book_in_wrong_zone("{sk9_csv}\nSK9,FRA,TOS,2027-01-08 10:00Z,2027-01-08 13:30Z,2"))
+    write_file("day/airports.csv", oslo.airports_csv)
+    expect harmless_refusal(at_time("13:10"))
+      == "bags: flights.csv, line 3: SK9 is listed twice that day\n"
+  })
+}
+
+test "a row that's moved to another day leaves its cancellation behind" with scenarios {
+  with_oslo(() => {
+    first = start_on_flights("12:00")
+    cancel(first, "SK4")
+    quit_and_move_sk4(first)
+    press(start(at_time("12:10")), "2", "Booked 1 bag for Ann on SK4.")
+    expect tags_on("2027-01-09-FRA-SK4") == ["T1"]
+  })
+}
+
+test "a row that's moved to another day stops the start if it had bags" with scenarios {
+  with_oslo(() => {
+    first = start()
+    press(first, "2", "Booked 1 bag for Ann on SK4.")
+    quit_and_move_sk4(first)
+    expect harmless_refusal(at_time("12:10"))
+      == "bags: plan.json has bags on {sk4}, which isn't in flights.csv. Put it back, and cancel it if need be\n"
   })
 }

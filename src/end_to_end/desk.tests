@@ -1,6 +1,7 @@
 // What the agent types and sees, for the tests that run the real main.
 import extra/tui
 import server/scenarios { HostProcess, becomes_true, run_command, start_command }
+import ./disk { written }
 
 pub const at_noon = "day --hub fra --at 2027-01-07T12:00"
 pub const for_real = "day --hub FRA"
@@ -62,6 +63,16 @@ pub fn refusal(arguments: Str = at_noon) -> Text {
   ended = run_command(arguments)
   expect ended.exit_code == 1
   ended.stderr
+}
+
+// Expects a start to fail even though it has a terminal, and to change nothing. Returns what it
+// says.
+pub fn harmless_refusal(arguments: Str) -> Text {
+  before = written()
+  expect start_command(arguments, has_terminal: true).wait_for_exit(5s) == 1
+  message = refusal(arguments)
+  expect written() == before
+  message
 }
 
 pub fn quit(program: HostProcess) {

@@ -1,8 +1,9 @@
 // Practice, which is a run with --at, is kept apart from real work.
-import server/scenarios { start_command, write_file }
+import server/scenarios { write_file }
 import ../main { with_oslo }
 import ./desk {
-  at_noon, book_both, for_real, press, quit, quit_unsaved, refusal, screen, start, taken_over,
+  at_noon, book_both, for_real, harmless_refusal, press, quit, quit_unsaved, screen, start,
+  taken_over,
 }
 import ./disk { plan_file, remove_folder, written }
 
@@ -10,17 +11,12 @@ const plan_of_no_kind = `{"hub":"FRA","canceled":[],"groups":[]}`
 
 // Expects a start to say that the plan is of the other kind, and to change nothing.
 fn check_other_kind(arguments: Str) {
-  before = written()
-  program = start_command(arguments, has_terminal: true)
-  expect program.wait_for_exit(5s) == 1
-  expect refusal(arguments)
+  expect harmless_refusal(arguments)
     == if arguments == for_real {
       "bags: this plan is practice, since it was begun with --at. To begin real work, delete rerouted/\n"
     } else {
       "bags: this plan is real, so leave out --at, or practice on a copy of the three files\n"
     }
-
-  expect written() == before
 }
 
 test "a real plan can't be opened for practice, or a practice plan for real" with scenarios {

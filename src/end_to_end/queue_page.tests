@@ -1,8 +1,8 @@
-// Keys on the Queue page that can't do what they're for say why.
+// The Queue page says why a key is refused, and when it has little to offer.
 import server/scenarios { write_file }
 import ../main { with_oslo }
 import ../oslo
-import ./desk { at_time, press, quit, screen, start }
+import ./desk { after, at_time, press, quit, screen, start }
 
 test "an offer that the clock has just replaced can't be picked for a moment" with scenarios {
   with_oslo(() => {
@@ -39,5 +39,26 @@ test "a refused join says so if there are no other bags" with scenarios {
     program = start()
     press(program, "j", "This passenger has no other bags waiting in the same place.")
     quit(program)
+  })
+}
+
+test "once only the direct flight is open, 2 is refused, and d defers and recalls" with scenarios {
+  with_oslo(() => {
+    program = start(at_time("18:30"))
+    press(program, "2", "No route has fewer transfers.")
+    expect screen(program).contains("2 bags waiting")
+
+    press(program, "d\x1b[Fd", "Recalled Ann.")
+    expect after(program, "").lines()[2].contains("Ann 1 TOS")
+    press(program, "\t", "No bags are booked.")
+  })
+}
+
+test "with no flights, nobody has a route" with scenarios {
+  with_oslo(() => {
+    write_file("day/flights.csv", oslo.flights_csv.lines()[0])
+    program = start(at_time("18:30"))
+    expect after(program, "").count("TOS no route") == 2
+    press(program, "\t\t", "There are no flights.")
   })
 }

@@ -3,8 +3,8 @@ import server/scenarios { write_file }
 import ../main { with_oslo }
 import ../oslo { sk1, sk2, sk3 }
 import ./desk {
-  after, at_time, quit, reinstate, screen, start, start_and_accept, start_on_flights,
-  start_with_report,
+  after, at_noon, at_time, book_both, harmless_refusal, quit, reinstate, screen, start,
+  start_and_accept, start_on_flights, start_with_report,
 }
 import ./disk { oslo_keys, plan_file, planned_on, saved_groups, written }
 
@@ -71,5 +71,15 @@ test "one passenger who is two in an older plan counts as a corrected name" with
     (accepted, _) = start_and_accept("12:10")
     expect after(accepted, "").contains("Jan de Vries 2 TOS Fri 11:30 direct")
     expect saved_groups() == ["T1 T2"] and oslo_keys.all(key => planned_on(key) == [])
+  })
+}
+
+test "a plan with a field from a newer version stops the start" with scenarios {
+  with_oslo(() => {
+    quit(book_both())
+    write_file(plan_file, written()[plan_file].replace(`"hub":`, `"later":1,"hub":`))
+    message = harmless_refusal(at_noon)
+    expect message.contains("plan.json can't be read")
+    expect message.contains("a newer one may have saved it")
   })
 }
