@@ -1,3 +1,4 @@
+import ./agent { Agent }
 import ./schedule { Schedule }
 import ./world { ada, at, bo, cy, di, route }
 
@@ -59,28 +60,17 @@ type Step =
 
 type Steps = List<Step> where it.size <= 25
 
-fn flight_of(app: App, choice: u8) -> FlightId {
-  FlightId.at(app.plan.schedule.flights, choice % app.plan.schedule.flights.size)
-}
-
-fn take_step(edit app: App, step: Step, edit now: Moment) {
-  if step is :pick(row, _) | :defer(row) | :split(row) | :join(row) {
-    app.selected = row % max(app.rows.size, 1)
-  }
-
+fn take_step(edit agent: Agent, step: Step) {
   match step {
-    :wait(time) => now += 500ms * (1 + Int(time) % 6)
-    :tick => app.tick(now)
-    :pick(_, choice) => app.pick(choice, now)
-    :defer(_) => app.defer(now)
-    :split(_) => {
-      app.begin_split()
-      app.confirm_split(now)
-    }
-    :join(_) => app.join(now)
-    :undo => app.undo_pick(now)
-    :cancel(which) => app.cancel(flight_of(app, which), now)
-    :reinstate(which) => app.reinstate(flight_of(app, which), now)
+    :wait(time) => agent.now += 500ms * (1 + Int(time) % 6)
+    :tick => agent.app.tick(agent.now)
+    :pick(row, choice) => agent.pick(row, choice)
+    :defer(row) => agent.defer(row)
+    :split(row) => agent.split(row)
+    :join(row) => agent.join(row)
+    :undo => agent.undo()
+    :cancel(which) => agent.cancel(agent.flight(which))
+    :reinstate(which) => agent.reinstate(agent.flight(which))
   }
 }
 
@@ -110,11 +100,12 @@ fn at_closing_time() -> App {
 test "an open offer is refused just if the clock put it there in the last three seconds" (
   steps: Steps,
 ) {
-  var app = at_closing_time(), now = at("17:15")
+  var agent = Agent { app: at_closing_time(), now: at("17:15") }
   var replaced_at = Map<(Text, Choice), Moment>()
   for step in steps {
-    before = copy app
-    take_step(edit app, step, edit now)
+    before = copy agent.app
+    take_step(edit agent, step)
+    Agent { app, now } = agent
 
     was_shown = offers_by_tag(before.plan, before.queue)
     without_step = offers_by_tag(before.plan, queue.entries(before.plan, now))
@@ -142,15 +133,16 @@ test "an open offer is refused just if the clock put it there in the last three 
 }
 
 test "a pick that's undone can be made again at once, while a new offer to other bags can't" {
-  var app = at_closing_time(), now = at("17:15")
+  var agent = Agent { app: at_closing_time(), now: at("17:15") }
   for step in [Step.wait(0), :split(0), :pick(0, :fewer_transfers), :undo] {
-    take_step(edit app, step, edit now)
+    take_step(edit agent, step)
   }
 
-  app.pick(:earliest, now)
+  edit app = agent.app
+  app.pick(:earliest, agent.now)
   expect app.notice.text == "Booked 1 bag for Ada on LH2 BA3."
   app.select_group(4)
-  app.pick(:earliest, now)
+  app.pick(:earliest, agent.now)
   expect app.notice.text == "That offer has just changed. Check it, and pick again."
 }
 
@@ -162,19 +154,14 @@ test "setting the clock back doesn't hold an offer up" {
   expect app.plan.groups[ada].legs == route("LH1 BA1")
 }
 
-fn type_update(edit app: App, id: FlightId, field: Field, text: Str, now: Moment) {
-  app.begin_update(id, field)
-  if edit app.prompt is some(asked) { asked.text = text }
-  app.preview_update(now)
-}
-
 // LH1 is to land too late for Ada's BA1. It closes at 17:15, and then she'd stay on it.
 fn previewing_at(time: Str) -> App {
   var app = at_noon()
   app.select_group(ada)
   app.pick(:earliest, at("12:00"))
-  type_update(edit app, world.flight("LH1"), :delay, "0 1", at(time))
-  app
+  var agent = Agent { app, now: at(time) }
+  agent.type_update(world.flight("LH1"), :delay, "0 1")
+  agent.app
 }
 
 test "y is refused for three seconds from a change, even one that no tick has shown" {
@@ -199,10 +186,11 @@ test "y isn't refused when a flight closes that changes nothing of who comes off
 }
 
 test "the clock's new offer stays unread through an update that gives its flights other ids" {
-  var app = at_closing_time()
   now = at("17:15:01")
-  app.tick(now)
-  type_update(edit app, flight_of(app, 0), :delay, "900", now)
+  var agent = Agent { app: at_closing_time(), now }
+  agent.app.tick(now)
+  agent.type_update(agent.flight(0), :delay, "900")
+  edit app = agent.app
   app.apply_update(now)
   app.select_group(ada)
   app.pick(:earliest, now)

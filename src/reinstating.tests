@@ -1,7 +1,7 @@
 // An agent cancels flights, works on and reinstates them. The routes that her bags lost are
 // recorded here, and each `r` is compared with a slow model, and with an `r` after a restart.
+import ./agent { Agent, Bag, bags_of }
 import ./app { App, Choice }
-import ./plan { Group, Plan }
 import ./prompt { Field }
 import ./saved
 import ./schedule { Flight, FlightId }
@@ -25,108 +25,71 @@ type Step =
 
 type Steps = List<Step> where it.size <= 20
 
-// What's been done with one bag. Flights go by their numbers.
-data Bag { route: List<Text>, picked_at: List<Moment>, companions: List<Text>, is_deferred: Bool }
-
 // `lost` has the routes by the canceled flight, and then by the tag.
-type Shift { app: App, now: Moment, lost: Map<Text, Map<Text, List<Text>>> = Map() }
-
-fn numbers(plan: Plan, group: Group) -> List<Text> {
-  group.legs.map(leg => copy plan.schedule.flights[leg].number)
-}
-
-fn bags_of(plan: Plan) -> Map<Text, Bag> {
-  Map.of_pairs(plan.groups.flat_map(group => group.tags.map(tag => {
-    (
-      copy tag,
-      Bag {
-        route: numbers(plan, group),
-        picked_at: group.picked_at,
-        companions: group.tags.sorted(),
-        is_deferred: group.is_deferred,
-      },
-    )
-  })))
-}
-
-fn Shift.flight(self, choice: u8) -> FlightId {
-  FlightId.at(@app.plan.schedule.flights, choice % @app.plan.schedule.flights.size)
-}
+type Shift { agent: Agent, lost: Map<Text, Map<Text, List<Text>>> = Map() }
 
 fn Shift.numbered(self, number: Str) -> read Flight {
-  @app.plan.schedule.flights.first_where(flight => flight.number == number)
+  @agent.app.plan.schedule.flights.first_where(flight => flight.number == number)
     else panic("no {number}")
 }
 
 fn Shift.restarted(self) -> App {
-  source = saved.encode(@app.plan, @app.passengers)
-  restored = saved.restore(source, world.network(), @app.plan.hub, world.stranded(), @now)
+  source = saved.encode(@agent.app.plan, @agent.app.passengers)
+  restored =
+    saved.restore(source, world.network(), @agent.app.plan.hub, world.stranded(), @agent.now)
   expect restored.changes == []
-  App.new(restored.plan, world.stranded(), @now)
+  App.new(restored.plan, world.stranded(), @agent.now)
 }
 
 fn Shift.update(edit self, which: u8, field: Field, amount: Int) {
-  @app.begin_update(@flight(which), field)
-  if edit @app.prompt is some(asked) { asked.text = "{amount}" }
-  @app.preview_update(@now)
-  @app.apply_update(@now)
+  @agent.type_update(@agent.flight(which), field, "{amount}")
+  @agent.app.apply_update(@agent.now)
 }
 
 fn Shift.cancel(edit self, id: FlightId) {
-  if @app.plan.canceled.has(id) { return }
-  number = copy @app.plan.schedule.flights[id].number
+  if @agent.app.plan.canceled.has(id) { return }
+  number = copy @agent.app.plan.schedule.flights[id].number
   @lost[number] = Map()
-  for tag, bag in bags_of(@app.plan) {
+  for tag, bag in bags_of(@agent.app.plan) {
     if bag.route.has(number) { @lost[number][tag] = bag.route }
   }
 
-  @app.cancel(id, @now)
+  @agent.cancel(id)
 }
 
 fn Shift.take_step(edit self, step: Step) {
-  before = bags_of(@app.plan)
-  if step is :pick(row, _) | :split(row) | :join(row) | :defer(row) {
-    @app.selected = row % max(@app.rows.size, 1)
-  }
-
+  before = bags_of(@agent.app.plan)
   match step {
-    :pick(_, choice) => @app.pick(choice, @now)
-    :split(_) => {
-      @app.begin_split()
-      @app.confirm_split(@now)
-    }
-    :join(_) => @app.join(@now)
-    :defer(_) => @app.defer(@now)
-    :undo => @app.undo_pick(@now)
-    :take_back(which) => @app.take_back(which % @app.plan.groups.size, @now)
-    :cancel(which) => @cancel(@flight(which))
+    :pick(row, choice) => @agent.pick(row, choice)
+    :split(row) => @agent.split(row)
+    :join(row) => @agent.join(row)
+    :defer(row) => @agent.defer(row)
+    :undo => @agent.undo()
+    :take_back(which) => @agent.app.take_back(which % @agent.app.plan.groups.size, @agent.now)
+    :cancel(which) => @cancel(@agent.flight(which))
     :reinstate(which) => {
-      canceled = @app.plan.canceled.keys()
-      if not canceled.is_empty() { @app.reinstate(canceled[which % canceled.size], @now) }
+      canceled = @agent.app.plan.canceled.keys()
+      if not canceled.is_empty() { @agent.reinstate(canceled[which % canceled.size]) }
     }
     :delay(which, minutes) => @update(which, :delay, 30 * Int(minutes % 4))
     :space(which, bags) => @update(which, :space, bags % 4)
-    :wait(minutes) => {
-      @now += 1m * Int(minutes)
-      @app.tick(@now)
-      @now += 3s  // She reads any new offers.
-    }
-    :restart => @app = @restarted()
+    :wait(minutes) => @agent.wait_then_read(1m * Int(minutes))
+    :restart => @agent.app = @restarted()
   }
 
   if step is not (:pick(_, _) | :split(_) | :join(_)) { return }
-  after = bags_of(@app.plan)
+  after = bags_of(@agent.app.plan)
   for _, edit routes in @lost { routes.retain((tag, _) => after[tag] == before[tag]) }
 }
 
 // Returns whether a bag and its companions could be picked now for the rest of this route.
 fn Shift.can_take(self, bags: Map<Text, Bag>, tag: Str, route: [Text]) -> Bool {
-  plan = @app.plan
+  plan = @agent.app.plan
   owner = world.stranded().first_where(passenger => passenger.tags.has(tag))
   if @numbered(route[route.size - 1]).to != owner?.destination { return false }
   for at in bags[tag].route.size..route.size {
     flight = @numbered(route[at])
-    ready = if at == 0 { @now } else { max(@now, @numbered(route[at - 1]).arrives) }
+    ready = if at == 0 { @agent.now } else { max(@agent.now, @numbered(route[at - 1]).arrives) }
     load = bags.count((_, bag) => bag.route.has(flight.number))
     if ready + plan.schedule.airports[flight.from].handling > flight.departs { return false }
     if load + bags[tag].companions.size > flight.spare { return false }
@@ -137,8 +100,8 @@ fn Shift.can_take(self, bags: Map<Text, Bag>, tag: Str, route: [Text]) -> Bool {
 
 // Returns where the bags should be once this flight is reinstated.
 fn Shift.expected_bags(self, number: Str) -> Map<Text, Bag> {
-  var bags = bags_of(@app.plan)
-  canceled = @app.plan.canceled.map(id => copy @app.plan.schedule.flights[id].number)
+  var bags = bags_of(@agent.app.plan)
+  canceled = @agent.app.plan.canceled.map(id => copy @agent.app.plan.schedule.flights[id].number)
 
   // bags.csv has its tags in alphabetical order.
   for tag in @lost[number].keys().sorted_by(tag => (bags[tag].route.is_empty(), copy tag)) {
@@ -146,7 +109,7 @@ fn Shift.expected_bags(self, number: Str) -> Map<Text, Bag> {
     if route.any(leg => leg != number and canceled.has(leg)) { continue }
     if not @can_take(bags, tag, route) { continue }
     was = copy bags[tag]
-    picked_at = was.picked_at + List.filled(route.size - was.route.size, @now)
+    picked_at = was.picked_at + List.filled(route.size - was.route.size, @agent.now)
     for other in was.companions {
       bags[other] = Bag { ..was, route, picked_at, is_deferred: false }
     }
@@ -156,11 +119,11 @@ fn Shift.expected_bags(self, number: Str) -> Map<Text, Bag> {
 }
 
 fn Shift.expected_notice(self, number: Str, after: Map<Text, Bag>) -> Text {
-  before = bags_of(@app.plan)
+  before = bags_of(@agent.app.plan)
   moved = after.keys().filter(tag => after[tag] != before[tag])
   if moved.is_empty() { return "Reinstated {number}, with no bags on it." }
 
-  others = @app.plan.schedule.flights.map(flight => copy flight.number).filter(other => {
+  others = @agent.app.plan.schedule.flights.map(flight => copy flight.number).filter(other => {
     other != number
       and moved.any(tag => after[tag].route.has(other) != before[tag].route.has(other))
   })
@@ -171,12 +134,12 @@ fn Shift.expected_notice(self, number: Str, after: Map<Text, Bag>) -> Text {
 
 // Tries `r` on each canceled flight, on a copy.
 fn Shift.check(self) {
-  for id in @app.plan.canceled {
-    number = @app.plan.schedule.flights[id].number
+  for id in @agent.app.plan.canceled {
+    number = @agent.app.plan.schedule.flights[id].number
     expected = @expected_bags(number)
-    for app in [@app, @restarted()] {
+    for app in [@agent.app, @restarted()] {
       var tried = copy app
-      tried.reinstate(id, @now)
+      tried.reinstate(id, @agent.now)
       expect bags_of(tried.plan) == expected
       expect tried.notice.text == @expected_notice(number, expected)
     }
@@ -201,7 +164,7 @@ test "r puts back just the bags that it should, with or without a restart" (step
 
   // One of their flights is canceled, either before the first ones have closed or after.
   later = now + each(1h, 5h + 30m)
-  var shift = Shift { app: App.new(plan, world.stranded(), later), now: later }
+  var shift = Shift { agent: Agent { app: App.new(plan, world.stranded(), later), now: later } }
   shift.cancel(world.flight(each("LH1", "BA1", "QR2")))
   for step in steps {
     shift.take_step(step)

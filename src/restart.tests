@@ -1,5 +1,6 @@
 // An agent works, edits her files and starts again, many times over. What she picked and canceled
 // is recorded here, so these checks don't rest on the plan's own account of it.
+import ./agent { Agent }
 import ./app { App, Choice }
 import ./loading
 import ./passengers
@@ -10,7 +11,7 @@ import ./wording
 import ./world
 
 // Each number chooses among what there is.
-type Action = pick(u8, Choice) | split(u8) | join(u8) | undo | cancel(u8) | reinstate(u8) | wait(u8)
+type Step = pick(u8, Choice) | split(u8) | join(u8) | undo | cancel(u8) | reinstate(u8) | wait(u8)
 
 type Edit =
   | departure(u8, time: u8)
@@ -24,16 +25,16 @@ type Edit =
   | owner(u8, like: u8)  // a bag turns out to be another bag's passenger's
   | leave_out(u8)        // a flight that has no bags, for one run
 
-type Actions = List<Action> where it.size <= 12
+type Steps = List<Step> where it.size <= 12
 type Edits = List<Edit> where it.size <= 3
-type Runs = List<(Actions, Edits)> where it.size <= 6
+type Runs = List<(Steps, Edits)> where it.size <= 6
 
 data BagRow { tag: Text, owner: Text, destination: Text }
 data Pick { flight: Text, at: Moment }
 
-type Day {
-  app: App,
-  now: Moment,
+// The agent, and this test's own record of her files and her work.
+type Shift {
+  agent: Agent,
   all_flights: Schedule = world.network(),
   bags: List<BagRow> = first_bags(),
   picks: Map<Text, List<Pick>> = Map(),  // by tag
@@ -55,56 +56,40 @@ fn bags_csv(bags: [BagRow]) -> Text {
   "tag,booking,passenger,destination\n{rows.join("")}"
 }
 
-fn Day.act(edit self, action: Action) {
-  if action is :pick(row, _) | :split(row) | :join(row) {
-    @app.selected = row % max(@app.rows.size, 1)
-  }
-
-  match action {
-    :pick(_, choice) => @app.pick(choice, @now)
-    :split(_) => {
-      @app.begin_split()
-      @app.confirm_split(@now)
+fn Shift.take_step(edit self, step: Step) {
+  match step {
+    :pick(row, choice) => @agent.pick(row, choice)
+    :split(row) => @agent.split(row)
+    :join(row) => @agent.join(row)
+    :undo => @agent.undo()
+    :cancel(which) => {
+      id = @agent.flight(which)
+      @agent.cancel(id)
+      @canceled.add(@agent.app.plan.schedule.flights[id].key)
     }
-    :join(_) => @app.join(@now)
-    :undo => @app.undo_pick(@now)
-    :cancel(choice) => {
-      @app.cancel(@flight(choice), @now)
-      @canceled.add(@app.plan.schedule.flights[@flight(choice)].key)
+    :reinstate(which) => {
+      id = @agent.flight(which)
+      @agent.reinstate(id)
+      _ = @canceled.swap_remove(@agent.app.plan.schedule.flights[id].key)
     }
-    :reinstate(choice) => {
-      @app.reinstate(@flight(choice), @now)
-      _ = @canceled.swap_remove(@app.plan.schedule.flights[@flight(choice)].key)
-    }
-    :wait(minutes) => @wait(1m * Int(minutes))
+    :wait(minutes) => @agent.wait(1m * Int(minutes))
   }
 
   @record()
 }
 
-// She has time to read any new offers, so that her next pick isn't refused.
-fn Day.wait(edit self, time: Duration) {
-  @app.tick(max(@now, @now + time - 3s))
-  @now += time
-  @app.tick(@now)
-}
-
-fn Day.flight(self, choice: u8) -> FlightId {
-  FlightId.at(@app.plan.schedule.flights, choice % @app.plan.schedule.flights.size)
-}
-
-fn Day.load(self, key: Str) -> Int {
+fn Shift.load(self, key: Str) -> Int {
   @picks.count((_, picks) => picks.any(pick => pick.flight == key))
 }
 
 // A flight that's new to a bag's route was picked just now.
-fn Day.record(edit self) {
-  for group in @app.plan.groups {
-    keys = group.legs.map(leg => copy @app.plan.schedule.flights[leg].key)
+fn Shift.record(edit self) {
+  for group in @agent.app.plan.groups {
+    keys = group.legs.map(leg => copy @agent.app.plan.schedule.flights[leg].key)
     for tag in group.tags {
       edit picks = @picks.get_or_insert(tag, [])
       picks.truncate(keys.size)
-      for key in keys[picks.size..] { picks.push(Pick { flight: key, at: @now }) }
+      for key in keys[picks.size..] { picks.push(Pick { flight: key, at: @agent.now }) }
       expect picks.map(pick => copy pick.flight) == keys
     }
   }
@@ -156,7 +141,7 @@ fn edited(schedule: Schedule, change: Edit) -> Schedule {
   Schedule.read(airports, flights)
 }
 
-fn Day.edit_bags(edit self, change: Edit) {
+fn Shift.edit_bags(edit self, change: Edit) {
   match change {
     :destination(which, airport) => {
       // The hub is the first airport, and is nobody's destination.
@@ -186,17 +171,17 @@ fn Day.edit_bags(edit self, change: Edit) {
   }
 }
 
-fn Day.owner_of(self, tag: Str) -> Text? {
+fn Shift.owner_of(self, tag: Str) -> Text? {
   @bags.first_where(bag => bag.tag == tag).map(bag => copy bag.owner)
 }
 
-fn Day.group_of(self, tag: Str) -> read Group {
-  @app.plan.groups.first_where(group => group.tags.has(tag)) else panic("{tag} is lost")
+fn Shift.group_of(self, tag: Str) -> read Group {
+  @agent.app.plan.groups.first_where(group => group.tags.has(tag)) else panic("{tag} is lost")
 }
 
 // Returns whether all of a bag's picks keep the rules under this schedule.
-fn Day.holds(self, schedule: Schedule, tag: Str) -> Bool {
-  var landed: Moment? = none, place = @app.plan.hub
+fn Shift.holds(self, schedule: Schedule, tag: Str) -> Bool {
+  var landed: Moment? = none, place = @agent.app.plan.hub
   for pick in @picks[tag] {
     flight = schedule.flights.first_where(each => each.key == pick.flight) else return false
     if flight.from != place { return false }
@@ -211,7 +196,7 @@ fn Day.holds(self, schedule: Schedule, tag: Str) -> Bool {
 }
 
 // Returns the schedule for the next run.
-fn Day.edit_files(edit self, changes: [Edit]) -> Schedule {
+fn Shift.edit_files(edit self, changes: [Edit]) -> Schedule {
   for change in changes {
     if change is not :leave_out(_) { @all_flights = edited(@all_flights, change) }
     @edit_bags(change)
@@ -227,17 +212,18 @@ fn Day.edit_files(edit self, changes: [Edit]) -> Schedule {
   schedule
 }
 
-fn Day.restart(edit self, changes: [Edit]) {
+fn Shift.restart(edit self, changes: [Edit]) {
   before = copy self
   schedule = @edit_files(changes)
-  hub = @app.plan.hub
+  hub = @agent.app.plan.hub
   stranded = passengers.read(bags_csv(@bags), schedule, hub)
-  restored = saved.restore(saved.encode(@app.plan, @app.passengers), schedule, hub, stranded, @now)
-  @app = App.new(restored.plan, stranded, @now)
+  source = saved.encode(@agent.app.plan, @agent.app.passengers)
+  restored = saved.restore(source, schedule, hub, stranded, @agent.now)
+  @agent.app = App.new(restored.plan, stranded, @agent.now)
   @record()
 
   for id: FlightId, flight in schedule.flights {
-    expect @app.plan.canceled.has(id) == @canceled.has(flight.key)
+    expect @agent.app.plan.canceled.has(id) == @canceled.has(flight.key)
   }
 
   for bag in before.bags {
@@ -246,19 +232,20 @@ fn Day.restart(edit self, changes: [Edit]) {
 
   // A restart never undoes a split.
   for (a, b) in before.apart {
-    expect not @app.plan.groups.any(group => group.tags.has(a) and group.tags.has(b))
+    expect not @agent.app.plan.groups.any(group => group.tags.has(a) and group.tags.has(b))
   }
 
   @check_together(before)
 }
 
-fn Day.check_bag(self, before: Day, tag: Str, report: [Text]) {
-  schedule = @app.plan.schedule
+fn Shift.check_bag(self, before: Shift, tag: Str, report: [Text]) {
+  earlier = before.agent.app
+  schedule = @agent.app.plan.schedule
   expect @holds(schedule, tag)
 
   // It stays with just the bags that it was with, unless its passenger has gained some.
   (was, group) = (before.group_of(tag), @group_of(tag))
-  owner = @app.owner(group)
+  owner = @agent.app.owner(group)
   has_gained = owner.tags.any(other => before.owner_of(other) != before.owner_of(tag))
   companions = was.tags.filter(other => owner.tags.has(other))
   expect companions.all(other => group.tags.has(other))
@@ -269,7 +256,7 @@ fn Day.check_bag(self, before: Day, tag: Str, report: [Text]) {
   }
 
   // It doesn't enter or leave the queue unannounced.
-  if @app.plan.is_waiting(group) != before.app.plan.is_waiting(was) {
+  if @agent.app.plan.is_waiting(group) != earlier.plan.is_waiting(was) {
     expect report.any(line => line.starts_with("{owner.name} "))
   }
 
@@ -277,9 +264,9 @@ fn Day.check_bag(self, before: Day, tag: Str, report: [Text]) {
   // except to bring together the bags of a passenger who wasn't split.
   if @picks[tag] == before.picks[tag] { return }
   expect @picks[tag].size < before.picks[tag].size
-  lost = wording.numbers(before.app.plan.schedule, was.legs[group.legs.size..])
+  lost = wording.numbers(earlier.plan.schedule, was.legs[group.legs.size..])
   expect report.any(line => line.starts_with("{owner.name} is off {lost}. "))
-  was_split = before.app.plan.groups.count(each => before.app.owner(each).name == owner.name) > 1
+  was_split = earlier.plan.groups.count(each => earlier.owner(each).name == owner.name) > 1
   if has_gained and not was_split and group.tags.size == owner.tags.size { return }
   last = before.picks[tag].last()?.flight
   ends_at = schedule.flights.first_where(flight => flight.key == last)?.to
@@ -288,18 +275,18 @@ fn Day.check_bag(self, before: Day, tag: Str, report: [Text]) {
 
 // A restart never makes a split. Bags on the same flights are together, unless they were already
 // apart.
-fn Day.check_together(self, before: Day) {
-  for at, group in @app.plan.groups {
-    for other in @app.plan.groups[..at] {
+fn Shift.check_together(self, before: Shift) {
+  for at, group in @agent.app.plan.groups {
+    for other in @agent.app.plan.groups[..at] {
       if other.passenger != group.passenger or other.legs != group.legs { continue }
       expect group.tags.any(a => other.tags.any(b => { before.apart.has((a, b)) }))
     }
   }
 }
 
-fn Day.check_lists(self) {
-  for id: FlightId, flight in @app.plan.schedule.flights {
-    rows = loading.list(@app.plan, @app.passengers, id)
+fn Shift.check_lists(self) {
+  for id: FlightId, flight in @agent.app.plan.schedule.flights {
+    rows = loading.list(@agent.app.plan, @agent.app.passengers, id)
       .lines()
       .filter(line => @picks.has(line.cut(' ').0))
     picked = @picks.keys().filter(tag => @picks[tag].any(pick => pick.flight == flight.key))
@@ -308,10 +295,10 @@ fn Day.check_lists(self) {
 }
 
 // Whichever flight is canceled next, the notice counts its bags that are then in the queue.
-fn Day.check_cancel_notices(self) {
-  for id: FlightId, flight in @app.plan.schedule.flights {
-    var app = copy @app
-    app.cancel(id, @now)
+fn Shift.check_cancel_notices(self) {
+  for id: FlightId, flight in @agent.app.plan.schedule.flights {
+    var app = copy @agent.app
+    app.cancel(id, @agent.now)
     queued = app.queue.flat_map(entry => copy app.plan.groups[entry.group].tags)
     returned = queued.count(tag => @picks[tag].any(pick => pick.flight == flight.key))
     expect app.notice.text.contains(". {wording.bags(returned)} returned")
@@ -320,22 +307,22 @@ fn Day.check_cancel_notices(self) {
 
 test "after any edits, a pick is kept if it still holds, and is reported if not" (runs: Runs) {
   now = world.at("12:00")
-  var day = Day { app: App.new(world.new_plan(), world.stranded(), now), now }
+  var shift = Shift { agent: Agent { app: App.new(world.new_plan(), world.stranded(), now), now } }
 
   // Cy and Ada are booked first, so that most edits have a pick to disturb.
-  day.act(:pick(0, :earliest))
-  day.act(:pick(1, :earliest))
+  shift.take_step(:pick(0, :earliest))
+  shift.take_step(:pick(1, :earliest))
 
   // Di's bags may be split, so that they have a split to disturb too.
-  if each(false, true) { day.act(:split(0)) }
+  if each(false, true) { shift.take_step(:split(0)) }
 
   // Then none of their flights has closed, or the first ones have, or all.
-  day.wait(each(0h, 5h + 30m, 11h))
-  for (actions, changes) in runs {
-    for action in actions { day.act(action) }
-    day.restart(changes)
-    day.check_lists()
-    day.check_cancel_notices()
+  shift.agent.wait(each(0h, 5h + 30m, 11h))
+  for (steps, changes) in runs {
+    for step in steps { shift.take_step(step) }
+    shift.restart(changes)
+    shift.check_lists()
+    shift.check_cancel_notices()
   }
 }
 
@@ -345,7 +332,7 @@ type DrawnBags = List<DrawnBag> where 2 <= it.size <= 6
 
 test "however names are corrected, only a split keeps bags on the same flights apart" (
   drawn: DrawnBags,
-  actions: Actions,
+  steps: Steps,
   changes: Edits,
 ) {
   rows = List.filled_by(drawn.size, at => {
@@ -354,17 +341,18 @@ test "however names are corrected, only a split keeps bags on the same flights a
 
   (schedule, hub, now) = (world.network(), world.airport("FRA"), world.at("12:00"))
   stranded = passengers.read(bags_csv(rows), schedule, hub)
-  var day = Day { app: App.new(Plan.new(schedule, hub, stranded), stranded, now), now, bags: rows }
-  day.record()
-  for action in actions { day.act(action) }
-  for _ in 0..each(0, 2, 6) { day.act(:pick(0, :earliest)) }
+  app = App.new(Plan.new(schedule, hub, stranded), stranded, now)
+  var shift = Shift { agent: Agent { app, now }, bags: rows }
+  shift.record()
+  for step in steps { shift.take_step(step) }
+  for _ in 0..each(0, 2, 6) { shift.take_step(:pick(0, :earliest)) }
 
-  day.wait(each(0h, 5h + 30m))
+  shift.agent.wait(each(0h, 5h + 30m))
   corrections = List.filled_by(drawn.size, at => Edit.owner(u8(at), drawn[at].corrected))
   moves = List.filled_by(drawn.size, at => Edit.row(u8(at), drawn[at].row))
-  day.restart(corrections + moves + changes)
-  day.check_lists()
+  shift.restart(corrections + moves + changes)
+  shift.check_lists()
 
   // Then they all turn out to be one passenger's.
-  day.restart(List.filled_by(day.bags.size, at => Edit.owner(u8(at), 0)))
+  shift.restart(List.filled_by(shift.bags.size, at => Edit.owner(u8(at), 0)))
 }

@@ -1,9 +1,10 @@
 // An agent works and enters updates, in any order. What she entered is recorded here, and each
 // update is compared with a start on a flights.csv that has those times and that space.
 import json
+import ./agent { Agent, bags_of, numbers }
 import ./app { App, Choice }
 import ./details
-import ./plan { Group, Plan }
+import ./plan { Plan }
 import ./prompt { Field }
 import ./saved
 import ./schedule { FlightId, Schedule }
@@ -29,7 +30,7 @@ const delays: [Int] = [0, 1, -1, 30, -180, 60, 240, -45, 1000, 2880]
 // A flight as she last entered it.
 data Entered { departs: Moment, arrives: Moment, spare: Int }
 
-type Shift { app: App, now: Moment, entered: Map<Text, Entered> }  // by flight number
+type Shift { agent: Agent, entered: Map<Text, Entered> }  // by flight number
 
 fn Shift.new() -> Shift {
   entered = Map.of(world.network().flights, flight => {
@@ -39,91 +40,61 @@ fn Shift.new() -> Shift {
     )
   })
 
+  // Flights close on the minute and she acts on the half, so she has read whatever has changed.
   now = world.at("12:00:30")
-  Shift { app: App.new(world.new_plan(), world.stranded(), now), now, entered }
-}
-
-fn Shift.flight(self, choice: u8) -> FlightId {
-  FlightId.at(@app.plan.schedule.flights, choice % @app.plan.schedule.flights.size)
-}
-
-// Flights close on the minute and she acts on the half, so she has read whatever has changed.
-fn Shift.wait(edit self, time: Duration) {
-  @app.tick(max(@now, @now + time - 3s))
-  @now += time
-  @app.tick(@now)
+  Shift { agent: Agent { app: App.new(world.new_plan(), world.stranded(), now), now }, entered }
 }
 
 fn Shift.take_step(edit self, step: Step) {
-  if step is :pick(row, _) | :split(row) | :join(row) | :defer(row) {
-    @app.selected = row % max(@app.rows.size, 1)
-  }
-
   match step {
-    :pick(_, choice) => @app.pick(choice, @now)
-    :split(_) => {
-      @app.begin_split()
-      @app.confirm_split(@now)
-    }
-    :join(_) => @app.join(@now)
-    :defer(_) => @app.defer(@now)
-    :cancel(which) => @app.cancel(@flight(which), @now)
-    :reinstate(which) => @app.reinstate(@flight(which), @now)
-    :wait(minutes) => @wait(1m * Int(minutes))
+    :pick(row, choice) => @agent.pick(row, choice)
+    :split(row) => @agent.split(row)
+    :join(row) => @agent.join(row)
+    :defer(row) => @agent.defer(row)
+    :cancel(which) => @agent.cancel(@agent.flight(which))
+    :reinstate(which) => @agent.reinstate(@agent.flight(which))
+    :wait(minutes) => @agent.wait(1m * Int(minutes))
     :delay(which, departure, arrival, reading) => {
-      number = copy @app.plan.schedule.flights[@flight(which)].number
+      number = copy @agent.app.plan.schedule.flights[@agent.flight(which)].number
       listed = copy world.network().flights[world.flight(number)]
       (leaves, lands) = (delays[departure % delays.size], delays[arrival % delays.size])
       (departs, arrives) = (listed.departs + 1m * leaves, listed.arrives + 1m * lands)
       wanted = Entered { ..@entered[number], departs, arrives }
-      @update(@flight(which), :delay, "{leaves} {lands}", wanted, reading)
+      @update(@agent.flight(which), :delay, "{leaves} {lands}", wanted, reading)
     }
     :space(which, bags, reading) => {
       wanted = Entered {
-        ..@entered[@app.plan.schedule.flights[@flight(which)].number],
+        ..@entered[@agent.app.plan.schedule.flights[@agent.flight(which)].number],
         spare: bags % 6,
       }
 
-      @update(@flight(which), :space, "{wanted.spare}", wanted, reading)
+      @update(@agent.flight(which), :space, "{wanted.spare}", wanted, reading)
     }
   }
 }
 
 fn Shift.update(edit self, id: FlightId, field: Field, text: Str, wanted: Entered, reading: u8) {
-  @app.begin_update(id, field)
-  if edit @app.prompt is some(asked) { asked.text = text }
-  @app.preview_update(@now)
-  is_allowed = not @app.plan.canceled.has(id) and wanted.departs < wanted.arrives
-  expect (@app.preview is not none) == is_allowed
-  if not is_allowed { return @app.decline_update() }
+  @agent.type_update(id, field, text)
+  is_allowed = not @agent.app.plan.canceled.has(id) and wanted.departs < wanted.arrives
+  expect (@agent.app.preview is not none) == is_allowed
+  if not is_allowed { return @agent.app.decline_update() }
 
-  @wait(1m * Int(reading))
-  lines = details.of_preview(@app, @app.preview else panic("it's still open"))
-  before = copy @app.plan
-  @app.apply_update(@now)
-  expect @app.preview is none
+  @agent.wait(1m * Int(reading))
+  lines = details.of_preview(@agent.app, @agent.app.preview else panic("it's still open"))
+  before = copy @agent.app.plan
+  @agent.app.apply_update(@agent.now)
+  expect @agent.app.preview is none
 
   number = copy before.schedule.flights[id].number
   @entered[number] = wanted
-  expect routes_by_tag(@app.plan) == routes_by_tag(@start_on_edited_file(before))
-  expect canceled(@app.plan) == canceled(before)
+  expect bags_of(@agent.app.plan) == bags_of(@start_on_edited_file(before))
+  expect canceled(@agent.app.plan) == canceled(before)
   @check_losses(before, lines, number)
   @check_sooner(lines, number)
 }
 
-fn numbers(plan: Plan, group: Group) -> List<Text> {
-  group.legs.map(leg => copy plan.schedule.flights[leg].number)
-}
-
 fn canceled(plan: Plan) -> Set<Text> {
   Set.of(plan.canceled.map(id => copy plan.schedule.flights[id].number))
-}
-
-// Gives each bag's flights and their pick times, its companions and whether it's deferred.
-fn routes_by_tag(plan: Plan) -> Map<Text, (List<Text>, List<Moment>, List<Text>, Bool)> {
-  Map.of_pairs(plan.groups.flat_map(group => group.tags.map(tag => {
-    (copy tag, (numbers(plan, group), copy group.picked_at, group.tags.sorted(), group.is_deferred))
-  })))
 }
 
 data GroupOnDisk {
@@ -162,47 +133,47 @@ fn Shift.start_on_edited_file(self, plan: Plan) -> Plan {
     }),
   })
 
-  saved.restore(source, schedule, plan.hub, world.stranded(), @now).plan
+  saved.restore(source, schedule, plan.hub, world.stranded(), @agent.now).plan
 }
 
 // The preview's lines and the notice have to match what then came off.
 fn Shift.check_losses(self, before: Plan, lines: [Text], number: Str) {
   var expected = List<Text>(), returned = 0, lightened = Set<Text>()
-  for at, group in @app.plan.groups {
-    (had, has) = (numbers(before, before.groups[at]), numbers(@app.plan, group))
+  for at, group in @agent.app.plan.groups {
+    (had, has) = (numbers(before, before.groups[at]), numbers(@agent.app.plan, group))
     expect has == had.first_items(has.size)
     if has == had { continue }
 
-    place = @app.plan.schedule.airports[@app.plan.reaches(group)].code
+    place = @agent.app.plan.schedule.airports[@agent.app.plan.reaches(group)].code
     (come, wait) = if group.tags.size == 1 { ("comes", "waits") } else { ("come", "wait") }
-    bags = "{@app.owner(group).name}'s {wording.bags(group.tags.size)}"
+    bags = "{@agent.app.owner(group).name}'s {wording.bags(group.tags.size)}"
     off = had[has.size..].join(" ")
     expected.push("{bags} {come} off {off} and {wait} at {place}. Tags {group.tags.join(" ")}")
-    expect @app.queue.any(entry => entry.group == at)
+    expect @agent.app.queue.any(entry => entry.group == at)
     returned += group.tags.size
     lightened.extend(had[has.size..])
   }
 
   expect lines.filter(line => line.contains(" off ")) == expected
-  expect @app.notice.text.starts_with("Updated {number}. {wording.bags(returned)} returned")
+  expect @agent.app.notice.text.starts_with("Updated {number}. {wording.bags(returned)} returned")
   for other, _ in @entered {
-    expect other == number or @app.notice.text.contains(other) == lightened.has(other)
+    expect other == number or @agent.app.notice.text.contains(other) == lightened.has(other)
   }
 }
 
 // Takes each of the flight's groups back, on a copy, and looks at what the queue then offers.
 fn Shift.check_sooner(self, lines: [Text], number: Str) {
   var expected = List<Text>()
-  for at, group in @app.plan.groups {
-    route = numbers(@app.plan, group)
-    if not route.has(number) or @app.plan.is_waiting(group) { continue }
-    var tried = copy @app
-    tried.take_back(at, @now)
+  for at, group in @agent.app.plan.groups {
+    route = numbers(@agent.app.plan, group)
+    if not route.has(number) or @agent.app.plan.is_waiting(group) { continue }
+    var tried = copy @agent.app
+    tried.take_back(at, @agent.now)
     offer = tried.queue.first_where(entry => entry.group == at)?.earliest else continue
     if offer.arrives >= @entered[route[route.size - 1]].arrives { continue }
-    arrives = wording.full_time(@app.plan.schedule, group.destination, offer.arrives)
+    arrives = wording.full_time(@agent.app.plan.schedule, group.destination, offer.arrives)
     expected.push(
-      "{@app.owner(group).name} stays booked, but could arrive {arrives} if taken back. Tags {group.tags.join(" ")}"
+      "{@agent.app.owner(group).name} stays booked, but could arrive {arrives} if taken back. Tags {group.tags.join(" ")}"
     )
   }
 
@@ -210,7 +181,7 @@ fn Shift.check_sooner(self, lines: [Text], number: Str) {
 }
 
 fn Shift.check_rules(self) {
-  plan = @app.plan
+  plan = @agent.app.plan
   for flight in plan.schedule.flights {
     expect Entered { departs: flight.departs, arrives: flight.arrives, spare: flight.spare }
       == @entered[flight.number]
@@ -228,11 +199,11 @@ fn Shift.check_rules(self) {
 }
 
 fn Shift.check_restart(self, time: Moment) {
-  source = saved.encode(@app.plan, @app.passengers)
-  restored = saved.restore(source, world.network(), @app.plan.hub, world.stranded(), time)
-  expect restored.changes == [] and routes_by_tag(restored.plan) == routes_by_tag(@app.plan)
-  expect restored.plan.schedule.flights == @app.plan.schedule.flights
-  expect restored.plan.canceled == @app.plan.canceled
+  source = saved.encode(@agent.app.plan, @agent.app.passengers)
+  restored = saved.restore(source, world.network(), @agent.app.plan.hub, world.stranded(), time)
+  expect restored.changes == [] and bags_of(restored.plan) == bags_of(@agent.app.plan)
+  expect restored.plan.schedule.flights == @agent.app.plan.schedule.flights
+  expect restored.plan.canceled == @agent.app.plan.canceled
 }
 
 test "an update does what its preview said and a start would, and a restart keeps it" (
@@ -244,10 +215,10 @@ test "an update does what its preview said and a start would, and a restart keep
   for row in [u8(0), 1, 1] { shift.take_step(:pick(row, :earliest)) }
 
   // Then none of their flights has closed, or the first ones have, or most.
-  shift.wait(each(0h, 5h + 30m, 11h))
+  shift.agent.wait(each(0h, 5h + 30m, 11h))
   for step in steps {
     shift.take_step(step)
     shift.check_rules()
-    for later in [0h, 3h, 100h] { shift.check_restart(shift.now + later) }
+    for later in [0h, 3h, 100h] { shift.check_restart(shift.agent.now + later) }
   }
 }
