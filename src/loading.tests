@@ -50,7 +50,7 @@ test "an updated flight's list has the new times and space, and says what flight
     """)
 }
 
-test "it says so only for what has changed, and even with no bags" {
+test "a list says what flights.csv has only where that differs, and even with no bags" {
   (update, line) = each(
     (Update { delay: Delay { departure: 1 } }, "12:40\nWas due to leave Fri 08 Jan 10:00."),
     (Update { delay: Delay { arrival: 1 } }, "12:41\nWas due to arrive Fri 08 Jan 12:40."),

@@ -35,7 +35,7 @@ test "spaces and punctuation don't count in a name" {
   expect from_rows("1,AAA,{first},JFK\n2,AAA,{second},JFK").map(found => copy found.name) == [first]
 }
 
-test "accents, other marks, digits and the order do" {
+test "accents, other marks, digits and the order count in a name" {
   (first, second) =
     each(("René", "Rene"), ("राम", "रमा"), ("Ann Lee", "Lee Ann"), ("Child 1", "Child 2"))
   expect from_rows("1,AAA,{first},JFK\n2,AAA,{second},JFK").size == 2

@@ -7,7 +7,7 @@ test "a connection may take exactly the handling time, but not a minute less" {
   expect not plan.is_waiting(plan.groups[ada]) and plan.load(flight("BA1")) == 2
 }
 
-test "the same holds across midnight" {
+test "a connection across midnight needs the handling time too" {
   var plan = new_plan()
   expect plan.book(cy, route("QR1 QR0"), at("12:00")) fails :no_connection
   plan.book(cy, route("QR1 QR2"), at("12:00"))

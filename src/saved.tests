@@ -15,7 +15,11 @@ fn worked_on() -> Plan {
 
 fn source_of(plan: Plan) -> Text { encode(plan, world.stranded()) }
 
-// Restores that plan, after one text has replaced another in the agent's files.
+fn restore_unedited(source: Str, time: Str) -> Restored {
+  restore(source, world.network(), world.airport("FRA"), world.stranded(), at(time))
+}
+
+// Restores the plan from `worked_on`, after one text has replaced another in the agent's files.
 fn after_edit(before: Str, after: Str, time: Str = "13:00") -> Restored {
   restore_edited(source_of(worked_on()), before, after, time)
 }
@@ -36,14 +40,14 @@ fn flights_of(restored: Restored, tag: Str) -> Text {
 }
 
 test "picks, splits, deferrals and cancellations come back, even once the flights have left" {
-  restored = after_edit("nothing", "", each("12:00", "17:30", "23:59"))
+  restored = restore_unedited(source_of(worked_on()), each("12:00", "17:30", "23:59"))
   expect restored.plan.groups == worked_on().groups and restored.changes == []
   expect restored.plan.canceled == worked_on().canceled
 }
 
 test "a flight stays canceled while its row is out of flights.csv" {
   without = after_edit("QR0,DOH,SYD,2027-01-08 00:14,2027-01-08 22:00,9\n", "")
-  put_back = restore_edited(source_of(without.plan), "nothing", "", "13:00")
+  put_back = restore_unedited(source_of(without.plan), "13:00")
   expect put_back.plan.canceled.has(flight("QR0"))
 }
 
@@ -67,7 +71,7 @@ test "a pick is undone if a corrected departure leaves no handling time after it
   expect in_time.changes == [] and flights_of(in_time, "A1") == "LH1 BA1"
 }
 
-test "so is one that a longer handling time no longer fits after" {
+test "a pick is undone if a longer handling time no longer fits after it" {
   restart = each("12:05", "23:00")
   restored = after_edit("Berlin,45", "Berlin,241", restart)
   expect restored.changes == ["Di is off QR1 QR2. That route had closed before it was picked."]
@@ -79,7 +83,7 @@ test "a second pick, from where the bags landed, is held to its own time" {
   var plan = worked_on()
   plan.cancel(flight("BA1"), at("23:00"))
   plan.book(ada, route("BA2"), at("23:00") + 1us)
-  expect restore_edited(source_of(plan), "nothing", "", "23:05").plan.groups == plan.groups
+  expect restore_unedited(source_of(plan), "23:05").plan.groups == plan.groups
 
   // 23:00 in London is an hour after the pick, less a microsecond. The flight needs a new key.
   source = source_of(plan).replace("2027-01-08-LHR-BA2", "2027-01-07-LHR-BA2")
@@ -93,7 +97,7 @@ test "a plan without pick times is kept, as if each pick was as late as it could
     \{"hub":"FRA","canceled":[],"groups":[\{"passenger":0,"tags":["A1","A2"],
     "flights":["2027-01-07-FRA-LH1","2027-01-07-LHR-BA1"],"is_deferred":false}]}
     """
-  restored = restore_edited(source, "nothing", "", "18:00")
+  restored = restore_unedited(source, "18:00")
   expect restored.changes == [] and flights_of(restored, "A1") == "LH1 BA1"
   expect restored.plan.groups[ada].picked_at == [at("17:15"), at("18:00")]
 }
@@ -202,7 +206,7 @@ test "gained bags join the group on their flights that's first in bags.csv, as p
     == ["Ada has more bags now, and they've joined others on LH4. They're together."]
 }
 
-test "the report says so if only some of them can join" {
+test "the report says so if only some gained bags can join others" {
   restored =
     restore_edited(source_of(all_on_lh4()), "B1,BBB,Bo", "A3,AAA,Ada,JFK\nB1,AAA,Ada", "13:00")
   expect restored.changes == [
@@ -239,22 +243,31 @@ fn with_ba1_canceled() -> Text {
 const ba1_row = "BA1,LHR,JFK,2027-01-07 19:40,2027-01-07 22:40,3\n"
 const lh1_row = "LH1,FRA,LHR,2027-01-07 18:00,2027-01-07 18:40,3\n"
 
-// Starts on the edited files, reinstates BA1, and returns the tags that go back.
-fn put_back_after_edit(source: Str, before: Str, after: Str) -> List<Text> {
-  var plan = restore_edited(source, before, after, "13:00").plan
-  stranded = passengers.read(world.bags_csv.replace(before, after), plan.schedule, plan.hub)
+// Reinstates BA1, and returns the tags that go back.
+fn reinstate_ba1(take plan: Plan, stranded: [Passenger]) -> List<Text> {
   id = plan.schedule.ids_by_key()["2027-01-07-LHR-BA1"]
   put_back = rebooking.reinstate(edit plan, id, stranded, at("13:00"))
   put_back.flat_map(group => copy plan.groups[group].tags)
 }
 
+fn put_back_unedited(source: Str) -> List<Text> {
+  reinstate_ba1(restore_unedited(source, "13:00").plan, world.stranded())
+}
+
+fn put_back_after_edit(source: Str, before: Str, after: Str) -> List<Text> {
+  plan = restore_edited(source, before, after, "13:00").plan
+  stranded = passengers.read(world.bags_csv.replace(before, after), plan.schedule, plan.hub)
+  reinstate_ba1(plan, stranded)
+}
+
 test "bags go back after a restart, even if some of them have left bags.csv" {
-  (before, after) = each(("nothing", ""), ("Ada", "Ada King"), ("A2,AAA,Ada", "A2,EEE,Ed"))
+  expect put_back_unedited(with_ba1_canceled()) == ["A1", "A2"]
+  (before, after) = each(("Ada", "Ada King"), ("A2,AAA,Ada", "A2,EEE,Ed"))
   expect put_back_after_edit(with_ba1_canceled(), before, after) == ["A1", "A2"]
   expect put_back_after_edit(with_ba1_canceled(), "A1,AAA,Ada,JFK\n", "") == ["A2"]
 }
 
-test "they don't if an edit has broken their route, or given their passenger another bag" {
+test "bags don't go back if an edit has broken their route, or given their passenger another bag" {
   (before, after): (Str, Str) = each(
     ("18:40", "18:41"),
     ("18:40,3", "18:40,1"),
@@ -269,11 +282,11 @@ test "they don't if an edit has broken their route, or given their passenger ano
 test "a lost route outlasts a run without one of its flights, but not one without its bags" {
   without_flight = restore_edited(with_ba1_canceled(), each(lh1_row, ba1_row), "", "13:00")
   expect without_flight.changes == []
-  expect put_back_after_edit(source_of(without_flight.plan), "nothing", "") == ["A1", "A2"]
+  expect put_back_unedited(source_of(without_flight.plan)) == ["A1", "A2"]
 
   without_bags =
     restore_edited(with_ba1_canceled(), "A1,AAA,Ada,JFK\nA2,AAA,Ada,JFK\n", "", "13:00")
-  expect put_back_after_edit(encode(without_bags.plan, world.stranded()[1..]), "nothing", "") == []
+  expect put_back_unedited(encode(without_bags.plan, world.stranded()[1..])) == []
 }
 
 test "bags that were split before the cancellation go back after a restart too" {
@@ -281,7 +294,7 @@ test "bags that were split before the cancellation go back after a restart too" 
   plan.split(ada, ["A2"])
   for part in [ada, 4] { plan.book(part, route("LH1 BA1"), at("12:00")) }
   plan.cancel(flight("BA1"), at("12:00"))
-  expect put_back_after_edit(source_of(plan), "nothing", "") == ["A1", "A2"]
+  expect put_back_unedited(source_of(plan)) == ["A1", "A2"]
 }
 
 const lh4_row = "LH4,FRA,JFK,2027-01-08 10:00,2027-01-08 12:40,5"
@@ -294,7 +307,7 @@ fn with_updates() -> Plan {
 test "updates come back, and are in force when the picks are checked" {
   var plan = world.new_plan_with("LH1", Update { delay: Delay { arrival: -1 }, spare: 4 })
   for group in [ada, bo] { plan.book(group, route("LH1 BA0"), at("12:00")) }
-  restored = restore_edited(source_of(plan), "nothing", "", "13:00")
+  restored = restore_unedited(source_of(plan), "13:00")
   expect restored.changes == [] and restored.plan.groups == plan.groups
   expect restored.plan.schedule.flights == plan.schedule.flights
 }
@@ -321,14 +334,14 @@ test "an edit drops just the update whose part of the row it changes" {
   expect restore_edited(source_of(restored.plan), before, after, "13:00").changes == []
 }
 
-test "a row that has gone drops both, and they don't come back with it" {
+test "a row that has gone drops its delay and new space, and they don't come back with it" {
   without = restore_edited(source_of(with_updates()), lh4_row, "", "13:00")
   expect without.changes == [
     "2027-01-08-FRA-LH4's delay is dropped, since it has left flights.csv.",
     "2027-01-08-FRA-LH4's space for 7 is dropped, since it has left flights.csv.",
   ]
 
-  put_back = restore_edited(source_of(without.plan), "nothing", "", "13:00")
+  put_back = restore_unedited(source_of(without.plan), "13:00")
   expect put_back.changes == [] and put_back.plan.schedule.flights == world.network().flights
 }
 
@@ -344,16 +357,7 @@ test "picks are checked against the times that a corrected time zone gives" {
 }
 
 fn refusal(source: Str) -> Text {
-  _ = restore(
-    source,
-    world.network(),
-    world.airport("FRA"),
-    world.stranded(),
-    at("13:00"),
-  ) catch e {
-    return e.message
-  }
-
+  _ = restore_unedited(source, "13:00") catch e { return e.message }
   "it was accepted"
 }
 
