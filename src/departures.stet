@@ -1,20 +1,24 @@
-// Which row of flights.csv a saved plan means by a flight's key. A key has the local date, so a
+// Which row of flights.csv each of a saved plan's flights is now. A key has the local date, so a
 // corrected time zone can give a row a new key, and give its old one to another day's flight.
 import tzdata
+import ./flight_key { without_date }
 import ./schedule { Airport, Flight, Schedule }
 
-// What a flight's key was made from. `departs` is as its row had it, and is none if the row had
-// left flights.csv before these were saved.
+// What a plan calls a flight. That's its key, unless its row has been removed from flights.csv and
+// another flight has since had that key (see `spare_label`).
+pub type Label = Text
+
+// A flight's key, and what it was made from. `departs` is as its row had it, and is none if the row
+// had left flights.csv before these were saved.
 pub data Departure { key: Text, departs: Text?, time_zone: Text }
 
-// These go by what the plan calls each flight.
-pub type Departures = Map<Text, Departure>
+pub type Departures = Map<Label, Departure>
 
-// Returns what to save of these flights. `unlisted` has those that have left flights.csv.
-pub fn describe(keys: Set<Text>, schedule: Schedule, unlisted: Departures) -> Departures {
+// Returns what to save of these flights. `removed` has those that have left flights.csv.
+pub fn describe(labels: Set<Label>, schedule: Schedule, removed: Departures) -> Departures {
   var described = Departures()
   for flight in schedule.flights {
-    if not keys.has(flight.key) { continue }
+    if not labels.has(flight.key) { continue }
     time_zone = zone_name(schedule.airports[flight.from])
     described[flight.key] = Departure {
       key: flight.key,
@@ -23,11 +27,12 @@ pub fn describe(keys: Set<Text>, schedule: Schedule, unlisted: Departures) -> De
     }
   }
 
-  for key in keys.keys().filter(key => not described.has(key)).sorted() {
-    if unlisted.get(key) is some(known) {
-      described[key] = known
-    } else if airport_of(key, schedule) is some(airport) {
-      described[key] = Departure { key, departs: none, time_zone: zone_name(airport) }
+  for label in labels.keys().filter(label => not described.has(label)).sorted() {
+    if removed.get(label) is some(known) {
+      described[label] = known
+    } else if airport_of(label, schedule) is some(airport) {
+      // A flight that was never described has no label but its key.
+      described[label] = Departure { key: label, departs: none, time_zone: zone_name(airport) }
     }
   }
 
@@ -36,40 +41,58 @@ pub fn describe(keys: Set<Text>, schedule: Schedule, unlisted: Departures) -> De
 
 fn zone_name(airport: Airport) -> Str { airport.zone.name() else panic("tzdata names its zones") }
 
-// `keys` has what each of a saved plan's flights is called now, and no two are called the same.
-pub data Found { keys: Map<Text, Text> = Map(), unlisted: Departures = Map() }
+fn airport_of(key: Str, schedule: Schedule) -> read Airport? {
+  schedule.airports[try schedule.find_airport(flight_key.parts(key).airport)]
+}
 
-pub fn find(saved: Departures, schedule: Schedule) -> Found {
+// What has become of a saved plan's flights.
+pub type Matches {
+  // The key that each flight that's still in flights.csv has now, by its saved label.
+  pub readonly keys: Map<Label, Text> = Map(),
+  // The others, by their new labels.
+  pub readonly removed: Departures = Map(),
+  // The new label of each of those that had to give up its saved one.
+  relabeled: Map<Label, Label> = Map(),
+}
+
+// No two flights get the same label. One that has no saved departure keeps the label that it had.
+pub fn Matches.new_label(self, saved: Label) -> Label {
+  @keys.get(saved) else @relabeled.get(saved) else saved
+}
+
+pub fn find(saved: Departures, schedule: Schedule) -> Matches {
   var daily = Map.of(saved.values(), was => (without_date(was.key), List<Flight>()))
   for flight in schedule.flights {
     if edit daily.get(without_date(flight.key)) is some(flights) { flights.push(flight) }
   }
 
   // Unchanged rows are matched first, so that none is taken for another day's flight.
-  var found = Found {}, taken = Set<Text>()
+  var matches = Matches {}, taken = Set<Text>()
   for likeness in Likeness.all {
-    for name, was in saved {
-      if found.keys.has(name) { continue }
+    for label, was in saved {
+      if matches.keys.has(label) { continue }
       flight = daily[without_date(was.key)].first_where(flight => {
         not taken.has(flight.key) and was.is_like(flight, schedule.airports[flight.from], likeness)
       }) else continue
 
       taken.add(flight.key)
-      found.keys[name] = flight.key
+      matches.keys[label] = flight.key
     }
   }
 
-  // A flight that has left keeps its name, unless that's now another flight's key.
-  for name, was in saved {
-    if found.keys.has(name) { continue }
-    is_in_use = daily[without_date(was.key)].any(flight => flight.key == name)
-    new_name = if is_in_use { "{name} ({was.time_zone})" } else { copy name }
-    found.keys[name] = new_name
-    found.unlisted[new_name] = was
+  for label, was in saved {
+    if matches.keys.has(label) { continue }
+    is_in_use = daily[without_date(was.key)].any(flight => flight.key == label)
+    if is_in_use { matches.relabeled[label] = spare_label(label, was.time_zone) }
+    matches.removed[matches.new_label(label)] = was
   }
 
-  found
+  matches
 }
+
+// Labels a removed flight whose key is now another's, so that its cancellation doesn't pass to that
+// one. No key has this form. Nothing takes it apart, but plan.json and the report show it.
+fn spare_label(key: Str, time_zone: Str) -> Label { "{key} ({time_zone})" }
 
 type Likeness = same_time | same_date
 
@@ -90,14 +113,5 @@ fn key_in_zone(flight: Flight, airport: Airport, time_zone: Str) -> Text? {
   if time_zone == zone_name(airport) { return none }
   moved = Airport { ..airport, zone: try tzdata.load(time_zone) }
   departs = moved.parse_time(flight.listed.departs_text) catch _ { return none }
-  moved.flight_key(flight.number, departs)
-}
-
-// Returns a key's airport and number.
-fn without_date(key: Str) -> List<Text> {
-  key.split('-').list().last_items(2).map(code => Text(code))
-}
-
-fn airport_of(key: Str, schedule: Schedule) -> read Airport? {
-  schedule.airports[try schedule.find_airport(without_date(key)[0])]
+  flight_key.new(moved.zone, departs, airport.code, flight.number)
 }

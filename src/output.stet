@@ -1,11 +1,11 @@
 // What the program writes, which is all under FOLDER/rerouted.
 import io
 import system { Path }
+import ./flight_key
 import ./loading
 import ./passengers { Passenger }
 import ./plan { Plan }
 import ./saved { Kind }
-import ./schedule { is_flight_key }
 import ./sheet { BadInput }
 
 // Two programs on one plan would each give away the same space, so only one may hold its folder.
@@ -142,7 +142,7 @@ fn Output.list_file(self, key: Str) -> Path { "{@folder}/lists/{key}.txt" }
 // A file that's named for no flight in flights.csv may be the agent's own. So it needs both a
 // list's kind of name and its heading.
 fn Output.is_list(self, key: Str, is_scheduled: Bool) -> Bool {
-  if not is_scheduled and not is_flight_key(key) { return false }
+  if not is_scheduled and not flight_key.is_valid(key) { return false }
   text = io.read(@list_file(key)) catch io.Error { reason: :missing | :is_folder, .. } {
     return false
   }

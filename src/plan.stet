@@ -17,12 +17,13 @@ pub data Group {
 } where tags.size > 0 and picked_at.size == legs.size
 
 // The routes that bags had when a cancellation returned them to the queue, by the canceled flight
-// and the tag. Flights go by their keys, which outlast an update or an edit to flights.csv.
+// and the tag. Flights go by their keys, which outlast an update or an edit to flights.csv. One
+// that has left that file goes by its `departures.Label`.
 pub type LostRoutes = Map<(Text, Text), List<Text>>
 
 // What a start leaves for later ones, in case the agent takes back an edit to her files.
 pub data Leftovers {
-  canceled: List<Text> = [],       // the keys of canceled flights that have left flights.csv
+  canceled: List<Text> = [],       // the labels of canceled flights that have left flights.csv
   departures: Departures = Map(),  // of those, and of any in a lost route that have
   splits: List<Divide> = [],       // between bags that no longer have one owner
 }

@@ -1,7 +1,7 @@
 // The plan as it's kept between runs. The agent may have edited her files since it was saved, so
 // it's restored by taking her steps again, under Plan's own rules.
 import json
-import ./departures { Departures }
+import ./departures { Departures, Label, Matches }
 import ./passengers { Passenger, has_no_tag_twice }
 import ./plan { Group, Leftovers, LostRoutes, Plan }
 import ./rebooking { Picks }
@@ -88,8 +88,8 @@ pub fn encode(
     scattered_splits: plan.leftovers.splits,
   }
 
-  keys = saved.flight_keys().union(with_lists)
-  saved.departures = departures.describe(keys, plan.schedule, plan.leftovers.departures)
+  labels = saved.labels().union(with_lists)
+  saved.departures = departures.describe(labels, plan.schedule, plan.leftovers.departures)
   json.encode(saved)
 }
 
@@ -110,29 +110,26 @@ fn SavedPlan.parties(self) -> List<Party> {
   })
 }
 
-fn SavedPlan.flight_keys(self) -> Set<Text> {
-  var keys = Set.of(@canceled + @delays.keys() + @spaces.keys())
-  for group in @groups { keys.extend(group.flights) }
-  for lost in @lost_routes { keys.extend(lost.flights) }
-  keys
+fn SavedPlan.labels(self) -> Set<Label> {
+  var labels = Set.of(@canceled + @delays.keys() + @spaces.keys())
+  for group in @groups { labels.extend(group.flights) }
+  for lost in @lost_routes { labels.extend(lost.flights) }
+  labels
 }
 
-// A plan from before departures were saved has no new keys, and goes by its old ones.
-fn SavedPlan.rename_flights(edit self, new_keys: Map<Text, Text>) {
-  @canceled = @canceled.map(key => renamed(key, new_keys))
-  @delays = Map.of_pairs(@delays.map((key, delay) => (renamed(key, new_keys), copy delay)))
-  @spaces = Map.of_pairs(@spaces.map((key, space) => (renamed(key, new_keys), space)))
+fn SavedPlan.relabel(edit self, matches: Matches) {
+  @canceled = @canceled.map(label => matches.new_label(label))
+  @delays = Map.of_pairs(@delays.map((label, delay) => (matches.new_label(label), copy delay)))
+  @spaces = Map.of_pairs(@spaces.map((label, space) => (matches.new_label(label), space)))
   for edit group in @groups {
-    group.flights = group.flights.map(key => renamed(key, new_keys))
+    group.flights = group.flights.map(label => matches.new_label(label))
   }
 
   for edit lost in @lost_routes {
-    lost.canceled = renamed(lost.canceled, new_keys)
-    lost.flights = lost.flights.map(key => renamed(key, new_keys))
+    lost.canceled = matches.new_label(lost.canceled)
+    lost.flights = lost.flights.map(label => matches.new_label(label))
   }
 }
-
-fn renamed(key: Str, new_keys: Map<Text, Text>) -> Text { new_keys.get(key) else key }
 
 // Returns none for a plan that can't be read, too. It's for `restore` to say what's wrong with
 // that.
@@ -156,24 +153,23 @@ pub fn restore(
   var saved = json.decode_saved<SavedPlan>(source) catch e { fail problem("can't be read: {e}") }
   if saved.hub != from_files.airports[hub].code { fail problem("is for the hub {saved.hub}") }
 
-  var found = departures.find(saved.departures, from_files)
-  saved.rename_flights(found.keys)
+  matches = departures.find(saved.departures, from_files)
+  saved.relabel(matches)
 
   (updates, dropped) = saved.updates_for(from_files)
   schedule = from_files.updated(updates)
   ids = schedule.ids_by_key()
-  found.keys.retain((_, key) => ids.has(key))
   splits = Splits.new(saved.parties(), saved.scattered_splits, passengers)
   leftovers = Leftovers {
     canceled: saved.canceled.filter(key => not ids.has(key)),
-    departures: found.unlisted,
+    departures: matches.removed,
     splits: splits.scattered,
   }
 
   var restored = Restored {
     plan: Plan.new(schedule, hub, passengers, leftovers),
     changes: dropped,
-    new_keys: found.keys,
+    new_keys: matches.keys,
   }
 
   for key in saved.canceled {

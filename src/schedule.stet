@@ -2,6 +2,7 @@
 // has to think about midnight or time zones.
 import tzdata
 import zone
+import ./flight_key
 import ./sheet { Row, has_code }
 
 pub type AirportId = index of Schedule.airports
@@ -21,8 +22,8 @@ pub data Listing {
 }
 
 pub data Flight {
-  // What the flight is called in the saved plan and among the loading lists, as in
-  // 2027-01-07-FRA-LH400. It has the date in flights.csv, so that a delay doesn't change it.
+  // What the flight is called in the saved plan and among the loading lists. It has the date in
+  // flights.csv, so that a delay doesn't change it.
   key: Text,
   number: Text,
   from: AirportId,
@@ -147,7 +148,7 @@ fn Schedule.read_flight(self, row: Row, position: Size) -> Flight {
     fail row.problem("{number} must arrive after it departs, with each time local to its airport")
   }
 
-  key = @airports[from].flight_key(number, departs)
+  key = flight_key.new(@airports[from].zone, departs, @airports[from].code, number)
   spare = row.count("spare")
   listed = Listing {
     row: position,
@@ -231,18 +232,6 @@ spec fn has_update(was: Flight, update: Update, flight: Flight) -> Bool {
 // The two ids name one flight, each in its own schedule.
 pub spec fn is_same_flight(a: Schedule, in_a: FlightId, b: Schedule, in_b: FlightId) -> Bool {
   a.flights.get(Int(in_a)) is some(flight) and b.flights.get(Int(in_b))?.key == flight.key
-}
-
-pub fn Airport.flight_key(self, number: Str, departs: Moment) -> Text {
-  "{@zone.format("%F", departs)}-{@code}-{number}"
-}
-
-// Returns whether a flight could have this key.
-pub fn is_flight_key(text: Str) -> Bool {
-  [year, month, day, airport, number] = text.split('-').list() else return false
-  zone.parse_iso8601("{year}-{month}-{day}") is not none and [airport, number].all(code => {
-    not code.is_empty() and code.bytes.all(byte => byte is 'A'..='Z' | '0'..='9')
-  })
 }
 
 pub fn Schedule.keys(self, legs: [FlightId]) -> List<Text> {
