@@ -8,6 +8,6 @@ limits src/main.stet
   // It takes pick times on trust, and needn't end at the destination. A new pick has to use `book`.
   only src/rebooking may use src/plan.Plan.extend
   // It takes the routes on trust. In a run, only a cancellation records one.
-  only src/saved may use src/plan.Plan.restore_lost_routes
+  only src/restoring may use src/plan.Plan.restore_lost_routes
   // It joins even booked bags. In a run, only waiting ones can be joined.
-  only src/saved may use src/plan.Plan.merge
+  only src/restoring may use src/plan.Plan.merge

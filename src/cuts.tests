@@ -2,6 +2,7 @@
 import ./oslo
 import ./passengers
 import ./plan { Group, Plan }
+import ./restoring
 import ./saved
 import ./schedule { FlightId, Schedule }
 import ./world { at }
@@ -54,7 +55,7 @@ fn check_cut(bags: [Bag], spare: [Int; 3], now: Moment) {
   var before = Plan.new(roomy, hub, stranded)
   book_all(edit before, bags)
 
-  after = saved.restore(saved.encode(before, stranded), cut, hub, stranded, now).plan
+  after = restoring.restore(saved.encode(before, stranded), cut, hub, stranded, now).plan
   kept = Map.of(after.groups, group => (copy group.tags, copy group.legs))
   for group in before.groups {
     ahead = before.groups.filter(other => is_ahead(other, group, cut, now))

@@ -11,7 +11,7 @@ import ./app { App }
 import ./output { Hold, Output }
 import ./passengers
 import ./plan { Plan }
-import ./saved { Restored }
+import ./restoring { Restored }
 import ./schedule { Schedule }
 import ./sheet { BadInput }
 import ./view
@@ -60,7 +60,7 @@ fn run(options: Options) -> ui.Ending {
   hold = output.lock()
   now = Clock.now() + clock_shift
   restored = match output.open_plan() {
-    some(source) => saved.restore(source, schedule, hub, stranded, now)
+    some(source) => restoring.restore(source, schedule, hub, stranded, now)
     none => Restored { plan: Plan.new(schedule, hub, stranded) }
   }
 

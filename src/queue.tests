@@ -1,3 +1,4 @@
+import ./restoring
 import ./saved
 import ./schedule { FlightId }
 import ./world { ada, at, bo, cy, di, flight, new_plan, route }
@@ -99,7 +100,7 @@ test "every offer can be booked, and the room that's offered is what's left" (st
 test "whatever the agent has done is restored as it was" (steps: List<Step>) {
   var plan = new_plan(), now = at("12:00")
   for step in steps { take_step(edit plan, edit now, step) }
-  restored = saved.restore(
+  restored = restoring.restore(
     saved.encode(plan, world.stranded()),
     plan.schedule,
     plan.hub,

@@ -3,6 +3,7 @@
 import ./agent { Agent, Bag, bags_of }
 import ./app { App, Choice }
 import ./prompt { Field }
+import ./restoring
 import ./saved
 import ./schedule { Flight, FlightId }
 import ./wording
@@ -36,7 +37,7 @@ fn Shift.numbered(self, number: Str) -> read Flight {
 fn Shift.restarted(self) -> App {
   source = saved.encode(@agent.app.plan, @agent.app.passengers)
   restored =
-    saved.restore(source, world.network(), @agent.app.plan.hub, world.stranded(), @agent.now)
+    restoring.restore(source, world.network(), @agent.app.plan.hub, world.stranded(), @agent.now)
   expect restored.changes == []
   App.new(restored.plan, world.stranded(), @agent.now)
 }

@@ -5,6 +5,7 @@ import ./app { App, Choice }
 import ./loading
 import ./passengers
 import ./plan { Group, Plan }
+import ./restoring
 import ./saved
 import ./schedule { FlightId, Schedule }
 import ./wording
@@ -218,7 +219,7 @@ fn Shift.restart(edit self, changes: [Edit]) {
   hub = @agent.app.plan.hub
   stranded = passengers.read(bags_csv(@bags), schedule, hub)
   source = saved.encode(@agent.app.plan, @agent.app.passengers)
-  restored = saved.restore(source, schedule, hub, stranded, @agent.now)
+  restored = restoring.restore(source, schedule, hub, stranded, @agent.now)
   @agent.app = App.new(restored.plan, stranded, @agent.now)
   @record()
 

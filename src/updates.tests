@@ -6,6 +6,7 @@ import ./app { App, Choice }
 import ./details
 import ./plan { Plan }
 import ./prompt { Field }
+import ./restoring
 import ./saved
 import ./schedule { FlightId, Schedule }
 import ./wording
@@ -133,7 +134,7 @@ fn Shift.start_on_edited_file(self, plan: Plan) -> Plan {
     }),
   })
 
-  saved.restore(source, schedule, plan.hub, world.stranded(), @agent.now).plan
+  restoring.restore(source, schedule, plan.hub, world.stranded(), @agent.now).plan
 }
 
 // The preview's lines and the notice have to match what then came off.
@@ -200,7 +201,7 @@ fn Shift.check_rules(self) {
 
 fn Shift.check_restart(self, time: Moment) {
   source = saved.encode(@agent.app.plan, @agent.app.passengers)
-  restored = saved.restore(source, world.network(), @agent.app.plan.hub, world.stranded(), time)
+  restored = restoring.restore(source, world.network(), @agent.app.plan.hub, world.stranded(), time)
   expect restored.changes == [] and bags_of(restored.plan) == bags_of(@agent.app.plan)
   expect restored.plan.schedule.flights == @agent.app.plan.schedule.flights
   expect restored.plan.canceled == @agent.app.plan.canceled

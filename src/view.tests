@@ -2,6 +2,7 @@
 import extra/tui { Frame }
 import ./app { Notice }
 import ./passengers { Passenger }
+import ./restoring
 import ./saved
 import ./schedule { Delay, Update }
 import ./world { ada, at, di, route }
@@ -139,7 +140,7 @@ test "bags that a cancellation or an update leaves at their destination aren't s
   // Ada's bags are on LH1 and BA1 when it turns out that she's staying in London.
   (schedule, hub) = (world.network(), world.airport("FRA"))
   stranded = passengers.read(world.bags_csv.replace("Ada,JFK", "Ada,LHR"), schedule, hub)
-  restored = saved.restore(
+  restored = restoring.restore(
     saved.encode(desk.app.plan, desk.app.passengers),
     schedule,
     hub,

@@ -6,6 +6,7 @@ import ./passengers { Passenger }
 import ./plan { Plan }
 import ./queue
 import ./rebooking
+import ./restoring
 import ./saved
 import ./schedule { Delay, FlightId, Schedule, Update }
 import ./world
@@ -88,7 +89,7 @@ fn restart(edit plan: Plan, files: Files) {
   schedule = files.read()
   stranded = passengers.read(oslo.bags_csv, schedule, plan.hub)
   restored =
-    saved.restore(saved.encode(plan, stranded), schedule, plan.hub, stranded, world.at("12:00"))
+    restoring.restore(saved.encode(plan, stranded), schedule, plan.hub, stranded, world.at("12:00"))
   expect restored.changes == []
   plan = restored.plan
 }
@@ -136,7 +137,7 @@ fn sk9_schedule(time_zone: Str, departures: [Str]) -> Schedule {
 // Starts on each schedule in turn, and returns the departures that are canceled in the last.
 fn canceled_after(source: Str, schedules: [Schedule]) -> List<Text> {
   hub = schedules[0].find_airport("FRA") else panic("no hub")
-  plan = saved.restore(source, schedules[0], hub, [], world.at("12:00")).plan
+  plan = restoring.restore(source, schedules[0], hub, [], world.at("12:00")).plan
   if schedules.size > 1 {
     return canceled_after(saved.encode(plan, []), schedules[1..])
   }
