@@ -4,10 +4,11 @@ import ./departures { Label }
 import ./passengers { Passenger, has_no_tag_twice }
 import ./plan { Group, Leftovers, LostRoutes, Plan }
 import ./rebooking { Picks }
-import ./saved { SavedBags, SavedDelay, SavedPlan, SavedSpace, decode }
-import ./schedule { AirportId, Flight, FlightId, Schedule, Update }
+import ./report { Change, Gain, Others }
+import ./saved { SavedBags, SavedPlan, decode }
+import ./saved_updates
+import ./schedule { AirportId, FlightId, Schedule }
 import ./splits { Splits }
-import ./wording
 
 // `changes` tells the agent what couldn't be put back as she left it. `new_keys` goes from each
 // saved flight's key to the one that it has now, if it's still in flights.csv.
@@ -26,8 +27,7 @@ pub fn restore(
   matches = departures.find(saved.departures, from_files)
   saved.relabel(matches)
 
-  (updates, dropped) = updates_for(saved, from_files)
-  schedule = from_files.updated(updates)
+  (schedule, dropped) = saved_updates.apply(saved, from_files)
   ids = schedule.ids_by_key()
   splits = Splits.new(saved.parties(), saved.scattered_splits, passengers)
   leftovers = Leftovers {
@@ -38,7 +38,7 @@ pub fn restore(
 
   var restored = Restored {
     plan: Plan.new(schedule, hub, passengers, leftovers),
-    changes: dropped,
+    changes: dropped.map(change => change.line(schedule, passengers)),
     new_keys: matches.keys,
   }
 
@@ -48,8 +48,8 @@ pub fn restore(
 
   var saved_bags = saved.bags(schedule, ids, now)
   restored.note_removed(saved_bags, passengers)
-  for at, passenger in passengers {
-    restored.regroup(at, passenger, edit saved_bags, splits, now)
+  for at in 0..passengers.size {
+    restored.regroup(at, passengers, edit saved_bags, splits, now)
   }
 
   // This comes after the splits, which would forget them as the joins below do.
@@ -67,51 +67,6 @@ pub fn restore(
   gather(edit restored.plan, splits, group => copy group.legs)
   restored.note_gains(saved_bags, passengers)
   restored
-}
-
-// Returns the updates that still stand, and a line for the report on each that doesn't.
-fn updates_for(saved: SavedPlan, schedule: Schedule) -> (Map<Text, Update>, List<Text>) {
-  ids = schedule.ids_by_key()
-  var updates = Map<Text, Update>(), dropped = List<Text>()
-  for key, delay in saved.delays {
-    flight = ids.get(key).map(id => copy schedule.flights[id])
-    if reason_to_drop_delay(delay, schedule, flight) is some(reason) {
-      dropped.push("{key}'s delay is dropped, since {reason}.")
-    } else {
-      updates[key] = Update { delay: delay.minutes }
-    }
-  }
-
-  for key, space in saved.spaces {
-    if reason_to_drop_space(space, ids.get(key).map(id => copy schedule.flights[id]))
-        is some(reason) {
-      dropped.push("{key}'s space for {space.spare} is dropped, since {reason}.")
-    } else {
-      updates.get_or_insert(key, Update {}).spare = space.spare
-    }
-  }
-
-  (updates, dropped)
-}
-
-const row_has_gone = "it has left flights.csv"
-
-// The old times are read again as the row's are, so neither another way of writing them nor a
-// corrected time zone counts as a change.
-fn reason_to_drop_delay(delay: SavedDelay, schedule: Schedule, row: Flight?) -> Text? {
-  flight = row else return row_has_gone
-  is_unchanged = (schedule.airports[flight.from].parse_time(delay.departs) == flight.listed.departs
-      and schedule.airports[flight.to].parse_time(delay.arrives) == flight.listed.arrives) catch _ {
-    false
-  }
-
-  if not is_unchanged { return "its times have changed in flights.csv" }
-  if flight.allows(delay.minutes) { none } else { "it would no longer land after it leaves" }
-}
-
-fn reason_to_drop_space(space: SavedSpace, row: Flight?) -> Text? {
-  flight = row else return row_has_gone
-  if flight.listed.spare == space.listed { none } else { "its spare has changed in flights.csv" }
 }
 
 // Leaves out the bags that have left bags.csv.
@@ -139,11 +94,12 @@ fn Restored.note_removed(edit self, saved_bags: SavedBags, passengers: [Passenge
 fn Restored.regroup(
   edit self,
   at: Size,
-  passenger: Passenger,
+  passengers: [Passenger],
   edit saved_bags: SavedBags,
   splits: Splits,
   now: Moment,
 ) {
+  passenger = passengers[at]
   parts = passenger.tags.group_by(tag => saved_bags.get(tag)?.group).values()
   done = parts.filter_map(tags => saved_bags.get(tags[0]).map(found => copy found))
 
@@ -151,9 +107,7 @@ fn Restored.regroup(
   has_left = done.any(part => part.picks.has_left(@plan.schedule, now))
   if parts.size > 1 and not has_left and not splits.was_split(at, parts) {
     for legs in Set.of(done.map(part => copy part.picks.legs)) {
-      if not legs.is_empty() {
-        @note_off(passenger, legs, "A passenger's bags stay together.")
-      }
+      if not legs.is_empty() { @note(:off_to_stay_together(at, legs), passengers) }
     }
 
     for tag in passenger.tags {
@@ -194,12 +148,12 @@ fn Restored.rebook(edit self, saved_bags: SavedBags, passengers: [Passenger], no
   for at in by_passenger(@plan) {
     refusal = refusals.get(at) else continue
     group = @plan.groups[at]
-    @note_off(passengers[group.passenger], picks[at].legs[group.legs.size..], refusal.message)
+    @note(:pick_refused(group.passenger, picks[at].legs[group.legs.size..], refusal), passengers)
   }
 }
 
-fn Restored.note_off(edit self, passenger: Passenger, legs: [FlightId], reason: Str) {
-  @changes.push("{passenger.name} is off {wording.numbers(@plan.schedule, legs)}. {reason}")
+fn Restored.note(edit self, change: Change, passengers: [Passenger]) {
+  @changes.push(change.line(@plan.schedule, passengers))
 }
 
 // Bags can keep all of their flights, and still enter or leave the queue, if a flight is diverted
@@ -211,17 +165,13 @@ fn Restored.note_queue_changes(edit self, saved_bags: SavedBags, passengers: [Pa
     is_waiting = @plan.is_waiting(group)
     if group.tags.all(tag => saved_bags[tag].was_waiting == is_waiting) { continue }
 
-    name = passengers[group.passenger].name
-    flights = wording.numbers(@plan.schedule, group.legs)
-    place = @plan.schedule.airports[@plan.reaches(group)].code
-    destination = @plan.schedule.airports[group.destination].code
-    @changes.push(
-      if not is_waiting {
-        "{name} has left the queue, since {flights} will end at {destination}."
-      } else {
-        "{name} is in the queue at {place}, since {flights} won't end at {destination}."
-      }
-    )
+    change: Change = if is_waiting {
+      :entered_queue(group.passenger, group.legs, @plan.reaches(group))
+    } else {
+      :left_queue(group.passenger, group.legs)
+    }
+
+    @note(change, passengers)
   }
 }
 
@@ -249,9 +199,7 @@ fn gather(edit plan: Plan, splits: Splits, flights: fn(Group) -> List<FlightId>?
 fn Restored.note_gains(edit self, saved_bags: SavedBags, passengers: [Passenger]) {
   for at, groups in @plan.groups.group_by(group => group.passenger) {
     if saved_owners(passengers[at].tags, saved_bags).size == 1 { continue }
-    @changes.push(
-      "{passengers[at].name} has more bags now, and {outcome(@plan, groups, saved_bags)}"
-    )
+    @note(:gained_bags(at, outcome(@plan, groups, saved_bags)), passengers)
   }
 }
 
@@ -261,30 +209,21 @@ fn saved_owners(tags: [Text], saved_bags: SavedBags) -> Set<Size?> {
 }
 
 // Takes all of a passenger's groups, and says where the bags that she has gained have ended up.
-fn outcome(plan: Plan, groups: [Group], saved_bags: SavedBags) -> Text {
-  if groups.size == 1 and plan.is_waiting(groups[0]) {
-    return "they all wait in the queue together."
-  }
+fn outcome(plan: Plan, groups: [Group], saved_bags: SavedBags) -> Gain {
+  if groups.size == 1 and plan.is_waiting(groups[0]) { return :all_wait_together }
 
   joined = groups.filter(group => saved_owners(group.tags, saved_bags).size > 1)
-  if joined.is_empty() { return "they're apart from the others." }
+  if joined.is_empty() { return :apart }
 
-  places = Set.of(joined.map(group => {
-    if plan.is_waiting(group) {
-      Text("that wait in the queue")
-    } else {
-      "on {wording.numbers(plan.schedule, group.legs)}"
-    }
-  }))
+  others = joined.map(group => if plan.is_waiting(group) {
+    Others.waiting
+  } else {
+    Others.booked(group.legs)
+  })
 
-  others = "others {places.keys().join(" or ")}"
   have_all_joined = saved_owners(joined[0].tags, saved_bags).any(owner => {
     groups.all(group => saved_owners(group.tags, saved_bags).has(owner))
   })
 
-  if have_all_joined {
-    "they've joined {others}. They're together."
-  } else {
-    "some have joined {others}. Those are together, and the rest are apart."
-  }
+  if have_all_joined { :all_joined(others) } else { :some_joined(others) }
 }

@@ -1,6 +1,7 @@
 import ./passengers
 import ./saved { encode }
-import ./schedule { Delay }
+import ./schedule { Delay, Update }
+import ./wording
 import ./world { ada, at, bo, cy, di, flight, new_plan, route }
 
 // Ada goes by London, Bo goes direct, Cy is deferred, and one of Di's bags goes ahead.
