@@ -21,6 +21,16 @@ pub fn Passenger.first_row_of(self, tags: [Text]) -> Size {
   @rows[@tags.find_where(tag => tags.has(tag)) else panic("these are another passenger's")]
 }
 
+// Returns the position of each bag's passenger.
+pub fn owners_by_tag(passengers: [Passenger]) -> Map<Text, Size> {
+  var owners = Map<Text, Size>()
+  for at, passenger in passengers {
+    for tag in passenger.tags { owners[tag] = at }
+  }
+
+  owners
+}
+
 const columns: [Str] = ["tag", "booking", "passenger", "destination"]
 
 // Reads the text of bags.csv, which has a row for each bag. It takes a booking and a name to

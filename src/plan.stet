@@ -4,7 +4,7 @@ import ./passengers { Passenger, has_no_tag_twice }
 import ./schedule {
   AirportId, FlightId, Schedule, are_keys_of, is_in_time, is_workable, leaves_after_landing,
 }
-import ./splits { Divide }
+import ./splits { Split }
 
 // Bags of one passenger that travel together.
 pub data Group {
@@ -25,7 +25,7 @@ pub type LostRoutes = Map<(Text, Text), List<Text>>
 pub data Leftovers {
   canceled: List<Text> = [],       // the labels of canceled flights that have left flights.csv
   departures: Departures = Map(),  // of those, and of any in a lost route that have
-  splits: List<Divide> = [],       // between bags that no longer have one owner
+  splits: List<Split> = [],        // between bags that no longer have one owner
 }
 
 pub type Plan {

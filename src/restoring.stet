@@ -1,14 +1,14 @@
 // Rebuilds the saved plan at a start. The agent may have edited her files since it was saved, so
 // this takes her steps again, under Plan's own rules.
 import ./departures { Label }
-import ./passengers { Passenger, has_no_tag_twice }
+import ./passengers { Passenger, has_no_tag_twice, name_key, owners_by_tag }
 import ./plan { Group, Leftovers, LostRoutes, Plan }
 import ./rebooking { Picks }
 import ./report { Change, Gain, Others }
 import ./saved { SavedBags, SavedPlan, decode }
 import ./saved_updates
 import ./schedule { AirportId, FlightId, Schedule }
-import ./splits { Splits }
+import ./splits { SplitIndex, scattered }
 
 // `changes` tells the agent what couldn't be put back as she left it. `new_keys` goes from each
 // saved flight's key to the one that it has now, if it's still in flights.csv.
@@ -29,11 +29,11 @@ pub fn restore(
 
   (schedule, dropped) = saved_updates.apply(saved, from_files)
   ids = schedule.ids_by_key()
-  splits = Splits.new(saved.parties(), saved.scattered_splits, passengers)
+  splits = SplitIndex.new(saved.splits())
   leftovers = Leftovers {
     canceled: saved.canceled.filter(key => not ids.has(key)),
     departures: matches.removed,
-    splits: splits.scattered,
+    splits: scattered(saved.splits(), owners_by_tag(passengers)),
   }
 
   var restored = Restored {
@@ -48,8 +48,9 @@ pub fn restore(
 
   var saved_bags = saved.bags(schedule, ids, now)
   restored.note_removed(saved_bags, passengers)
+  were_split = split_passengers(saved, saved_bags, passengers)
   for at in 0..passengers.size {
-    restored.regroup(at, passengers, edit saved_bags, splits, now)
+    restored.regroup(at, passengers, edit saved_bags, splits, were_split, now)
   }
 
   // This comes after the splits, which would forget them as the joins below do.
@@ -90,13 +91,39 @@ fn Restored.note_removed(edit self, saved_bags: SavedBags, passengers: [Passenge
   }
 }
 
+// Returns the positions of today's passengers who had several groups in the saved plan, even if
+// just one of those has bags left.
+fn split_passengers(saved: SavedPlan, saved_bags: SavedBags, passengers: [Passenger]) -> Set<Size> {
+  owners = owners_by_tag(passengers)
+  var by_name = Map<(Text, Text), Size>(), found = Set<Size>()
+  for at, passenger in passengers { by_name[(passenger.booking, name_key(passenger.name))] = at }
+  for saved_at, split in saved.splits_by_passenger() {
+    if saved.split_owners.get(saved_at) is some(owner)
+        and by_name.get((owner.booking, name_key(owner.name))) is some(named) {
+      found.add(named)
+      continue
+    }
+
+    // If her name has gone, she's whoever has her bags with the fewest of anyone else's.
+    holders = Set.of(split.parts.flat_map(tags => tags.filter_map(tag => owners.get(tag)))).keys()
+    renamed = holders.min_by(holder => passengers[holder].tags.count(tag => {
+      saved_bags.get(tag) is some(bag) and bag.passenger != saved_at
+    }))
+
+    if renamed is some(at) { found.add(at) }
+  }
+
+  found
+}
+
 // Splits a passenger's one group as it was split before.
 fn Restored.regroup(
   edit self,
   at: Size,
   passengers: [Passenger],
   edit saved_bags: SavedBags,
-  splits: Splits,
+  splits: SplitIndex,
+  were_split: Set<Size>,
   now: Moment,
 ) {
   passenger = passengers[at]
@@ -105,7 +132,7 @@ fn Restored.regroup(
 
   // If she has new bags, they all start again together, unless she was split or it's too late.
   has_left = done.any(part => part.picks.has_left(@plan.schedule, now))
-  if parts.size > 1 and not has_left and not splits.was_split(at, parts) {
+  if parts.size > 1 and not has_left and not were_split.has(at) and not splits.divides_any(parts) {
     for legs in Set.of(done.map(part => copy part.picks.legs)) {
       if not legs.is_empty() { @note(:off_to_stay_together(at, legs), passengers) }
     }
@@ -177,7 +204,7 @@ fn Restored.note_queue_changes(edit self, saved_bags: SavedBags, passengers: [Pa
 
 // Joins each group to the first of its passenger's that has the same flights, and that it wasn't
 // split from. Her groups are in the order of bags.csv. One whose flights are none is left alone.
-fn gather(edit plan: Plan, splits: Splits, flights: fn(Group) -> List<FlightId>?) {
+fn gather(edit plan: Plan, splits: SplitIndex, flights: fn(Group) -> List<FlightId>?) {
   var earlier = Map<(Size, List<FlightId>), List<Size>>(), at = 0
   while at < plan.groups.size {
     group = copy plan.groups[at]

@@ -6,7 +6,7 @@ import ./plan { Plan }
 import ./rebooking { Picks }
 import ./schedule { Delay, FlightId, Schedule }
 import ./sheet { BadInput }
-import ./splits { Divide, Owner, Party }
+import ./splits { Split }
 
 // Here and below, each flight goes by its `Label`. `passenger` only tells which groups came from
 // one split.
@@ -26,6 +26,9 @@ pub data SavedSpace { listed: Size, spare: Size }
 // The flights that a bag was on, until one was canceled.
 pub data SavedLostRoute { canceled: Text, tag: Text, flights: List<Text> }
 
+pub data SavedOwner { booking: Text, name: Text }
+pub data SavedSplit { left: List<Text>, right: List<Text> }  // two parts of a `Split`
+
 // A run with --at is practice, and a plan is of the same kind as the run that began it.
 pub type Kind = real | practice
 
@@ -38,8 +41,8 @@ pub data SavedPlan {
   spaces: Map<Text, SavedSpace> = Map(),
   lost_routes: List<SavedLostRoute> = [],
   departures: Departures = Map(),  // of each flight that's named above, or has a loading list
-  split_owners: Map<Size, Owner> = Map(),  // for each `passenger` that has several groups
-  scattered_splits: List<Divide> = [],
+  split_owners: Map<Size, SavedOwner> = Map(),  // for each `passenger` that has several groups
+  scattered_splits: List<SavedSplit> = [],  // between bags that no longer have one owner
 }
 
 SavedPlan is json.Json { is_saved = true }
@@ -84,7 +87,9 @@ pub fn encode(
       SavedLostRoute { canceled, tag, flights }
     }),
     split_owners: split_owners(plan, passengers),
-    scattered_splits: plan.leftovers.splits,
+    scattered_splits: plan.leftovers.splits.flat_map(split => {
+      split.pairs().map(((left, right)) => SavedSplit { left, right })
+    }),
   }
 
   labels = saved.labels().union(with_lists)
@@ -92,21 +97,31 @@ pub fn encode(
   json.encode(saved)
 }
 
-fn split_owners(plan: Plan, passengers: [Passenger]) -> Map<Size, Owner> {
-  var owners = Map<Size, Owner>(), seen = Set<Size>()
+fn split_owners(plan: Plan, passengers: [Passenger]) -> Map<Size, SavedOwner> {
+  var owners = Map<Size, SavedOwner>(), seen = Set<Size>()
   for group in plan.groups {
     if seen.add(group.passenger) { continue }
     passenger = passengers[group.passenger]
-    owners[group.passenger] = Owner { booking: passenger.booking, name: passenger.name }
+    owners[group.passenger] = SavedOwner { booking: passenger.booking, name: passenger.name }
   }
 
   owners
 }
 
-pub fn SavedPlan.parties(self) -> List<Party> {
-  @groups.group_by(group => group.passenger).map((passenger, groups) => {
-    Party { owner: @split_owners.get(passenger), groups: groups.map(group => copy group.tags) }
-  })
+// Returns how each passenger who had several groups was split, by her position in the saved plan.
+pub fn SavedPlan.splits_by_passenger(self) -> Map<Size, Split> {
+  var splits = Map<Size, Split>()
+  for group in @groups {
+    splits.get_or_insert(group.passenger, Split { parts: [] }).parts.push(group.tags)
+  }
+
+  splits.retain((_, split) => split.parts.size > 1)
+  splits
+}
+
+pub fn SavedPlan.splits(self) -> List<Split> {
+  @scattered_splits.map(pair => Split { parts: [pair.left, pair.right] })
+    + @splits_by_passenger().values()
 }
 
 fn SavedPlan.labels(self) -> Set<Label> {

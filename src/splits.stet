@@ -1,94 +1,68 @@
-// Which passengers and bags were split when a plan was saved, whatever bags.csv says of them now.
-import ./passengers { Passenger, name_key }
+// Which bags the agent split from which, whatever bags.csv says of them now.
 
-pub data Owner { booking: Text, name: Text }
+// Each part is a list of tags, and each bag in it was split from each bag in the other parts.
+pub data Split { parts: List<List<Text>> }
 
-// A passenger in a saved plan, with the tags in each of her groups.
-pub data Party { owner: Owner?, groups: List<List<Text>> }
+// Returns each two of the parts, once.
+pub fn Split.pairs(self) -> List<(List<Text>, List<Text>)> {
+  var pairs = List<(List<Text>, List<Text>)>()
+  for at, later in @parts {
+    for earlier in @parts[..at] { pairs.push((earlier, later)) }
+  }
 
-// Each bag on one side was split from each on the other.
-pub data Divide { left: List<Text>, right: List<Text> }
-
-data Place { party: Size, group: Size }
-
-pub type Splits {
-  places: Map<Text, Place> = Map(),  // by tag
-  earlier: List<Divide>,
-  passengers: Set<Size> = Set(),
-  // The splits between bags that no longer have one owner, which the next plan's groups won't show.
-  pub readonly scattered: List<Divide> = [],
+  pairs
 }
 
-// `earlier` is what the last start found to be scattered.
-pub fn Splits.new(parties: [Party], earlier: [Divide], passengers: [Passenger]) -> Splits {
-  var by_tag = Map<Text, Size>(), by_name = Map<(Text, Text), Size>()
-  for at, passenger in passengers {
-    by_name[(passenger.booking, name_key(passenger.name))] = at
-    for tag in passenger.tags { by_tag[tag] = at }
-  }
-
-  var splits = Splits { earlier }
-  for divide in earlier { splits.scatter(divide.left, divide.right, by_tag) }
-  for at, party in parties {
-    for group, tags in party.groups {
-      for tag in tags { splits.places[tag] = Place { party: at, group } }
-      for others in party.groups[..group] { splits.scatter(others, tags, by_tag) }
-    }
-  }
-
-  for at, party in parties {
-    if party.groups.size == 1 { continue }
-    named = if party.owner is some(owner) {
-      by_name.get((owner.booking, name_key(owner.name)))
-    } else {
-      none
-    }
-
-    // If her name has gone, she's whoever has her bags with the fewest of anyone else's.
-    holders = Set.of(party.groups.flat_map(tags => tags.filter_map(tag => by_tag.get(tag)))).keys()
-    renamed = holders.min_by(holder => passengers[holder].tags.count(tag => {
-      splits.places.get(tag) is some(place) and place.party != at
-    }))
-
-    if (named else renamed) is some(passenger) { splits.passengers.add(passenger) }
-  }
-
-  splits
-}
-
-// Two bags that have both left bags.csv are forgotten, since their tags may be used again.
-fn Splits.scatter(edit self, left: [Text], right: [Text], by_tag: Map<Text, Size>) {
-  for left_owner, left_tags in left.group_by(tag => by_tag.get(tag)) {
-    for right_owner, right_tags in right.group_by(tag => by_tag.get(tag)) {
-      if left_owner != right_owner {
-        @scattered.push(Divide { left: left_tags, right: right_tags })
+// Returns the splits between bags that no longer have one owner, which the next plan's groups won't
+// show. Two bags that have both left bags.csv are forgotten, since their tags may be used again.
+// `owners` has today's passenger for each tag.
+pub fn scattered(splits: [Split], owners: Map<Text, Size>) -> List<Split> {
+  var found = List<Split>()
+  for (left, right) in splits.flat_map(split => split.pairs()) {
+    for left_owner, left_tags in left.group_by(tag => owners.get(tag)) {
+      for right_owner, right_tags in right.group_by(tag => owners.get(tag)) {
+        if left_owner != right_owner { found.push(Split { parts: [left_tags, right_tags] }) }
       }
     }
   }
+
+  found
+}
+
+// Some splits, arranged to be looked up. `part_of[tag][split]` is the part that a bag was in.
+pub type SplitIndex { part_of: Map<Text, Map<Size, Size>> }
+
+pub fn SplitIndex.new(splits: [Split]) -> SplitIndex {
+  var part_of = Map<Text, Map<Size, Size>>()
+  for at, split in splits {
+    for part, tags in split.parts {
+      for tag in tags { part_of.get_or_insert(tag, Map())[at] = part }
+    }
+  }
+
+  SplitIndex { part_of }
 }
 
 // Returns whether any of these bags was split from any of those.
-pub fn Splits.divides(self, these: [Text], those: [Text]) -> Bool {
-  for tag in these {
-    place = @places.get(tag) else continue
-    is_apart = those.any(
-      other => @places.get(other) is some(its) and its.party == place.party and its != place
-    )
-    if is_apart { return true }
-  }
-
-  @earlier.any(divide => divide.is_between(these, those) or divide.is_between(those, these))
+pub fn SplitIndex.divides(self, these: [Text], those: [Text]) -> Bool {
+  these.any(
+    tag => @part_of.get(tag) is some(parts) and parts.any((split, part) => {
+      those.any(other => @part_of.get(other)?.get(split) is some(its_part) and its_part != part)
+    })
+  )
 }
 
-fn Divide.is_between(self, these: [Text], those: [Text]) -> Bool {
-  @left.any(tag => these.has(tag)) and @right.any(tag => those.has(tag))
-}
-
-// Takes a passenger's position, and her bags by the groups that they were saved in.
-pub fn Splits.was_split(self, passenger: Size, parts: [List<Text>]) -> Bool {
-  for at, part in parts {
-    if parts[..at].any(other => @divides(part, other)) { return true }
+// Returns whether it divides any two of these lists of tags.
+pub fn SplitIndex.divides_any(self, lists: [List<Text>]) -> Bool {
+  for at, tags in lists {
+    if lists[..at].any(others => @divides(tags, others)) { return true }
   }
 
-  @passengers.has(passenger)
+  false
+}
+
+test "a split divides just its own parts" {
+  index = SplitIndex.new([Split { parts: [["A", "B"], ["C"]] }, Split { parts: [["D"], ["A"]] }])
+  expect index.divides(["C"], ["B"]) and index.divides(["E", "A"], ["D"])
+  expect not index.divides(["A"], ["B"]) and not index.divides(["B", "C", "E"], ["D"])
 }
