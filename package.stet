@@ -10,4 +10,4 @@ limits src/main.stet
   // It takes the routes on trust. In a run, only a cancellation records one.
   only src/restoring may use src/plan.Plan.restore_lost_routes
   // It joins even booked bags. In a run, only waiting ones can be joined.
-  only src/restoring may use src/plan.Plan.merge
+  only src/regrouping may use src/plan.Plan.merge

@@ -597,7 +597,7 @@ fn have_one_owner(a: Group, b: Group) -> Bool {
 
 fn can_join(a: Group, b: Group) -> Bool { have_one_owner(a, b) and a.legs == b.legs }
 
-fn later_of(a: [Moment], b: [Moment]) -> List<Moment> {
+pub fn later_of(a: [Moment], b: [Moment]) -> List<Moment> {
   require a.size == b.size
 
   List.filled_by(a.size, at => max(a[at], b[at]))
