@@ -8,10 +8,10 @@ import system
 import terminal
 import extra/term_ui as ui
 import ./app { App }
-import ./output { Hold, Output }
+import ./hold { Hold }
+import ./output { Output }
 import ./passengers
-import ./plan { Plan }
-import ./restoring { Restored }
+import ./practice { Kind }
 import ./schedule { Schedule }
 import ./sheet { BadInput }
 import ./view
@@ -56,15 +56,10 @@ fn run(options: Options) -> ui.Ending {
     clock_shift = start - Clock.now()
   }
 
-  var output = Output.new(folder, if options.at is none { :real } else { :practice })
-  hold = output.lock()
+  hold = Hold.new("{folder}/rerouted")
   now = Clock.now() + clock_shift
-  restored = match output.open_plan() {
-    some(source) => restoring.restore(source, schedule, hub, stranded, now)
-    none => Restored { plan: Plan.new(schedule, hub, stranded) }
-  }
-
-  output.carry_lists(restored.new_keys)
+  kind: Kind = if options.at is none { :real } else { :practice }
+  (output, restored) = Output.open(hold, kind, schedule, hub, stranded, now)
   var desk = Desk { app: App.new(restored.plan, stranded, now, restored.changes), output }
   ending = run_on_screen(edit desk, hold, clock_shift)
   desk.save(hold)

@@ -3,6 +3,7 @@ import json
 import ./departures { Departures, Label, Matches }
 import ./passengers { Passenger }
 import ./plan { Plan }
+import ./practice { Kind }
 import ./rebooking { Picks }
 import ./schedule { Delay, FlightId, Schedule }
 import ./sheet { BadInput }
@@ -28,9 +29,6 @@ pub data SavedLostRoute { canceled: Text, tag: Text, flights: List<Text> }
 
 pub data SavedOwner { booking: Text, name: Text }
 pub data SavedSplit { left: List<Text>, right: List<Text> }  // two parts of a `Split`
-
-// A run with --at is practice, and a plan is of the same kind as the run that began it.
-pub type Kind = real | practice
 
 pub data SavedPlan {
   hub: Text,
