@@ -1,5 +1,6 @@
 // The state of the interface, and what the agent can do to it. There are no ports here, so the
 // caller says what time it is.
+import ./effects { Effects }
 import ./loading
 import ./passengers { Passenger, text_key }
 import ./plan { Group, Plan, Refusal }
@@ -292,15 +293,15 @@ pub fn App.undo_pick(edit self, now: Moment) {
     }
   }
 
-  match picked {
-    [] => @warn("There's no pick to undo. Earlier ones are under Booked.")
-    [at] => @take_back(at, now)
-    else => @take_back_several(picked, now)
+  if picked.is_empty() {
+    return @warn("There's no pick to undo. Earlier ones are under Booked.")
   }
+
+  @take_back(picked, now)
 }
 
-// Bags whose flights have all closed stay booked.
-fn App.take_back_several(edit self, groups: [Size], now: Moment) {
+// Returns these groups to the queue, but for any whose flights have all closed.
+pub fn App.take_back(edit self, groups: [Size], now: Moment) {
   @tick(now)
   var returned = List<Size>()
   for at in groups {
@@ -310,20 +311,15 @@ fn App.take_back_several(edit self, groups: [Size], now: Moment) {
 
   first = returned.first() else return @warn(Refusal.loaded.message)
   bags = wording.bags(returned.sum(at => @plan.groups[at].tags.size))
-  @report("Returned {bags} to the queue.", now)
-  @select_group(first)
-}
+  if groups.size == 1 {
+    group = @plan.groups[first]
+    place = @plan.schedule.airports[@plan.reaches(group)].code
+    @report("Returned {bags} for {@owner(group).name} to the queue at {place}.", now)
+  } else {
+    @report("Returned {bags} to the queue.", now)
+  }
 
-pub fn App.take_back(edit self, at: Size, now: Moment) {
-  @tick(now)
-  @plan.take_back(at, now) catch refusal { return @warn(refusal.message) }
-  group = @plan.groups[at]
-  place = @plan.schedule.airports[@plan.reaches(group)].code
-  @report(
-    "Returned {wording.bags(group.tags.size)} for {@owner(group).name} to the queue at {place}.",
-    now,
-  )
-  @select_group(at)
+  @select_group(first)
 }
 
 // Sends the selected bags to the back of the queue, or brings them back if they're deferred.
@@ -364,41 +360,22 @@ pub fn App.join(edit self, now: Moment) {
   @select_group(joined)
 }
 
-// Counts the flight's bags, but for any that canceling it would leave at their destination.
-pub fn App.returned_by_cancel(self, id: FlightId, now: Moment) -> Int {
-  var after = copy @plan, bags = 0
+pub fn App.effects_of_canceling(self, id: FlightId, now: Moment) -> Effects {
+  var after = copy @plan
   after.cancel(id, now)
-  for at, group in @plan.groups {
-    if group.legs.has(id) and after.is_waiting(after.groups[at]) { bags += group.tags.size }
-  }
-
-  bags
+  Effects.new(id, @plan.groups, after)
 }
 
 pub fn App.cancel(edit self, id: FlightId, now: Moment) {
   @tick(now)
-  returned = @returned_by_cancel(id, now)
-  room_before = @plan.room()
+  losses = @describe_losses(@effects_of_canceling(id, now))
   @plan.cancel(id, now)
   @canceling = none
-
-  lightened = @with_more_room(@plan.room(), than: room_before)
-  @report("Canceled {@plan.schedule.flights[id].number}. {@effects(returned, lightened)}", now)
+  @report("Canceled {@plan.schedule.flights[id].number}. {losses}", now)
 }
 
-// A flight has no room while it's canceled, so the one that's canceled or reinstated isn't
-// returned.
-fn App.with_more_room(self, room: [Int], than: [Int]) -> List<FlightId> {
-  var found = List<FlightId>()
-  for id: FlightId, _ in @plan.schedule.flights {
-    if room[Int(id)] > than[Int(id)] { found.push(id) }
-  }
-
-  found
-}
-
-fn App.effects(self, returned: Int, lightened: [FlightId]) -> Text {
-  "{wording.bags(returned)} returned to the queue.{@also_changes(lightened)}"
+fn App.describe_losses(self, effects: Effects) -> Text {
+  "{wording.bags(effects.returned)} returned to the queue.{@also_changes(effects.other_flights)}"
 }
 
 // Says which other flights lose or gain bags too, since their lists may already have gone out.
@@ -411,7 +388,7 @@ pub fn App.reinstate(edit self, id: FlightId, now: Moment) {
   claim is_reinstated(old @plan, @plan, id, now)
 
   @tick(now)
-  room_before = @plan.room()
+  before = copy @plan.groups
   put_back = rebooking.reinstate(edit @plan, id, @passengers, now)
   number = @plan.schedule.flights[id].number
   if put_back.is_empty() {
@@ -419,9 +396,9 @@ pub fn App.reinstate(edit self, id: FlightId, now: Moment) {
   }
 
   @last_picked = Set.of(put_back.map(at => copy @plan.groups[at].tags[0]))
-  bags = wording.bags(put_back.sum(at => @plan.groups[at].tags.size))
-  fuller = @with_more_room(room_before, than: @plan.room())
-  @report("Reinstated {number}. {bags} put back.{@also_changes(fuller)}", now)
+  effects = Effects.new(id, before, @plan)
+  bags = wording.bags(effects.put_back)
+  @report("Reinstated {number}. {bags} put back.{@also_changes(effects.other_flights)}", now)
 }
 
 pub fn App.begin_update(edit self, id: FlightId, field: Field) {
@@ -470,7 +447,7 @@ pub fn App.apply_update(edit self, now: Moment) {
   @preview = none
   @tick(now)
   number = copy @plan.schedule.flights[preview.flight].number
-  effects = @effects(preview.returned(), preview.lightened())
+  losses = @describe_losses(Effects.new(preview.flight, @plan.groups, preview.after))
 
   ids = preview.after.schedule.ids_for(@plan.schedule)
   @plan = preview.after
@@ -478,7 +455,7 @@ pub fn App.apply_update(edit self, now: Moment) {
     (Offer { ..offer, legs: offer.legs.map(leg => ids[Int(leg)]) }, at)
   }))
 
-  @report("Updated {number}. {effects}", now)
+  @report("Updated {number}. {losses}", now)
   if @rows.find(:flight(preview.flight_after)) is some(row) { @selected = row }
 }
 

@@ -124,16 +124,3 @@ fn arrival_if_taken_back(plan: Plan, at: Size, now: Moment) -> Moment? {
   if not trial.is_waiting(trial.groups[at]) { return none }
   queue.first_offer(trial, trial.groups[at], now)?.arrives
 }
-
-// Counts the bags that come off, but for any that this leaves at their destination.
-pub fn Preview.returned(self) -> Int {
-  @losses.sum(loss => {
-    group = @after.groups[loss.group]
-    if @after.is_waiting(group) { group.tags.size } else { 0 }
-  })
-}
-
-// Returns the other flights that lose bags, in order of departure.
-pub fn Preview.lightened(self) -> List<FlightId> {
-  Set.of(@losses.flat_map(loss => copy loss.flights)).keys().filter(id => id != @flight).sorted()
-}

@@ -66,7 +66,7 @@ fn Shift.take_step(edit self, step: Step) {
     :join(row) => @agent.join(row)
     :defer(row) => @agent.defer(row)
     :undo => @agent.undo()
-    :take_back(which) => @agent.app.take_back(which % @agent.app.plan.groups.size, @agent.now)
+    :take_back(which) => @agent.app.take_back([which % @agent.app.plan.groups.size], @agent.now)
     :cancel(which) => @cancel(@agent.flight(which))
     :reinstate(which) => {
       canceled = @agent.app.plan.canceled.keys()

@@ -169,7 +169,7 @@ fn Shift.check_sooner(self, lines: [Text], number: Str) {
     route = numbers(@agent.app.plan, group)
     if not route.has(number) or @agent.app.plan.is_waiting(group) { continue }
     var tried = copy @agent.app
-    tried.take_back(at, @agent.now)
+    tried.take_back([at], @agent.now)
     offer = tried.queue.first_where(entry => entry.group == at)?.earliest else continue
     if offer.arrives >= @entered[route[route.size - 1]].arrives { continue }
     arrives = wording.full_time(@agent.app.plan.schedule, group.destination, offer.arrives)

@@ -208,7 +208,7 @@ fn booked_page(edit app: App, now: Moment) {
   at = app.selected_booking() else return empty_panel(app, "No bags are booked.")
   group = app.plan.groups[at]
   detail_panel(details.title(app, group), details.of_booking(app.plan, group))
-  if ui.is_pressed(:char('u'), help: "take back") { app.take_back(at, now) }
+  if ui.is_pressed(:char('u'), help: "take back") { app.take_back([at], now) }
 }
 
 fn booked_cell(app: App, group: Group, column: Size, now: Moment) {
@@ -259,7 +259,7 @@ fn cancel_dialog(edit app: App, now: Moment) {
   id = app.canceling else return
   ui.dialog("cancel", "Is this flight canceled?", width: :fixed(60), () => {
     ui.text(wording.flight(app.plan.schedule, id))
-    ui.text("{wording.bags(app.returned_by_cancel(id, now))} will return to the queue.")
+    ui.text("{wording.bags(app.effects_of_canceling(id, now).returned)} will return to the queue.")
     if now > app.plan.schedule.flights[id].departs {
       ui.text("It was due to have left already.", caution)
     }
