@@ -42,7 +42,7 @@ pub fn Agent.reinstate(edit self, id: FlightId) { @app.reinstate(id, @now) }
 // Goes as far as the preview, unless the update is refused.
 pub fn Agent.type_update(edit self, id: FlightId, field: Field, text: Str) {
   @app.begin_update(id, field)
-  if edit @app.prompt is some(asked) { asked.text = text }
+  @app.set_prompt_text(text)
   @app.preview_update(@now)
 }
 

@@ -34,11 +34,19 @@ pub type Row = waiting(entry: Size) | booked(group: Size) | flight(FlightId)
 pub data Notice { text: Text = "", is_warning: Bool = false }
 
 // A split that the agent is still choosing. `marked` has the tags that will make the new group.
-pub data Split { group: Size, marked: List<Text>, selected: Size = 0 }
+pub data SplitChoice { group: Size, marked: List<Text>, selected: Size = 0 }
 
-pub fn Split.toggle(edit self, tag: Str) {
+pub fn SplitChoice.toggle(edit self, tag: Str) {
   if @marked.has(tag) { @marked.retain(other => other != tag) } else { @marked.push(tag) }
 }
+
+// What the agent has opened over the page.
+pub type Dialog =
+  | split(SplitChoice)
+  | cancel(FlightId)
+  | prompt(Prompt)
+  | preview(Preview, was_refused: Bool)  // true once she has pressed y too soon after it changed
+  | loading_list(lines: List<Text>)
 
 pub type App {
   pub readonly plan: Plan,
@@ -50,12 +58,7 @@ pub type App {
   pub is_typing_filter: Bool = false,
   pub selected: Size = 0,
   pub notice: Notice = Notice {},
-  pub split: Split? = none,
-  pub canceling: FlightId? = none,
-  pub prompt: Prompt? = none,
-  pub readonly preview: Preview? = none,
-  pub readonly was_preview_refused: Bool = false,
-  pub reading: List<Text>? = none,  // the lines of a loading list that she has open
+  pub readonly dialog: Dialog? = none,
   // The start-up report, until she accepts it.
   pub readonly unaccepted: List<Text>,
   pub readonly is_saved: Bool = false,
@@ -111,6 +114,12 @@ pub fn App.selected_booking(self) -> Size? {
 pub fn App.selected_flight(self) -> FlightId? {
   if @rows.get(@selected) is some(:flight(id)) { id } else { none }
 }
+
+pub fn App.preview(self) -> read Preview? {
+  if @dialog is some(:preview(shown, _)) { shown } else { none }
+}
+
+pub fn App.close_dialog(edit self) { @dialog = none }
 
 pub fn App.turn_to(edit self, page: Page) {
   @page = page
@@ -216,8 +225,8 @@ spec fn App.has_ticked(self, now: Moment) -> Bool {
 pub fn App.tick(edit self, now: Moment) {
   claim @has_ticked(now)
 
-  if @preview is some(shown) and shown.is_out_of_date(@plan, now) {
-    @preview = shown.renewed(@plan, @passengers, now)
+  if @dialog is some(:preview(shown, was_refused)) and shown.is_out_of_date(@plan, now) {
+    @dialog = :preview(shown.renewed(@plan, @passengers, now), was_refused)
   }
 
   has_expired = queue.good_until(@queue) is some(last) and now > last
@@ -337,15 +346,18 @@ pub fn App.begin_split(edit self) {
   entry = @selected_entry() else return
   tags = @plan.groups[entry.group].tags
   if tags.size == 1 { return @warn("There's only one bag here.") }
-  @split = Split { group: entry.group, marked: tags.first_items(entry.if_split?.bags else 1) }
+  marked = tags.first_items(entry.if_split?.bags else 1)
+  @dialog = :split(SplitChoice { group: entry.group, marked })
   @notice = Notice {}
 }
 
+pub fn App.revise_split(edit self, take split: SplitChoice) { @dialog = :split(split) }
+
 pub fn App.confirm_split(edit self, now: Moment) {
-  split = copy (@split else return)
+  some(:split(split)) = copy @dialog else return
   @tick(now)
   @plan.split(split.group, split.marked) catch refusal { return @warn(refusal.message) }
-  @split = none
+  @dialog = none
   name = @owner(@plan.groups[split.group]).name
   @report("Split off {wording.bags(split.marked.size)} for {name}.", now)
   @select_group(@plan.groups.size - 1)
@@ -360,6 +372,8 @@ pub fn App.join(edit self, now: Moment) {
   @select_group(joined)
 }
 
+pub fn App.begin_cancel(edit self, id: FlightId) { @dialog = :cancel(id) }
+
 pub fn App.effects_of_canceling(self, id: FlightId, now: Moment) -> Effects {
   var after = copy @plan
   after.cancel(id, now)
@@ -370,7 +384,7 @@ pub fn App.cancel(edit self, id: FlightId, now: Moment) {
   @tick(now)
   losses = @describe_losses(@effects_of_canceling(id, now))
   @plan.cancel(id, now)
-  @canceling = none
+  @dialog = none
   @report("Canceled {@plan.schedule.flights[id].number}. {losses}", now)
 }
 
@@ -406,45 +420,45 @@ pub fn App.begin_update(edit self, id: FlightId, field: Field) {
     return @warn("{@plan.schedule.flights[id].number} is canceled, so reinstate it first.")
   }
 
-  @prompt = Prompt { flight: id, field }
+  @dialog = :prompt(Prompt { flight: id, field })
   @notice = Notice {}
+}
+
+pub fn App.set_prompt_text(edit self, text: Str) {
+  if edit @dialog is some(:prompt(asked)) { asked.text = text }
 }
 
 // Goes on from the prompt to the preview, unless what she typed is refused.
 pub fn App.preview_update(edit self, now: Moment) {
-  asked = copy (@prompt else return)
+  some(:prompt(asked)) = copy @dialog else return
   update = read_update(
     asked.field,
     asked.text,
     @plan.schedule.flights[asked.flight],
   ) catch problem {
-    @prompt = Prompt { ..asked, text: "", problem }
+    @dialog = :prompt(Prompt { ..asked, text: "", problem })
     return
   }
 
-  @prompt = none
-  @preview = Preview.new(@plan, @passengers, asked.flight, update, now)
-  @was_preview_refused = false
+  @dialog = :preview(Preview.new(@plan, @passengers, asked.flight, update, now), was_refused: false)
 }
-
-pub fn App.decline_update(edit self) { (@prompt, @preview) = (none, none) }
 
 // The preview is worked out again, since a flight may have closed since the last tick.
 pub fn App.apply_update(edit self, now: Moment) {
   // Either the preview that was open is carried out exactly, or it stays open and nothing changes.
-  claim if old @preview is some(shown) and @preview is none {
+  claim if old @dialog is some(:preview(shown, _)) and @dialog is not some(:preview(_, _)) {
     is_carried_out(shown, old @plan, @plan)
   } else {
     identical(@plan, old @plan)
   }
 
-  preview = (@preview else return).renewed(@plan, @passengers, now)
+  preview = (@preview() else return).renewed(@plan, @passengers, now)
   if preview.changed_at is some(at) and is_recent(at, now) {
-    (@preview, @was_preview_refused) = (preview, true)
+    @dialog = :preview(preview, was_refused: true)
     return
   }
 
-  @preview = none
+  @dialog = none
   @tick(now)
   number = copy @plan.schedule.flights[preview.flight].number
   losses = @describe_losses(Effects.new(preview.flight, @plan.groups, preview.after))
@@ -460,5 +474,5 @@ pub fn App.apply_update(edit self, now: Moment) {
 }
 
 pub fn App.show_list(edit self, id: FlightId) {
-  @reading = loading.list(@plan, @passengers, id).lines().map(line => copy line)
+  @dialog = :loading_list(loading.list(@plan, @passengers, id).lines().map(line => copy line))
 }

@@ -169,8 +169,8 @@ test "y is refused for three seconds from a change, even one that no tick has sh
   if each(false, true) { app.tick(at("17:15:01")) }
   for time in [at("17:15:01"), at("17:15:04") - 1us] {
     app.apply_update(time)
-    expect app.was_preview_refused and app.plan.groups[ada].legs == route("LH1 BA1")
-    expect app.preview?.losses.map(loss => copy loss.flights) == [route("BA1")]
+    expect app.dialog is some(:preview(_, true)) and app.plan.groups[ada].legs == route("LH1 BA1")
+    expect app.preview()?.losses.map(loss => copy loss.flights) == [route("BA1")]
   }
 
   app.apply_update(at("17:15:04"))
@@ -180,7 +180,7 @@ test "y is refused for three seconds from a change, even one that no tick has sh
 test "y isn't refused when a flight closes that changes nothing of who comes off" {
   var app = previewing_at("15:15")
   app.tick(at("15:15:01"))
-  expect app.preview?.made_at == at("15:15:01")
+  expect app.preview()?.made_at == at("15:15:01")
   app.apply_update(at("15:15:01"))
   expect app.plan.groups[ada].legs == []
 }

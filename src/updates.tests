@@ -77,14 +77,14 @@ fn Shift.take_step(edit self, step: Step) {
 fn Shift.update(edit self, id: FlightId, field: Field, text: Str, wanted: Entered, reading: u8) {
   @agent.type_update(id, field, text)
   is_allowed = not @agent.app.plan.canceled.has(id) and wanted.departs < wanted.arrives
-  expect (@agent.app.preview is not none) == is_allowed
-  if not is_allowed { return @agent.app.decline_update() }
+  expect (@agent.app.preview() is not none) == is_allowed
+  if not is_allowed { return @agent.app.close_dialog() }
 
   @agent.wait(1m * Int(reading))
-  lines = details.of_preview(@agent.app, @agent.app.preview else panic("it's still open"))
+  lines = details.of_preview(@agent.app, @agent.app.preview() else panic("it's still open"))
   before = copy @agent.app.plan
   @agent.app.apply_update(@agent.now)
-  expect @agent.app.preview is none
+  expect @agent.app.preview() is none
 
   number = copy before.schedule.flights[id].number
   @entered[number] = wanted

@@ -1,9 +1,10 @@
 // What the screen shows, and what each key does.
 import extra/term_ui as ui
 import extra/tui { Run, Style }
-import ./app { App, Page }
+import ./app { App, Page, SplitChoice }
 import ./details { alarm, caution, heading }
 import ./plan { Group }
+import ./prompt { Prompt }
 import ./queue { Entry }
 import ./routes { Route }
 import ./schedule { FlightId }
@@ -58,12 +59,20 @@ pub fn show(edit app: App, now: Moment) {
   if app.save_problem is some(problem) { ui.text("NOT SAVED: {problem}", style: alarm) }
   if ui.is_pressed(:char('q'), help: "quit") { ui.quit() }
   ui.key_help()
-  split_dialog(edit app, now)
-  cancel_dialog(edit app, now)
-  prompt_dialog(edit app, now)
-  preview_dialog(edit app, now)
-  reading_dialog(edit app)
+  dialog(edit app, now)
   report_dialog(edit app)
+}
+
+fn dialog(edit app: App, now: Moment) {
+  match app.dialog else return {
+    :split(split) => split_dialog(edit app, split, now)
+    :cancel(id) => cancel_dialog(edit app, id, now)
+    :prompt(prompt) => prompt_dialog(edit app, prompt, now)
+    :preview(preview, was_refused) => {
+      preview_dialog(edit app, details.of_preview(app, preview), was_refused, now)
+    }
+    :loading_list(lines) => list_dialog(edit app, lines)
+  }
 }
 
 fn header(edit app: App, now: Moment) {
@@ -148,8 +157,7 @@ fn queue_page(edit app: App, now: Moment) {
   if ui.is_pressed(:char('j'), help: "join") { app.join(now) }
 }
 
-fn split_dialog(edit app: App, now: Moment) {
-  var split = copy (app.split else return)
+fn split_dialog(edit app: App, take split: SplitChoice, now: Moment) {
   group = copy app.plan.groups[split.group]
   ui.dialog(
     "split",
@@ -162,9 +170,9 @@ fn split_dialog(edit app: App, now: Moment) {
       })
 
       if ui.is_pressed(:char(' '), help: "mark") { split.toggle(group.tags[split.selected]) }
-      app.split = split
+      app.revise_split(split)
       if ui.is_pressed(:enter, help: "split") { app.confirm_split(now) }
-      if ui.is_pressed(:escape, help: "keep together") { app.split = none }
+      if ui.is_pressed(:escape, help: "keep together") { app.close_dialog() }
       ui.key_help()
     },
   )
@@ -234,7 +242,7 @@ fn flights_page(edit app: App, now: Moment) {
   if app.plan.canceled.has(id) {
     if ui.is_pressed(:char('r'), help: "reinstate") { app.reinstate(id, now) }
   } else if ui.is_pressed(:char('c'), help: "cancel flight") {
-    app.canceling = id
+    app.begin_cancel(id)
   }
 }
 
@@ -255,8 +263,7 @@ fn flight_cell(app: App, id: FlightId, column: Size, now: Moment) {
   }
 }
 
-fn cancel_dialog(edit app: App, now: Moment) {
-  id = app.canceling else return
+fn cancel_dialog(edit app: App, id: FlightId, now: Moment) {
   ui.dialog("cancel", "Is this flight canceled?", width: :fixed(60), () => {
     ui.text(wording.flight(app.plan.schedule, id))
     ui.text("{wording.bags(app.effects_of_canceling(id, now).returned)} will return to the queue.")
@@ -265,44 +272,41 @@ fn cancel_dialog(edit app: App, now: Moment) {
     }
 
     if ui.is_pressed(:char('y'), help: "yes, it's canceled") { app.cancel(id, now) }
-    if ui.is_pressed(:char('n'), help: "no") or ui.is_pressed(:escape) { app.canceling = none }
+    if ui.is_pressed(:char('n'), help: "no") or ui.is_pressed(:escape) { app.close_dialog() }
     ui.key_help()
   })
 }
 
-fn prompt_dialog(edit app: App, now: Moment) {
-  var prompt = copy (app.prompt else return)
+fn prompt_dialog(edit app: App, take prompt: Prompt, now: Moment) {
   ui.dialog("prompt", prompt.field.title, width: :fixed(70), () => {
     ui.text(wording.flight(app.plan.schedule, prompt.flight), heading)
     for line in wording.as_listed(app.plan.schedule, prompt.flight) { ui.text(line, caution) }
     ui.text(prompt.field.hint)
     is_entered = ui.text_input("entry", edit prompt.text, "Type it, and press Enter for a preview")
     if prompt.problem is some(problem) { ui.text(problem.message, alarm) }
-    app.prompt = prompt
+    app.set_prompt_text(prompt.text)
     if is_entered { app.preview_update(now) }
-    if ui.is_pressed(:escape, help: "close") { app.decline_update() }
+    if ui.is_pressed(:escape, help: "close") { app.close_dialog() }
     ui.key_help()
   })
 }
 
-fn preview_dialog(edit app: App, now: Moment) {
-  lines = details.of_preview(app, app.preview else return)
+fn preview_dialog(edit app: App, lines: [Text], was_refused: Bool, now: Moment) {
   text_dialog("preview", lines, () => {
-    if app.was_preview_refused {
+    if was_refused {
       ui.text("That has just changed. Check it, and press y again.", alarm)
     }
 
     if ui.is_pressed(:char('y'), help: "apply") { app.apply_update(now) }
     if ui.is_pressed(:char('n'), help: "change nothing") or ui.is_pressed(:escape) {
-      app.decline_update()
+      app.close_dialog()
     }
   })
 }
 
-fn reading_dialog(edit app: App) {
-  lines = copy (app.reading else return)
+fn list_dialog(edit app: App, lines: [Text]) {
   text_dialog("reading", lines, () => {
-    if ui.is_pressed(:escape, help: "close") or ui.is_pressed(:enter) { app.reading = none }
+    if ui.is_pressed(:escape, help: "close") or ui.is_pressed(:enter) { app.close_dialog() }
   })
 }
 
