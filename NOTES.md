@@ -32,8 +32,6 @@
 ### The queue
 - Of routes that arrive together, the earliest offered has the fewest flights, and then closes last.
   The second offer has the fewest transfers there are, and is shown only if that's fewer.
-- A passenger's best chance is the route that arrives earliest. It closes one handling time before
-  its first flight leaves.
 - Every passenger is offered all of the space that's free. Only a pick holds space.
 - Bags that only fit apart take their place in the queue from the chance that a split would give.
   Bags with no route come after the rest, and deferred bags come last, with their time still running.
@@ -49,11 +47,11 @@
   change to bags.csv, they count as delivered.
 - `r` goes by the flight's latest cancellation, and ends the deferral of the bags that it puts back.
   Bags that have since come off an earlier flight of the route go back on that one too.
-- It leaves bags that have been booked, split or joined since, even if that was undone, and even if it
-  was a start that joined them and they all lost one route. It also leaves those that a start has put
-  with a bag that didn't have the route. A bag that leaves bags.csv is forgotten, and its passenger's
-  others still go back.
-- It leaves bags if a flight that they'd get back has closed, is canceled, has no room for them all or
+- A pick, split or join since then keeps bags from going back even if it was undone. So does a join
+  that a start makes, even if the bags all lost one route, and so does a start that puts them with a
+  bag that didn't have the route. A bag that leaves bags.csv is forgotten, and its passenger's others
+  still go back.
+- `r` leaves bags if a flight that they'd get back has closed, is canceled, has no room for them all or
   has left flights.csv, or if the route doesn't connect or end at their destination. They aren't tried
   again later.
 - Its notice counts the bags put back, and names the other flights that gain bags. `u` undoes it for
